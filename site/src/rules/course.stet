@@ -1,0 +1,40 @@
+// The towers and rocks that a volley is puffed at.
+import ./shapes { Hoop, Stone, smoke_radius }
+
+pub const spire_height = 9.0
+
+// A ring that has scored comes to rest this far above the foot of its spire.
+const resting_gap = 1.0
+
+// A round shaft, `height` tall, under a spire of the same radius.
+pub data Tower { x: F64, height: F64, radius: F64 }
+
+pub fn Tower.shaft(self) -> Stone {
+  Stone { x: @x, bottom: 0.0, top: @height, bottom_radius: @radius, top_radius: @radius }
+}
+
+pub fn Tower.spire(self) -> Stone {
+  Stone {
+    x: @x,
+    bottom: @height,
+    top: @height + spire_height,
+    bottom_radius: @radius,
+    top_radius: 0.0,
+  }
+}
+
+// Whether the ring lies flat at the foot of the spire, with all of the spire inside it.
+pub fn Tower.is_ringed_by(self, hoop: Hoop) -> Bool {
+  hoop.tilt == 0.0
+    and @height <= hoop.y <= @height + resting_gap
+    and hoop.x - hoop.radius + smoke_radius < @x - @radius
+    and hoop.x + hoop.radius - smoke_radius > @x + @radius
+}
+
+// `wind` is in meters a second, and is positive when it blows away from the dragon.
+pub data Course { towers: List<Tower>, rocks: List<Stone> = [], wind: F64 = 0.0 }
+
+pub fn Course.is_touched_by(self, hoop: Hoop) -> Bool {
+  @towers.any(tower => hoop.touches(tower.shaft()) or hoop.touches(tower.spire()))
+    or @rocks.any(rock => hoop.touches(rock))
+}
