@@ -1,0 +1,67 @@
+// A volley in the air. The claims here are the rules of the game.
+import ./course { Course }
+import ./ring { Ring }
+import ./volley { Volley }
+import ./vortex
+
+pub const ticks_between_hiccups = 45
+
+pub type Flight {
+  course: Course,
+  volley: Volley,
+  tick: Size,
+  // These are in the order of their hiccups, and none is ever removed.
+  pub readonly rings: List<Ring>,
+}
+  // Each hiccup has made exactly one ring, and there are at most three.
+  claim @rings.size == min(@tick / ticks_between_hiccups + 1, @volley.puffs.size)
+  claim @rings.size <= 3
+  // A ring has spin, and so pulls on the others, for just as long as it flies.
+  claim every ring in @rings { (ring.vortex.spin > 0) == (ring.stage == :flying) }
+  // A ring that has scored surrounds its spire, and touches no stone.
+  claim every ring in @rings {
+    if ring.stage is :scored(tower) {
+      0 <= tower < @course.towers.size
+        and @course.towers[tower].is_ringed_by(ring.hoop)
+        and not @course.is_touched_by(ring.hoop)
+    }
+  }
+
+// A flight begins with its first hiccup.
+pub fn Flight.new(course: Course, volley: Volley) -> Flight {
+  Flight { course, volley, tick: 0, rings: [Ring(volley.puffs[0], volley.angle())] }
+}
+
+pub fn Flight.is_over(self) -> Bool {
+  @rings.size == @volley.puffs.size and @rings.all(ring => ring.has_ended())
+}
+
+pub fn Flight.step(edit self) {
+  claim @tick == old @tick + 1 and @rings.size >= old @rings.size
+  claim identical(@course, old @course) and identical(@volley, old @volley)
+
+  // Every live ring weakens.
+  claim every i, was in old @rings {
+    if was.stage == :flying { @rings[i].vortex.spin < was.vortex.spin }
+  }
+
+  // A ring that moves onto stone breaks.
+  claim every i, was in old @rings {
+    if not was.has_ended() and @course.is_touched_by(@rings[i].hoop) { @rings[i].stage == :broken }
+  }
+
+  // A ring that has ended never changes, so it can't score twice, or score after it has broken.
+  claim every i, was in old @rings {
+    if was.has_ended() { identical(@rings[i], was) }
+  }
+
+  angle = @volley.angle()
+  next = vortex.advanced(@rings.map(ring => ring.vortex))
+  var rings = List.filled_by(@rings.size, i => @rings[i].stepped(next[i], angle, @course))
+  @tick += 1
+  if @tick == rings.size * ticks_between_hiccups and @volley.puffs.get(rings.size) is some(puff) {
+    rings.push(Ring(puff, angle))
+  }
+
+  @rings = rings
+}

@@ -1,0 +1,90 @@
+import ./course { Tower }
+import ./ring { Stage }
+import ./shapes { Stone }
+import ./volley { Puff }
+
+// This has 500 spin and a radius of 4 m, so by itself it flies 45.4 m.
+const plain = Puff { size: 80, strength: 75 }
+const open_country = Course { towers: [] }
+
+fn flown(course: Course, puffs: [Puff], direction: Int = 0) -> List<Ring> {
+  var flight = Flight(course, Volley { direction, puffs })
+  while not flight.is_over() { flight.step() }
+  flight.rings
+}
+
+fn endings(course: Course, puffs: [Puff]) -> List<Stage> {
+  flown(course, puffs).map(ring => ring.stage)
+}
+
+fn one_tower(x: F64, radius: F64 = 2.0) -> Course {
+  Course { towers: [Tower { x, height: 12.0, radius }] }
+}
+
+test "the hiccups come one at a time, in the order of the puffs" {
+  puffs = [plain, Puff { size: 120, strength: 1 }, Puff { size: 60, strength: 100 }]
+  var flight = Flight(open_country, Volley { direction: 0, puffs })
+  for _ in 0..44 { flight.step() }
+  expect flight.rings.size == 1
+  flight.step()
+  expect flight.rings.map(ring => ring.hoop.radius) == [4.0, 6.0]
+  for _ in 0..45 { flight.step() }
+  expect flight.rings.map(ring => ring.vortex.spin) == [410, 307, 550]
+}
+
+test "a ring scores on a spire, breaks on its slope, and misses one that is farther off" {
+  expect endings(one_tower(each(44.0, 45.4, 46.8)), [plain]) == [:scored(0)]
+  expect endings(one_tower(each(40.0, 43.8, 47.0, 51.0)), [plain]) == [:broken]
+  expect endings(one_tower(each(38.0, 53.0)), [plain]) == [:grounded]
+}
+
+test "a ring that is too narrow breaks, however well it's aimed" {
+  expect endings(one_tower(45.4, radius: 3.6), [plain]) == [:broken]
+}
+
+test "a ring that brushes a rock on its way doesn't score" {
+  rock = Stone { x: 20.0, bottom: 0.0, top: 27.7, bottom_radius: 3.0, top_radius: 0.0 }
+  expect endings(Course { ..one_tower(45.4), rocks: [rock] }, [plain]) == [:broken]
+  lower = Stone { ..rock, top: 27.3 }
+  expect endings(Course { ..one_tower(45.4), rocks: [lower] }, [plain]) == [:scored(0)]
+}
+
+test "a ring around two spires scores on only one" {
+  towers = [
+    Tower { x: 44.4, height: 12.0, radius: 0.5 },
+    Tower { x: 46.4, height: 12.0, radius: 0.5 },
+  ]
+  expect endings(Course { towers }, [plain]) == [:scored(0)]
+}
+
+test "a flight waits for its last hiccup, even if every ring so far has broken" {
+  wall = Stone { x: 4.0, bottom: 0.0, top: 60.0, bottom_radius: 1.0, top_radius: 1.0 }
+  course = Course { towers: [], rocks: [wall] }
+  expect endings(course, [plain, plain, plain]) == [:broken, :broken, :broken]
+}
+
+test "aiming higher shortens the throw, and gives the wind longer to work" {
+  // The cosine of 20 degrees is 0.9397, and the ring stalls 32 + 15.5 m up.
+  expect (flown(open_country, [plain], direction: 20)[0].hoop.x - 42.66).abs() < 0.01
+
+  // A wind of 3 m/s moves a ring 1 m for every 5 m that it sinks.
+  windy = Course { towers: [], wind: -3.0 }
+  expect (flown(windy, [plain])[0].hoop.x - (45.4 - 31.5 / 5.0)).abs() < 0.05
+  expect (flown(windy, [plain], direction: 20)[0].hoop.x - (42.66 - 47.0 / 5.0)).abs() < 0.05
+}
+
+test "every volley ends within twelve seconds, and no ring collapses or jumps" (volley: Volley) {
+  var flight = Flight(open_country, volley)
+  while not flight.is_over() {
+    before = copy flight.rings
+    flight.step()
+    expect flight.tick <= 1200
+    for i, was in before {
+      hoop = flight.rings[i].hoop
+      expect 0.6 < hoop.radius < 12.0
+
+      // A ring moves less than the thickness of its smoke, so it can't skip through a stone.
+      expect (hoop.x - was.hoop.x).hypot(hoop.y - was.hoop.y) < 1.0
+    }
+  }
+}

@@ -1,0 +1,74 @@
+// The life of one ring. It flies along the dragon's line until its spin is gone, and then it tips
+// flat and sinks. It ends on a spire, on the ground, or against stone.
+import math { pi }
+import ./course { Course }
+import ./shapes { Hoop, Point, smoke_radius }
+import ./volley { Puff }
+import ./vortex { Vortex, tick_seconds }
+
+pub const mouth = Point { x: 0.0, y: 32.0 }
+
+const tipping_ticks = 70
+
+// In meters a second.
+const sinking_speed = 15.0
+
+pub type Stage = flying | sinking(ticks: Int) | scored(tower: Int) | broken | grounded
+
+pub data Ring { vortex: Vortex, hoop: Hoop, stage: Stage }
+
+pub fn Ring.new(puff: Puff, angle: F64) -> Ring {
+  vortex = Vortex { along: 0.0, radius: puff.radius(), spin: 350 + 2 * puff.strength }
+  Ring { vortex, hoop: hoop_on_line(vortex, angle), stage: :flying }
+}
+
+pub fn Ring.has_ended(self) -> Bool { @stage is :scored(_) | :broken | :grounded }
+
+pub fn point_on_line(along: F64, angle: F64) -> Point {
+  Point { x: mouth.x + along * angle.cos(), y: mouth.y + along * angle.sin() }
+}
+
+fn hoop_on_line(vortex: Vortex, angle: F64) -> Hoop {
+  center = point_on_line(vortex.along, angle)
+  Hoop { x: center.x, y: center.y, radius: vortex.radius, tilt: angle + pi / 2.0 }
+}
+
+// A spent ring falls faster, and catches more of the wind, as it tips flat.
+fn sunk(hoop: Hoop, ticks: Int, angle: F64, wind: F64) -> Hoop {
+  share = F64(ticks) / F64(tipping_ticks)
+  flatness = share * share * (3.0 - 2.0 * share)
+  Hoop {
+    x: hoop.x + wind * flatness * tick_seconds,
+    y: hoop.y - sinking_speed * flatness * tick_seconds,
+    radius: hoop.radius,
+    tilt: (angle + pi / 2.0) * (1.0 - flatness),
+  }
+}
+
+fn Ring.moved(self, next: Vortex, angle: F64, wind: F64) -> Ring {
+  if @stage is :sinking(ticks) {
+    hoop = sunk(@hoop, ticks, angle, wind)
+    return Ring { ..self, hoop, stage: :sinking(min(ticks + 1, tipping_ticks)) }
+  }
+
+  stage: Stage = if next.spin > 0 { :flying } else { :sinking(0) }
+  Ring { vortex: next, hoop: hoop_on_line(next, angle), stage }
+}
+
+// Stone is checked first, so a ring that surrounds one spire and touches another doesn't score.
+fn ending_at(hoop: Hoop, course: Course) -> Stage? {
+  if course.is_touched_by(hoop) { return :broken }
+  if course.towers.find_where(tower => tower.is_ringed_by(hoop)) is some(tower) {
+    return :scored(tower)
+  }
+
+  if hoop.lower_edge().y <= smoke_radius { :grounded } else { none }
+}
+
+// The ring one tick later. `next` is where the flow of all the rings takes it, if it's flying.
+pub fn Ring.stepped(self, next: Vortex, angle: F64, course: Course) -> Ring {
+  if @has_ended() { return self }
+  ring = @moved(next, angle, course.wind)
+  stage = ending_at(ring.hoop, course) else return ring
+  Ring { vortex: Vortex { ..ring.vortex, spin: 0 }, hoop: ring.hoop, stage }
+}

@@ -1,0 +1,38 @@
+// What the player chooses: one direction, and up to three puffs to send along it.
+import math { pi }
+
+pub const max_puffs = 3
+
+// In degrees above the level.
+pub const lowest_direction = -15
+pub const highest_direction = 20
+pub type Direction = Int where lowest_direction <= it <= highest_direction
+
+// A ring's diameter as it leaves the mouth, in tenths of a meter.
+pub const smallest_size = 60
+pub const largest_size = 120
+pub type PuffSize = Int where smallest_size <= it <= largest_size
+
+pub const weakest = 1
+pub const strongest = 100
+pub type Strength = Int where weakest <= it <= strongest
+
+pub data Puff { size: PuffSize, strength: Strength }
+
+pub fn Puff.radius(self) -> F64 { F64(@size) / 20.0 }
+
+pub data Volley { direction: Direction, puffs: List<Puff> } where 1 <= puffs.size <= max_puffs
+
+// The direction in radians.
+pub fn Volley.angle(self) -> F64 { F64(@direction) * pi / 180.0 }
+
+// The new puff is a twin of the last, since twins are the likeliest to leapfrog.
+pub fn Volley.add_puff(edit self) {
+  claim @puffs.size == min(old @puffs.size + 1, 3)
+
+  if @puffs.size < max_puffs { @puffs.push(@puffs[@puffs.size - 1]) }
+}
+
+pub fn Volley.remove_puff(edit self, index: Int) {
+  if @puffs.size > 1 and 0 <= index < @puffs.size { _ = @puffs.remove(index) }
+}
