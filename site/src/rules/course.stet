@@ -23,6 +23,10 @@ pub fn Tower.spire(self) -> Stone {
   }
 }
 
+pub fn Tower.is_touched_by(self, hoop: Hoop) -> Bool {
+  hoop.touches(@shaft()) or hoop.touches(@spire())
+}
+
 // Whether the ring lies flat at the foot of the spire, with all of the spire inside it.
 pub fn Tower.is_ringed_by(self, hoop: Hoop) -> Bool {
   hoop.tilt == 0.0
@@ -35,6 +39,5 @@ pub fn Tower.is_ringed_by(self, hoop: Hoop) -> Bool {
 pub data Course { towers: List<Tower>, rocks: List<Stone> = [], wind: F64 = 0.0 }
 
 pub fn Course.is_touched_by(self, hoop: Hoop) -> Bool {
-  @towers.any(tower => hoop.touches(tower.shaft()) or hoop.touches(tower.spire()))
-    or @rocks.any(rock => hoop.touches(rock))
+  @towers.any(tower => tower.is_touched_by(hoop)) or @rocks.any(rock => hoop.touches(rock))
 }

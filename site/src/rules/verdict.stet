@@ -1,0 +1,96 @@
+// What a finished flight is worth, and what became of each ring.
+import ./course { Course, Tower }
+import ./ring { Ring }
+import ./shapes { Hoop, smoke_radius }
+
+pub const max_stars = 3
+pub type Stars = Int where 0 <= it <= max_stars
+
+// A snug ring is at most this many meters wider than its spire.
+const snug_margin = 5.0
+
+// A ring has to be wider than this to pass over the spire.
+pub fn narrowest_fit(tower: Tower) -> F64 { 2.0 * (tower.radius + smoke_radius) }
+
+pub fn widest_snug_fit(tower: Tower) -> F64 { 2.0 * tower.radius + snug_margin }
+
+// A width is judged as it's shown, to a tenth of a meter.
+pub fn width_of(hoop: Hoop) -> F64 { (hoop.radius * 20.0).round() / 10.0 }
+
+fn is_snug(hoop: Hoop, tower: Tower) -> Bool { width_of(hoop) <= widest_snug_fit(tower) }
+
+// The towers that have a ring, by their places in the course.
+pub fn ringed_towers(rings: [Ring]) -> Set<Int> {
+  claim every tower: Int {
+    result.has(tower) == (any ring in rings { ring.stage == :scored(tower) })
+  }
+
+  // No ring is counted twice.
+  claim result.size <= rings.size
+
+  var towers = Set<Int>()
+  for ring in rings {
+    if ring.stage is :scored(tower) { towers.add(tower) }
+  }
+
+  towers
+}
+
+// One star for any spire, two for all of them, and three if each has a snug ring.
+pub fn stars_for(course: Course, rings: [Ring]) -> Stars {
+  claim (result >= 1) == (any ring in rings { ring.stage is :scored(_) })
+  claim (result >= 2)
+    == (result >= 1 and every tower in 0..course.towers.size {
+      any ring in rings { ring.stage == :scored(tower) }
+    })
+
+  claim (result == 3)
+    == (result >= 1 and every i, tower in course.towers {
+      any ring in rings { ring.stage == :scored(i) and is_snug(ring.hoop, tower) }
+    })
+
+  if not rings.any(ring => ring.stage is :scored(_)) { return 0 }
+  var stars: Stars = 3
+  for i, tower in course.towers {
+    if not rings.any(ring => ring.stage == :scored(i)) { return 1 }
+    if not rings.any(ring => ring.stage == :scored(i) and is_snug(ring.hoop, tower)) { stars = 2 }
+  }
+
+  stars
+}
+
+// An offset is in meters from the middle of a tower, and is negative for a ring that fell short.
+pub type Outcome =
+  | snug
+  | loose(excess: F64)
+  | too_narrow
+  | clipped(offset: F64)
+  | hit_tower
+  | hit_rock
+  | missed(offset: F64)
+
+pub fn outcome_of(ring: Ring, course: Course) -> Outcome {
+  // The player is told that a ring is on a spire just when it has scored.
+  claim (result is :snug | :loose(_)) == (ring.stage is :scored(_))
+
+  hoop = ring.hoop
+  if ring.stage is :scored(index) {
+    tower = course.towers[index]
+    return if is_snug(hoop, tower) {
+      :snug
+    } else {
+      :loose(width_of(hoop) - widest_snug_fit(tower))
+    }
+  }
+
+  if ring.stage == :broken { return cause_of_break(hoop, course) }
+  nearest =
+    course.towers.min_by(tower => (hoop.x - tower.x).abs()) else panic("every level has a tower")
+  :missed(hoop.x - nearest.x)
+}
+
+fn cause_of_break(hoop: Hoop, course: Course) -> Outcome {
+  struck = course.towers.first_where(tower => tower.is_touched_by(hoop)) else return :hit_rock
+  if hoop.tilt != 0.0 or hoop.y < struck.height { return :hit_tower }
+  if width_of(hoop) <= narrowest_fit(struck) { :too_narrow } else { :clipped(hoop.x - struck.x) }
+}
