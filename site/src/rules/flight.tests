@@ -81,9 +81,7 @@ test "every volley ends within twelve seconds, and no ring collapses or jumps" (
     expect flight.tick <= 1200
     for i, was in before {
       hoop = flight.rings[i].hoop
-      expect 0.6 < hoop.radius < 12.0
-
-      // A ring moves less than the thickness of its smoke, so it can't skip through a stone.
+      expect 1.2 <= hoop.radius < 12.0
       expect (hoop.x - was.hoop.x).hypot(hoop.y - was.hoop.y) < 1.0
     }
   }

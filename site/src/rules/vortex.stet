@@ -16,6 +16,12 @@ pub const tick_seconds = 1.0 / F64(ticks_per_second)
 const own_drive = 0.145
 const mutual_drive = 0.22
 
+// Two strong rings could otherwise squeeze a weak one until it had no hole.
+const tightest_radius = 1.2
+
+// In one tick a ring moves less than the thickness of its smoke, so it can't skip through a stone.
+const top_speed = 95.0
+
 // A ring loses one spin at every tick, so its spin is also the time that it has left to live.
 pub type Spin = Int where 0 <= it <= 1000
 
@@ -61,8 +67,8 @@ fn flow_at(vortices: [Vortex], index: Int) -> Flow {
 fn Vortex.carried(self, flow: Flow, seconds: F64) -> Vortex {
   if @spin == 0 { return self }
   Vortex {
-    along: @along + flow.forward * seconds,
-    radius: @radius + flow.outward * seconds,
+    along: @along + flow.forward.clamp(-top_speed, top_speed) * seconds,
+    radius: max(@radius + flow.outward * seconds, tightest_radius),
     spin: @spin,
   }
 }

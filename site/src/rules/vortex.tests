@@ -61,3 +61,16 @@ test "two rings in the very same place travel on together" {
   pair = after(100, [ring_at(0.0), ring_at(0.0)])
   expect pair[0] == pair[1] and pair[0].radius == 4.0 and 0.0 < pair[0].along < 50.0
 }
+
+test "a ring that is squeezed hard keeps its hole, and moves under a meter in a tick" {
+  var trio: List<Vortex> = [
+    ring_at(2.0, radius: 3.0),
+    ring_at(2.0, radius: 3.0),
+    ring_at(0.0, radius: 1.3),
+  ]
+  for _ in 0..20 {
+    next = advanced(trio)
+    expect next[2].radius >= 1.2 and next[2].along - trio[2].along < 1.0
+    trio = next
+  }
+}
