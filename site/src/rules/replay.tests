@@ -1,0 +1,28 @@
+import ./course { Tower }
+import ./volley { Puff }
+
+const three_towers = Course {
+  towers: [
+    Tower { x: 30.0, height: 10.0, radius: 1.0 },
+    Tower { x: 42.0, height: 20.0, radius: 1.0 },
+    Tower { x: 54.0, height: 15.0, radius: 1.0 },
+  ],
+}
+
+test "twins leapfrog twice, and the second ring goes through first" {
+  twin = Puff { size: 80, strength: 70 }
+  replay = Replay(Course { towers: [] }, Volley { direction: 0, puffs: [twin, twin] })
+  expect replay.events[..4].map(event => (event.kind, event.ring))
+    == [(:hiccup, 0), (:hiccup, 1), (:pass, 1), (:pass, 0)]
+  expect replay.leapfrogs() == 2
+}
+
+test "each puff has one hiccup and one ending, and the last frame lasts" (volley: Volley) {
+  replay = Replay(three_towers, volley)
+  expect replay.final_rings().size == volley.puffs.size
+  expect replay.rings_at(replay.last_tick() + 500) == replay.final_rings()
+  for ring in 0..volley.puffs.size {
+    own = replay.events.filter(event => event.ring == ring and event.kind != :pass)
+    expect own.map(event => event.kind) == [:hiccup, :ending]
+  }
+}
