@@ -4,7 +4,7 @@ import ./course { Course }
 import ./flight { Flight }
 import ./ring { Ring }
 import ./verdict { Stars, stars_for }
-import ./volley { Volley }
+import ./volley { Puff, Volley, smallest_size, strongest }
 
 // `pass` is a ring going through the one ahead of it.
 pub type EventKind = hiccup | pass | ending
@@ -64,3 +64,11 @@ pub fn Replay.final_rings(self) -> [Ring] { @rings_at(@last_tick()) }
 pub fn Replay.stars(self) -> Stars { stars_for(@course, @final_rings()) }
 
 pub fn Replay.leapfrogs(self) -> Int { @events.count(event => event.kind == :pass) }
+
+// How far along the line the best lone puff gets, which is the smallest and strongest.
+pub const lone_reach = reach_of(Puff { size: smallest_size, strength: strongest })
+
+fn reach_of(puff: Puff) -> F64 {
+  Replay(Course { towers: [] }, Volley { direction: 0, puffs: [puff] })
+    .final_rings()[0].vortex.along
+}

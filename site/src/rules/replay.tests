@@ -1,5 +1,4 @@
 import ./course { Tower }
-import ./volley { Puff }
 
 const three_towers = Course {
   towers: [
@@ -25,4 +24,16 @@ test "each puff has one hiccup and one ending, and the last frame lasts" (volley
     own = replay.events.filter(event => event.ring == ring and event.kind != :pass)
     expect own.map(event => event.kind) == [:hiccup, :ending]
   }
+}
+
+test "no lone puff flies past the lone reach" (puff: Puff) { expect reach_of(puff) <= lone_reach }
+
+test "leapfrogging carries a ring farther than any lone puff" {
+  // The spins from 550 down to 1 add up to 151,525, and 151,525 × 0.145 / 3 / 100 is 73.237.
+  expect (lone_reach - 73.237).abs() < 0.001
+
+  (count, beyond) = each((2, 85.0), (3, 100.0))
+  puffs = List.filled(count, Puff { size: 60, strength: 100 })
+  replay = Replay(Course { towers: [] }, Volley { direction: 0, puffs })
+  expect replay.leapfrogs() > 0 and replay.final_rings().any(ring => ring.hoop.x > beyond)
 }

@@ -1,0 +1,57 @@
+import math { tau }
+import ./replay { Replay }
+import ./shapes { Hoop }
+
+fn stars(level: Level, volley: Volley) -> Int { Replay(course_of(level), volley).stars() }
+
+test "every level can be won with three stars, but not by its opening or its hint alone" {
+  for level in Level.all {
+    expect stars(level, solution_for(level)) == 3
+    expect stars(level, opening_for(level)) < 2
+    expect stars(level, hint_for(level)) < 2
+  }
+}
+
+test "after the second level, no lone puff wins" {
+  set_time_limit(120s)
+  level = Level.all[each(2..Level.all.size)]
+  for direction in [-7, 5, 20] {
+    for size in 60..=120 by 20 {
+      for strength in 1..=100 by 3 {
+        expect stars(level, volley_of(direction, [(size, strength)])) < 2
+      }
+    }
+  }
+}
+
+test "no pair of puffs reaches the last light" (direction: Direction, first: Puff, second: Puff) {
+  expect stars(:last_light, Volley { direction, puffs: [first, second] }) == 0
+}
+
+// A slow model in three dimensions, which walks all the way around the ring.
+fn enters(hoop: Hoop, stone: Stone) -> Bool {
+  for step in 0..72 {
+    turn = tau * F64(step) / 72.0
+    (across, depth) = (hoop.radius * turn.cos(), hoop.radius * turn.sin())
+    (x, y) = (hoop.x + across * hoop.tilt.cos(), hoop.y + across * hoop.tilt.sin())
+    if stone.bottom <= y <= stone.top and (x - stone.x).hypot(depth) <= stone.radius_at(y) + 0.49 {
+      return true
+    }
+  }
+
+  false
+}
+
+test "no part of a ring that scores ever meets stone" (level: Level, nudge: u8) {
+  course = course_of(level)
+  stones = course.rocks + course.towers.flat_map(tower => [tower.shaft(), tower.spire()])
+  var volley = solution_for(level)
+  volley.puffs[0].strength -= Int(nudge) % 8
+  replay = Replay(course, volley)
+  for tick in 0..=replay.last_tick() {
+    for i, ring in replay.rings_at(tick) {
+      if replay.final_rings()[i].stage is not :scored(_) { continue }
+      expect not stones.any(stone => enters(ring.hoop, stone))
+    }
+  }
+}
