@@ -1,0 +1,28 @@
+// Which part of the world the canvas shows.
+import ../rules/shapes { Point }
+
+// The part of the world that every level fits in, in meters.
+const left_edge = -28.0
+const right_edge = 106.0
+const bottom_edge = -5.0
+const world_height = 70.0
+
+pub const world_middle = (left_edge + right_edge) / 2.0
+
+// `width` and `height` are the canvas's, in CSS pixels, and `scale` is the pixels in a meter.
+// `middle` is the x at the center of the canvas. The ground stays at the bottom.
+pub data Camera { width: F64, height: F64, scale: F64, middle: F64 }
+
+// A camera that shows the whole level.
+pub fn Camera.new(width: F64, height: F64) -> Camera {
+  scale = min(width / (right_edge - left_edge), height / world_height)
+  Camera { width, height, scale, middle: world_middle }
+}
+
+pub fn Camera.left(self) -> F64 { @middle - @width / @scale / 2.0 }
+pub fn Camera.right(self) -> F64 { @middle + @width / @scale / 2.0 }
+pub fn Camera.top(self) -> F64 { bottom_edge + @height / @scale }
+
+pub fn Camera.point_at(self, pixel_x: F64, pixel_y: F64) -> Point {
+  Point { x: @left() + pixel_x / @scale, y: @top() - pixel_y / @scale }
+}
