@@ -3,6 +3,7 @@ import browser
 import ../rules/course { Course }
 import ./brush { Pen }
 import ./camera { Camera }
+import ./dragon { Pose, draw_dragon }
 import ./landscape
 import ./stonework
 
@@ -14,5 +15,6 @@ pub fn draw_scene(pen: Pen, camera: Camera, course: Course, seconds: F64) {
     stonework.draw_tower(pen, tower, false)
   }
 
+  draw_dragon(pen, Pose { angle: 0.0 }, seconds)
   landscape.draw_meadow(pen, camera)
 }

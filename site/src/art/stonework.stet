@@ -26,7 +26,7 @@ fn draw_stone(pen: Pen, stone: Stone, lit: Str, shaded: Str, details: fn()) {
 // A tower lights its windows once it has a ring.
 pub fn draw_tower(pen: Pen, tower: Tower, is_ringed: Bool) {
   draw_stone(pen, tower.shaft(), "#f3d3b5", "#7c648d", () => draw_joints(pen, tower.shaft()))
-  draw_stone(pen, tower.spire(), "#ff8d6b", "#7d2a55", () => draw_joints(pen, tower.spire()))
+  draw_stone(pen, tower.spire(), "#8fd0f5", "#28397e", () => draw_joints(pen, tower.spire()))
   pen.fill_style = "#4b3059"
   pen.fill_rect(tower.x - tower.radius, tower.height - 0.6, tower.radius * 2.0, 0.6)
 
