@@ -3,7 +3,7 @@
 @palette { color: #7a62d6 }
 
 :root {
-  --font-heading: "Iowan Old Style", "Palatino Linotype", Palatino, Georgia, serif;
+  --storybook: "Iowan Old Style", "Palatino Linotype", Palatino, Georgia, serif;
   --night: #17162f;
   --panel: #232145;
   --edge: #ffffff26;
@@ -24,7 +24,7 @@ body { background: var(--night); }
 /* The stage */
 
 .stage { grid-area: stage; position: relative; }
-.stage canvas { position: absolute; inset: 0; width: 100%; height: 100%; }
+.stage canvas { position: absolute; inset: 0; width: 100%; height: 100%; cursor: crosshair; touch-action: none; }
 
 /* The heading lies over the sky, and only its buttons take the pointer. */
 .top {
@@ -40,7 +40,7 @@ body { background: var(--night); }
 .top button { pointer-events: auto; }
 .top hgroup { flex: 1; display: grid; gap: 0.125rem; }
 .top h1 { font: 600 0.75rem var(--font-sans); letter-spacing: 0.14em; text-transform: uppercase; color: var(--gold); }
-.top h2 { font-size: 1.875rem; line-height: 1.2; }
+.top h2 { font: 600 2rem/1.15 var(--storybook); }
 .top p { font-size: 0.9375rem; color: var(--faint-ink); }
 
 .levels { display: flex; gap: 0.25rem; }
@@ -59,3 +59,55 @@ body { background: var(--night); }
 }
 .levels button:hover { background: #3d3672; }
 .levels button[aria-current="true"] { border-color: var(--gold); background: #3d3672; }
+
+/* The controls */
+
+.ring-1 { --smoke: rgb(255 214 128); }
+.ring-2 { --smoke: rgb(140 240 220); }
+.ring-3 { --smoke: rgb(255 178 226); }
+
+.swatch {
+  flex: none;
+  width: 0.7rem;
+  height: 1.1rem;
+  border: 3px solid var(--smoke);
+  border-radius: 50%;
+}
+
+.desk {
+  grid-area: desk;
+  display: grid;
+  grid-template-columns: repeat(5, minmax(0, 1fr));
+  gap: 0.625rem;
+  width: min(100%, 90rem);
+  margin-inline: auto;
+  padding: 0.25rem 1rem 1rem;
+}
+
+.panel {
+  display: grid;
+  align-content: start;
+  gap: 0.125rem;
+  padding: 0.5rem 0.75rem;
+  border-radius: 0.875rem;
+  background: var(--panel);
+}
+.panel header { display: flex; align-items: center; justify-content: space-between; height: 1.75rem; }
+.panel h3 { display: flex; align-items: center; gap: 0.5rem; font: 600 1.125rem var(--storybook); color: var(--smoke, var(--ink)); }
+.panel .icon { width: 1.75rem; min-width: 0; height: 1.75rem; min-height: 0; padding: 0; touch-action: manipulation; }
+
+.dial { display: grid; grid-template-columns: auto minmax(0, 1fr) auto; align-items: center; }
+.dial p { grid-column: 1 / -1; display: flex; justify-content: space-between; color: var(--faint-ink); }
+.dial b { color: var(--ink); font-variant-numeric: tabular-nums; }
+.dial input { width: 100%; margin: 0; accent-color: var(--smoke, #b9a8ff); }
+
+.desk .vacancy {
+  display: flex;
+  align-items: center;
+  justify-content: center;
+  gap: 0.375rem;
+  border: 1px dashed var(--edge);
+  border-radius: 0.875rem;
+}
+.desk button.vacancy { border-color: #ffffff66; font-weight: 600; }
+.desk button.vacancy:hover { background: var(--panel); }

@@ -1,4 +1,5 @@
 // The Dragon's Smoke Rings, a ring toss that's played with leapfrogging vortex rings.
+import ./desk { Desk }
 import ./game
 import ./rules/levels { Level, advice_for }
 import ./sky { Sky }
@@ -14,6 +15,7 @@ view Page() {
       <LevelPicker/>
     </header>
     <div class="stage"><Sky/></div>
+    <Desk/>
   </main>
 }
 

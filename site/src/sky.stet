@@ -4,16 +4,35 @@ import ./art/brush { Pen, look_through }
 import ./art/camera { Camera }
 import ./art/scene { draw_scene }
 import ./game
+import ./rules/ring { mouth }
+import ./rules/volley { direction_toward }
 
 // A denser canvas than this costs a phone its frame rate, and soft smoke gains nothing from it.
 const max_pixel_ratio = 2.0
 
+// This is the camera of the last frame that was painted.
+var camera = Camera(1.0, 1.0)
+
 pub view Sky() {
+  var is_aiming = false
+
   <canvas
     role="img"
     aria-label="A dragon faces distant towers"
+    on.pointerdown={
+      @is_aiming = event.button == 0
+      if @is_aiming { aim_at(event) }
+    }
+    on.pointermove={if @is_aiming { aim_at(event) }}
+    on.pointerup={@is_aiming = false}
+    on.pointercancel={@is_aiming = false}
     on.mount={await animate(element)}
   ></canvas>
+}
+
+fn aim_at(event: PointerEvent) {
+  target = @camera.point_at(event.x, event.y)
+  game.set_direction(direction_toward(target.x - mouth.x, target.y - mouth.y))
 }
 
 fn animate(canvas: HTMLCanvasElement) {
@@ -26,11 +45,11 @@ fn animate(canvas: HTMLCanvasElement) {
 
 fn paint(canvas: HTMLCanvasElement, pen: Pen, seconds: F64) {
   if canvas.client_width == 0 or canvas.client_height == 0 { return }
-  camera = Camera(F64(canvas.client_width), F64(canvas.client_height))
+  @camera = Camera(F64(canvas.client_width), F64(canvas.client_height))
   pixel_ratio = min(window.device_pixel_ratio, max_pixel_ratio)
-  resize(canvas, camera.width * pixel_ratio, camera.height * pixel_ratio)
-  look_through(pen, camera, pixel_ratio)
-  draw_scene(pen, camera, game.course, seconds)
+  resize(canvas, @camera.width * pixel_ratio, @camera.height * pixel_ratio)
+  look_through(pen, @camera, pixel_ratio)
+  draw_scene(pen, @camera, game.course, game.volley.angle(), seconds)
 }
 
 fn resize(canvas: HTMLCanvasElement, width: F64, height: F64) {

@@ -7,7 +7,7 @@ import ./dragon { Pose, draw_dragon }
 import ./landscape
 import ./stonework
 
-pub fn draw_scene(pen: Pen, camera: Camera, course: Course, seconds: F64) {
+pub fn draw_scene(pen: Pen, camera: Camera, course: Course, angle: F64, seconds: F64) {
   landscape.draw_backdrop(pen, camera, seconds)
   for rock in course.rocks { stonework.draw_rock(pen, rock) }
   for tower in course.towers {
@@ -15,6 +15,6 @@ pub fn draw_scene(pen: Pen, camera: Camera, course: Course, seconds: F64) {
     stonework.draw_tower(pen, tower, false)
   }
 
-  draw_dragon(pen, Pose { angle: 0.0 }, seconds)
+  draw_dragon(pen, Pose { angle }, seconds)
   landscape.draw_meadow(pen, camera)
 }

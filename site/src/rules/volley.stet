@@ -26,6 +26,11 @@ pub data Volley { direction: Direction, puffs: List<Puff> } where 1 <= puffs.siz
 // The direction in radians.
 pub fn Volley.angle(self) -> F64 { F64(@direction) * pi / 180.0 }
 
+// The direction that points most nearly at a place `run` ahead and `rise` above.
+pub fn direction_toward(run: F64, rise: F64) -> Direction {
+  (rise.atan2(run) * 180.0 / pi).round().to_int_clamped(lowest_direction, highest_direction)
+}
+
 // The new puff is a twin of the last, since twins are the likeliest to leapfrog.
 pub fn Volley.add_puff(edit self) {
   claim @puffs.size == min(old @puffs.size + 1, 3)

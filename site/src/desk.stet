@@ -1,0 +1,101 @@
+// The controls below the picture.
+import icons { Icon }
+import ./game
+import ./rules/volley { Puff }
+
+pub view Desk() {
+  <div class="desk">
+    <section class="panel aim" aria-label="Aim">
+      <header><h3>"Aim"</h3></header>
+      <Dial
+        name="Direction"
+        label="direction"
+        shown="{game.volley.direction}°"
+        setting={game.volley.direction}
+        low={volley.lowest_direction}
+        high={volley.highest_direction}
+        on.set={game.set_direction(value)}
+      />
+    </section>
+    for index in 0..volley.max_puffs {
+      if game.volley.puffs.get(index) is some(puff) {
+        <PuffPanel index={index} puff={puff}/>
+      } else if index == game.volley.puffs.size {
+        <button class="plain vacancy" on.click={game.add_puff()}>
+          <Icon name={icons.plus}/>"Add a puff"
+        </button>
+      } else {
+        <div class="vacancy"></div>
+      }
+    }
+  </div>
+}
+
+view PuffPanel(index: Int, puff: Puff) {
+  number = index + 1
+
+  <section class="panel ring-{number}" aria-label="Puff {number}">
+    <header>
+      <h3><span class="swatch"></span>"Puff {number}"</h3>
+      if game.volley.puffs.size > 1 {
+        <button
+          class="ghost icon"
+          aria-label="Remove puff {number}"
+          on.click={game.remove_puff(index)}
+        >
+          <Icon name={icons.x}/>
+        </button>
+      }
+    </header>
+    <Dial
+      name="Size"
+      label="puff {number} size"
+      shown="{(puff.radius() * 2.0).to_fixed(1)} m"
+      setting={puff.size}
+      low={volley.smallest_size}
+      high={volley.largest_size}
+      on.set={game.set_size(index, value)}
+    />
+    <Dial
+      name="Strength"
+      label="puff {number} strength"
+      shown="{puff.strength}"
+      setting={puff.strength}
+      low={volley.weakest}
+      high={volley.strongest}
+      on.set={game.set_strength(index, value)}
+    />
+  </section>
+}
+
+// A slider, with a button at each end for the single steps that are hard to drag.
+view Dial(name: Str, label: Str, shown: Str, setting: Int, low: Int, high: Int, on.set: Int) {
+  <div class="dial">
+    <p>{name}" "<b>{shown}</b></p>
+    <button
+      class="ghost icon"
+      tabindex="-1"
+      aria-label="Lower {label}"
+      on.click={on.set(max(setting - 1, low))}
+    >
+      <Icon name={icons.minus}/>
+    </button>
+    <input
+      type="range"
+      aria-label={label}
+      aria-valuetext={shown}
+      min={low}
+      max={high}
+      value={setting}
+      on.input={on.set(value)}
+    />
+    <button
+      class="ghost icon"
+      tabindex="-1"
+      aria-label="Raise {label}"
+      on.click={on.set(min(setting + 1, high))}
+    >
+      <Icon name={icons.plus}/>
+    </button>
+  </div>
+}

@@ -1,0 +1,36 @@
+import test_tabs { css, open_tab }
+
+with test_tabs
+
+test "each dial sets its own puff, and shows its setting" {
+  tab = open_tab("/")
+  tab.click("Add a puff")
+  tab.type("direction", "-3")
+  tab.type("puff 2 size", "115")
+  tab.click("Raise puff 1 strength")
+  tab.click("Lower puff 2 strength")
+  expect tab.texts(css(".dial b")) == ["-3°", "8.4 m", "61", "11.5 m", "59"]
+}
+
+test "a dial stops at its ends" {
+  tab = open_tab("/")
+  tab.type("puff 1 size", "60")
+  tab.click("Lower puff 1 size")
+  tab.type("puff 1 strength", "100")
+  tab.click("Raise puff 1 strength")
+  expect tab.texts(css(".dial b")) == ["5°", "6.0 m", "100"]
+}
+
+test "there are from one to three puffs, and the chosen one is removed" {
+  tab = open_tab("/")
+  expect not tab.is_visible("Remove puff 1")
+  tab.click("Add a puff")
+  tab.click("Add a puff")
+  expect not tab.is_visible("Add a puff")
+  tab.type("puff 2 strength", "20")
+  tab.type("puff 3 strength", "30")
+  tab.click("Remove puff 2")
+  expect tab.texts(css(".dial b")) == ["5°", "8.4 m", "60", "8.4 m", "30"]
+  tab.click("Remove puff 1")
+  expect tab.value("puff 1 strength") == "30"
+}
