@@ -18,8 +18,11 @@ body { background: var(--night); }
   display: grid;
   grid-template: "stage" minmax(20rem, 1fr) "desk" auto / minmax(0, 1fr);
   min-height: 100dvh;
+  background: var(--night);
   color: var(--ink);
 }
+.game button:not(.plain, .ghost, .primary) { background: #322e60; }
+.game button:not(.plain, .ghost, .primary):enabled:hover { background: #453f80; }
 
 /* The stage */
 
@@ -92,14 +95,14 @@ body { background: var(--night); }
   border-radius: 0.875rem;
   background: var(--panel);
 }
-.panel header { display: flex; align-items: center; justify-content: space-between; height: 1.75rem; }
+.panel header { display: flex; flex-wrap: nowrap; align-items: center; justify-content: space-between; height: 1.75rem; }
 .panel h3 { display: flex; align-items: center; gap: 0.5rem; font: 600 1.125rem var(--storybook); color: var(--smoke, var(--ink)); }
-.panel .icon { width: 1.75rem; min-width: 0; height: 1.75rem; min-height: 0; padding: 0; touch-action: manipulation; }
+.panel .icon { width: 1.75rem; min-width: 0; height: 1.75rem; min-height: 0; margin: 0; padding: 0; touch-action: manipulation; }
 
 .dial { display: grid; grid-template-columns: auto minmax(0, 1fr) auto; align-items: center; }
 .dial p { grid-column: 1 / -1; display: flex; justify-content: space-between; color: var(--faint-ink); }
 .dial b { color: var(--ink); font-variant-numeric: tabular-nums; }
-.dial input { width: 100%; margin: 0; accent-color: var(--smoke, #b9a8ff); }
+.dial input { width: 100%; height: 1.75rem; min-height: 0; margin: 0; --primary: var(--smoke, #b9a8ff); }
 
 .desk .vacancy {
   display: flex;
@@ -111,3 +114,20 @@ body { background: var(--night); }
 }
 .desk button.vacancy { border-color: #ffffff66; font-weight: 600; }
 .desk button.vacancy:hover { background: var(--panel); }
+
+.trigger { display: grid; grid-template: 1fr auto / 1fr 1fr; gap: 0.5rem; }
+.trigger button { padding-inline: 0.5rem; }
+.trigger [aria-pressed="true"] { border-color: var(--gold); color: var(--gold); }
+.trigger .hiccup {
+  grid-column: 1 / -1;
+  display: grid;
+  place-content: center;
+  border-radius: 0.875rem;
+  background: linear-gradient(#ffe2a0, #f7a85f);
+  box-shadow: inset 0 -4px #0000002e;
+  color: #3a1d33;
+  font: 700 1.875rem var(--storybook);
+  transition: filter 0.15s;
+}
+.trigger .hiccup:hover { filter: brightness(1.08); }
+.trigger .hiccup[aria-disabled="true"] { background: var(--panel); color: var(--faint-ink); }

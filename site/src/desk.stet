@@ -28,6 +28,22 @@ pub view Desk() {
         <div class="vacancy"></div>
       }
     }
+    <Trigger/>
+  </div>
+}
+
+view Trigger() {
+  <div class="trigger">
+    // A button that was really disabled would lose the keyboard's focus at every volley.
+    <button class="plain hiccup" aria-disabled={game.is_flying} on.click={game.launch()}>
+      "Hiccup!"
+    </button>
+    <button aria-pressed={game.is_slow} on.click={game.toggle_slow_motion()}>
+      <Icon name={icons.snail}/>"Slow"
+    </button>
+    <button disabled={not game.is_flying} on.click={game.skip_to_end()}>
+      <Icon name={icons.skip_forward}/>"Skip"
+    </button>
   </div>
 }
 

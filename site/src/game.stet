@@ -1,6 +1,10 @@
 // The state of play, and everything that changes it.
 import ./rules/levels { Level, course_of, opening_for }
+import ./rules/replay { Replay }
 import ./rules/volley { Direction, PuffSize, Strength }
+import ./rules/vortex { tick_seconds }
+
+const slow_motion_rate = 0.3
 
 pub var level = Level.first_hiccup
 pub live course = course_of(@level)
@@ -8,10 +12,21 @@ pub live course = course_of(@level)
 // What the controls are set to.
 pub var volley = opening_for(:first_hiccup)
 
+// The latest volley to be let go. It has its own copy of the settings, so the controls can be moved
+// while it flies.
+pub var shot: Replay? = none
+
+// This counts the shot's ticks, and runs on after it ends so that the smoke can clear.
+var playhead = 0.0
+pub live tick = @playhead.to_int_clamped(0, 1_000_000_000)
+pub live is_flying = @shot is some(shot) and @tick < shot.last_tick()
+pub var is_slow = false
+
 pub fn open_level(chosen: Level) {
   if chosen == @level { return }
   @level = chosen
   @volley = opening_for(chosen)
+  @shot = none
 }
 
 pub fn set_direction(direction: Direction) { @volley.direction = direction }
@@ -19,3 +34,20 @@ pub fn set_size(puff: Int, size: PuffSize) { @volley.puffs[puff].size = size }
 pub fn set_strength(puff: Int, strength: Strength) { @volley.puffs[puff].strength = strength }
 pub fn add_puff() { @volley.add_puff() }
 pub fn remove_puff(puff: Int) { @volley.remove_puff(puff) }
+pub fn toggle_slow_motion() { @is_slow = not @is_slow }
+
+pub fn launch() {
+  if @is_flying { return }
+  @shot = Replay(@course, @volley)
+  @playhead = 0.0
+}
+
+pub fn advance(seconds: F64) {
+  if @shot is none { return }
+  rate = if @is_slow and @is_flying { slow_motion_rate } else { 1.0 }
+  @playhead += seconds * rate / tick_seconds
+}
+
+pub fn skip_to_end() {
+  if @is_flying and @shot is some(shot) { @playhead = F64(shot.last_tick()) }
+}

@@ -1,9 +1,37 @@
-import test_tabs { BrowserTab, css }
+import test_tabs { BrowserTab, TestColor, css, open_tab, wait }
 
-// The canvas's pixel for a place in the world. The picture is at least 134 m by 70 m, with x = 41
+// The canvas's pixel for a place in the world. The picture is at least 134 m by 70 m, with x = 39
 // in its middle, and the ground 5 m above its bottom.
 pub fn pixel_of(tab: BrowserTab, x: F64, y: F64) -> (F64, F64) {
   box = tab.bounding_box(css("canvas"))
   scale = min(box.width / 134.0, box.height / 70.0)
-  (box.width / 2.0 + (x - 41.0) * scale, box.height - (y + 5.0) * scale)
+  (box.width / 2.0 + (x - 39.0) * scale, box.height - (y + 5.0) * scale)
+}
+
+pub fn color_of(tab: BrowserTab, x: F64, y: F64) -> TestColor {
+  (column, row) = pixel_of(tab, x, y)
+  tab.color_at(css("canvas"), column, row)
+}
+
+// Opens the page with few frames a second, so that a whole flight is quick to wait for.
+pub fn open_game() -> BrowserTab {
+  tab = open_tab("/")
+  tab.set_frame_rate(4)
+  wait(500ms)
+  tab
+}
+
+// Each puff is written as its size and its strength.
+pub fn set_volley(tab: BrowserTab, direction: Int, puffs: [(Int, Int)]) {
+  tab.type("direction", "{direction}")
+  for index, (size, strength) in puffs {
+    if not tab.is_visible("puff {index + 1} size") { tab.click("Add a puff") }
+    tab.type("puff {index + 1} size", "{size}")
+    tab.type("puff {index + 1} strength", "{strength}")
+  }
+}
+
+pub fn puff_and_skip(tab: BrowserTab) {
+  tab.click("Hiccup!")
+  tab.click("Skip")
 }

@@ -2,7 +2,7 @@
 import browser
 import ./art/brush { Pen, look_through }
 import ./art/camera { Camera }
-import ./art/scene { draw_scene }
+import ./art/scene { Scene, draw_scene }
 import ./game
 import ./rules/ring { mouth }
 import ./rules/volley { direction_toward }
@@ -37,8 +37,13 @@ fn aim_at(event: PointerEvent) {
 
 fn animate(canvas: HTMLCanvasElement) {
   pen = canvas.get_context("2d") else return
+  var last_frame = await Window.next_frame()
   loop {
     now = await Window.next_frame()
+
+    // A hidden tab gets no frames, so a long gap counts as a short one.
+    game.advance(min(now - last_frame, 250.0) / 1000.0)
+    last_frame = now
     paint(canvas, pen, now / 1000.0)
   }
 }
@@ -49,7 +54,15 @@ fn paint(canvas: HTMLCanvasElement, pen: Pen, seconds: F64) {
   pixel_ratio = min(window.device_pixel_ratio, max_pixel_ratio)
   resize(canvas, @camera.width * pixel_ratio, @camera.height * pixel_ratio)
   look_through(pen, @camera, pixel_ratio)
-  draw_scene(pen, @camera, game.course, game.volley.angle(), seconds)
+  scene = Scene {
+    course: game.course,
+    angle: game.volley.angle(),
+    shot: game.shot,
+    tick: game.tick,
+    seconds,
+  }
+
+  draw_scene(pen, @camera, scene)
 }
 
 fn resize(canvas: HTMLCanvasElement, width: F64, height: F64) {

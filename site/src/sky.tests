@@ -1,5 +1,5 @@
-import test_tabs { BrowserTab, css, open_tab, wait }
-import ./helpers { pixel_of }
+import test_tabs { BrowserTab, TestColor, css, open_tab, wait }
+import ./helpers { color_of, open_game, pixel_of, puff_and_skip, set_volley }
 
 with test_tabs
 
@@ -31,4 +31,37 @@ test "a touch that is interrupted stops aiming" {
   tab.cancel_touch()
   point_at(tab, 50.0, 45.0)
   expect tab.value("direction") == "0"
+}
+
+fn is_golden(color: TestColor) -> Bool {
+  color.r > 170 and color.g > 140 and color.r > color.b + 30
+}
+
+fn is_minty(color: TestColor) -> Bool { color.g > 170 and color.g > color.r + 30 }
+
+test "a ring is drawn where it has flown to, at full speed or in slow motion" {
+  tab = open_game()
+  set_volley(tab, 0, [(80, 75)])
+  is_slow = each(false, true)
+  if is_slow { tab.click("Slow") }
+  tab.click("Hiccup!")
+  wait(if is_slow { 5s } else { 1.5s })
+
+  // The spins from 500 down to 351 add up to 63,825, which carries a ring of radius 4 by 23.1 m.
+  expect is_golden(color_of(tab, 23.1, 36.0)) and is_golden(color_of(tab, 23.1, 28.0))
+  expect not is_golden(color_of(tab, 23.1, 38.0)) and not is_golden(color_of(tab, 27.0, 36.0))
+}
+
+test "each ring rests on its own spire, and lights its windows" {
+  tab = open_game()
+  tab.click("Level 5")
+  set_volley(tab, 3, [(67, 65), (100, 99)])
+  wait(250ms)
+  expect not is_golden(color_of(tab, 45.0, 9.0)) and not is_golden(color_of(tab, 64.0, 14.0))
+  puff_and_skip(tab)
+  wait(3s)
+  expect is_golden(color_of(tab, 45.0, 9.0)) and is_golden(color_of(tab, 64.0, 14.0))
+
+  // The near side of each ring passes just in front of its tower's eaves.
+  expect is_golden(color_of(tab, 45.0, 11.7)) and is_minty(color_of(tab, 64.0, 16.7))
 }

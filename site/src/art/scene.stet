@@ -1,20 +1,60 @@
 // Puts the whole picture together, from back to front.
 import browser
 import ../rules/course { Course }
+import ../rules/replay { Replay }
+import ../rules/verdict { ringed_towers }
 import ./brush { Pen }
 import ./camera { Camera }
 import ./dragon { Pose, draw_dragon }
 import ./landscape
+import ./smoke
 import ./stonework
 
-pub fn draw_scene(pen: Pen, camera: Camera, course: Course, angle: F64, seconds: F64) {
-  landscape.draw_backdrop(pen, camera, seconds)
-  for rock in course.rocks { stonework.draw_rock(pen, rock) }
-  for tower in course.towers {
-    stonework.draw_pennant(pen, tower, course.wind, seconds)
-    stonework.draw_tower(pen, tower, false)
+pub data Scene {
+  course: read Course,
+  // This is where the dragon is aiming, in radians.
+  angle: F64,
+  // The latest volley, and how far it has been played.
+  shot: read Replay?,
+  tick: Int,
+  // This drives whatever moves by itself, such as the clouds.
+  seconds: F64,
+}
+
+pub fn draw_scene(pen: Pen, camera: Camera, scene: Scene) {
+  landscape.draw_backdrop(pen, camera, scene.seconds)
+  if scene.shot is some(shot) {
+    smoke.draw_wisps(pen, shot, scene.tick)
+    smoke.draw_sparks(pen, shot, scene.tick)
+    smoke.draw_rings(pen, shot, scene.tick, :far)
   }
 
-  draw_dragon(pen, Pose { angle }, seconds)
+  draw_course(pen, scene)
+  draw_dragon(pen, dragon_pose(scene), scene.seconds)
   landscape.draw_meadow(pen, camera)
+  if scene.shot is some(shot) { smoke.draw_rings(pen, shot, scene.tick, :near) }
+}
+
+fn draw_course(pen: Pen, scene: Scene) {
+  for rock in scene.course.rocks { stonework.draw_rock(pen, rock) }
+  for index, tower in scene.course.towers {
+    is_ringed = scene.shot is some(shot) and ringed_towers(shot.rings_at(scene.tick)).has(index)
+    stonework.draw_pennant(pen, tower, scene.course.wind, scene.seconds)
+    stonework.draw_tower(pen, tower, is_ringed)
+  }
+}
+
+fn dragon_pose(scene: Scene) -> Pose {
+  shot = scene.shot else return Pose { angle: scene.angle }
+  if scene.tick >= shot.last_tick() {
+    return Pose {
+      angle: scene.angle,
+      is_delighted: shot.stars() >= 2 and scene.tick < shot.last_tick() + 400,
+    }
+  }
+
+  // A hiccup peaks after a twentieth of a second, and then dies away.
+  newest = shot.rings_at(scene.tick).size - 1
+  beat = 20.0 * (shot.seconds_since(:hiccup, newest, scene.tick) else 0.0)
+  Pose { angle: shot.volley.angle(), jolt: beat * (1.0 - beat).exp() }
 }

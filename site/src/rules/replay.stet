@@ -5,6 +5,7 @@ import ./flight { Flight }
 import ./ring { Ring }
 import ./verdict { Stars, stars_for }
 import ./volley { Puff, Volley, smallest_size, strongest }
+import ./vortex { tick_seconds }
 
 // `pass` is a ring going through the one ahead of it.
 pub type EventKind = hiccup | pass | ending
@@ -60,6 +61,12 @@ pub fn Replay.last_tick(self) -> Int { @frames.size - 1 }
 pub fn Replay.rings_at(self, tick: Int) -> [Ring] { @frames[min(tick, @last_tick())] }
 
 pub fn Replay.final_rings(self) -> [Ring] { @rings_at(@last_tick()) }
+
+// This is none until the ring's first event of that kind.
+pub fn Replay.seconds_since(self, kind: EventKind, ring: Int, tick: Int) -> F64? {
+  found = try @events.first_where(event => event.kind == kind and event.ring == ring)
+  if found.tick <= tick { F64(tick - found.tick) * tick_seconds } else { none }
+}
 
 pub fn Replay.stars(self) -> Stars { stars_for(@course, @final_rings()) }
 
