@@ -16,7 +16,7 @@ body { background: var(--night); }
 
 .game {
   display: grid;
-  grid-template: "stage" minmax(20rem, 1fr) "desk" auto / minmax(0, 1fr);
+  grid-template: "stage" minmax(20rem, 1fr) "report" auto "desk" auto / minmax(0, 1fr);
   min-height: 100dvh;
   background: var(--night);
   color: var(--ink);
@@ -77,15 +77,15 @@ body { background: var(--night); }
   border-radius: 50%;
 }
 
-.desk {
-  grid-area: desk;
+.desk, .report {
   display: grid;
   grid-template-columns: repeat(5, minmax(0, 1fr));
   gap: 0.625rem;
   width: min(100%, 90rem);
   margin-inline: auto;
-  padding: 0.25rem 1rem 1rem;
+  padding-inline: 1rem;
 }
+.desk { grid-area: desk; padding-bottom: 0.875rem; }
 
 .panel {
   display: grid;
@@ -131,3 +131,38 @@ body { background: var(--night); }
 }
 .trigger .hiccup:hover { filter: brightness(1.08); }
 .trigger .hiccup[aria-disabled="true"] { background: var(--panel); color: var(--faint-ink); }
+
+/* The results. The report keeps its height, so that the picture doesn't jump as it fills in. */
+
+.report { grid-area: report; align-items: center; min-height: 3rem; line-height: 1.25; }
+.report p { padding-inline: 0.75rem; }
+.report small { display: block; color: var(--faint-ink); font-size: 0.8125rem; }
+.report .goal { grid-column: 1 / -1; color: var(--faint-ink); font-size: 0.9375rem; text-align: center; }
+.outcome { color: var(--smoke); }
+.outcome.ring-2 { grid-column: 3; }
+.outcome.ring-3 { grid-column: 4; }
+
+.stars { color: #ffffff38; white-space: nowrap; }
+.stars .earned { color: var(--gold); }
+
+.victory {
+  position: absolute;
+  inset: 7rem auto auto 1.25rem;
+  z-index: 2;
+  display: flex;
+  align-items: center;
+  gap: 1rem;
+  padding: 0.75rem 1.125rem;
+  border: 1px solid #ffd27a88;
+  border-radius: 1rem;
+  background: #1d1b3df0;
+  box-shadow: 0 0 2.5rem #ffd27a33;
+}
+.victory .stars { font-size: 2rem; line-height: 1; }
+.victory h3 { font: 600 1.375rem var(--storybook); }
+.victory p { color: var(--faint-ink); }
+
+@media (prefers-reduced-motion: no-preference) {
+  .victory { animation: arrive 0.45s cubic-bezier(0.2, 1.4, 0.5, 1); }
+}
+@keyframes arrive { from { opacity: 0; scale: 0.8; } }

@@ -1,6 +1,7 @@
 // The Dragon's Smoke Rings, a ring toss that's played with leapfrogging vortex rings.
 import ./desk { Desk }
 import ./game
+import ./report { Report, Victory }
 import ./rules/levels { Level, advice_for }
 import ./sky { Sky }
 
@@ -14,7 +15,11 @@ view Page() {
       </hgroup>
       <LevelPicker/>
     </header>
-    <div class="stage"><Sky/></div>
+    <div class="stage">
+      <Sky/>
+      if game.victory is some(stars) { <Victory stars={stars}/> }
+    </div>
+    <Report/>
     <Desk/>
   </main>
 }

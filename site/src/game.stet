@@ -1,6 +1,7 @@
 // The state of play, and everything that changes it.
 import ./rules/levels { Level, course_of, opening_for }
 import ./rules/replay { Replay }
+import ./rules/verdict { Stars, winning_stars }
 import ./rules/volley { Direction, PuffSize, Strength }
 import ./rules/vortex { tick_seconds }
 
@@ -21,6 +22,13 @@ var playhead = 0.0
 pub live tick = @playhead.to_int_clamped(0, 1_000_000_000)
 pub live is_flying = @shot is some(shot) and @tick < shot.last_tick()
 pub var is_slow = false
+
+// The stars of a volley that has just won the level, until the player changes it.
+pub live victory: Stars? = match @shot {
+  some(shot) if not @is_flying and shot.stars() >= winning_stars and shot.volley == @volley =>
+    shot.stars()
+  else => none
+}
 
 pub fn open_level(chosen: Level) {
   if chosen == @level { return }

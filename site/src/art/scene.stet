@@ -2,7 +2,7 @@
 import browser
 import ../rules/course { Course }
 import ../rules/replay { Replay }
-import ../rules/verdict { ringed_towers }
+import ../rules/verdict { ringed_towers, winning_stars }
 import ./brush { Pen }
 import ./camera { Camera }
 import ./dragon { Pose, draw_dragon }
@@ -49,7 +49,7 @@ fn dragon_pose(scene: Scene) -> Pose {
   if scene.tick >= shot.last_tick() {
     return Pose {
       angle: scene.angle,
-      is_delighted: shot.stars() >= 2 and scene.tick < shot.last_tick() + 400,
+      is_delighted: shot.stars() >= winning_stars and scene.tick < shot.last_tick() + 400,
     }
   }
 

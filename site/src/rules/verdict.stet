@@ -3,6 +3,7 @@ import ./course { Course, Tower }
 import ./ring { Ring }
 import ./shapes { Hoop, smoke_radius }
 
+pub const winning_stars = 2
 pub const max_stars = 3
 pub type Stars = Int where 0 <= it <= max_stars
 

@@ -1,0 +1,84 @@
+// Tells the player how the latest volley went.
+import ./game
+import ./rules/course { Course }
+import ./rules/replay { Replay }
+import ./rules/ring { Ring }
+import ./rules/verdict { Outcome, Stars, max_stars, outcome_of, ringed_towers, width_of }
+
+pub view Report() {
+  <div class="report" role="status">
+    if game.shot is some(shot) {
+      if not game.is_flying { <Summary shot={shot}/> } else { <p class="summary">"In the air…"</p> }
+      for index, ring in shot.rings_at(game.tick) key index {
+        if ring.has_ended() {
+          <RingReport number={index + 1} ring={ring} course={shot.course}/>
+        }
+      }
+    } else {
+      <p class="goal">
+        "Settle a smoke ring over every spire in one volley, without touching the stone."
+      </p>
+    }
+  </div>
+}
+
+view Summary(shot: Replay) {
+  spires = shot.course.towers.size.with_noun("spire", "spires")
+
+  <p class="summary">
+    <b>"{ringed_towers(shot.final_rings()).size} of {spires} ringed"</b>
+    " "
+    <small>{shot.leapfrogs().with_noun("leapfrog", "leapfrogs")}</small>
+  </p>
+}
+
+view RingReport(number: Int, ring: Ring, course: Course) {
+  <p class="outcome ring-{number}">
+    <b>{describe(outcome_of(ring, course))}</b>
+    " "
+    <small>"Ring {number}: {meters(width_of(ring.hoop))} wide, at {meters(ring.hoop.x)}"</small>
+  </p>
+}
+
+fn meters(distance: F64) -> Text { "{distance.to_fixed(1)} m" }
+
+fn short_or_long(offset: F64) -> Text {
+  if offset < 0.0 { "{meters(-offset)} short" } else { "{meters(offset)} long" }
+}
+
+fn describe(outcome: Outcome) -> Text {
+  match outcome {
+    :snug => "On the spire, and snug!"
+    :loose(excess) => "On the spire, but {meters(excess)} loose"
+    :too_narrow => "Too narrow for the spire"
+    :clipped(offset) => "Clipped the spire, {short_or_long(offset)}"
+    :hit_tower => "Hit the side of a tower"
+    :hit_rock => "Broke on a rock"
+    :missed(offset) => "Came down {short_or_long(offset)}"
+  }
+}
+
+pub view StarRow(stars: Stars) {
+  <span class="stars" role="img" aria-label="{stars} of {max_stars} stars">
+    for star in 1..=max_stars { <span class.earned={star <= stars}>"★"</span> }
+  </span>
+}
+
+// This isn't a dialog, so that the player can go straight back to the dials for the third star.
+pub view Victory(stars: Stars) {
+  <section class="victory" aria-label="Level won">
+    <StarRow stars={stars}/>
+    <div>
+      if stars == max_stars {
+        <h3>"A perfect fit!"</h3>
+      } else {
+        <h3>"Ringed!"</h3>
+        <p>"A snugger fit earns the third star."</p>
+      }
+      if game.level.next() is none { <p>"That was the last level. The hiccups are cured!"</p> }
+    </div>
+    if game.level.next() is some(next) {
+      <button class="primary" on.click={game.open_level(next)}>"Next level"</button>
+    }
+  </section>
+}

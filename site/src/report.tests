@@ -1,0 +1,74 @@
+import test_tabs { css, wait }
+import ./helpers { open_game, puff_and_skip, set_volley }
+
+with test_tabs
+
+// A lone ring with spin s and radius r flies s × (s + 1) / 2 × 0.00145 / r meters, and its spin is
+// 350 and twice its strength. The first level's tower is at 48 m, and is snug up to 9 m.
+test "a lone ring's report gives its fate, its width and its distance" {
+  (size, strength, expected) = each(
+    (80, 25, "Came down 18.9 m short Ring 1: 8.0 m wide, at 29.1 m"),
+    (80, 75, "Clipped the spire, 2.6 m short Ring 1: 8.0 m wide, at 45.4 m"),
+    (80, 82, "On the spire, and snug! Ring 1: 8.0 m wide, at 48.0 m"),
+    (93, 100, "On the spire, but 0.3 m loose Ring 1: 9.3 m wide, at 47.2 m"),
+    (60, 100, "Came down 25.2 m long Ring 1: 6.0 m wide, at 73.2 m"),
+  )
+  tab = open_game()
+  set_volley(tab, 0, [(size, strength)])
+  puff_and_skip(tab)
+  expect tab.texts(css(".outcome")) == [expected]
+}
+
+test "a win is announced only once the ring has landed, and leads to the next level" {
+  tab = open_game()
+  set_volley(tab, 0, [(80, 82)])
+  tab.click("Hiccup!")
+  wait(6s)
+  expect tab.texts(css(".report")) == ["In the air…"] and not tab.is_visible("Next level")
+  wait(1s)
+  expect tab.texts(css(".summary")) == ["1 of 1 spire ringed 0 leapfrogs"]
+  expect tab.name_of(css(".victory .stars")) == "3 of 3 stars"
+  tab.click("Next level")
+  expect tab.texts(css("h2")) == ["2. Over the Crag"] and tab.count(css(".outcome")) == 0
+}
+
+test "a loose ring wins two stars, and the banner goes when a dial is moved" {
+  tab = open_game()
+  set_volley(tab, 0, [(93, 100)])
+  puff_and_skip(tab)
+  expect tab.count(css(".victory .earned")) == 2
+  tab.click("Lower puff 1 size")
+  expect not tab.is_visible(css(".victory"))
+}
+
+test "one spire of two isn't a win" {
+  tab = open_game()
+  tab.click("Level 5")
+  tab.click("Remove puff 2")
+  set_volley(tab, 0, [(80, 75)])
+  puff_and_skip(tab)
+  expect tab.texts(css(".summary b")) == ["1 of 2 spires ringed"]
+  expect not tab.is_visible(css(".victory"))
+}
+
+test "a second press, or a change to the puffs, doesn't disturb a volley in the air" {
+  tab = open_game()
+  set_volley(tab, 0, [(80, 82)])
+  tab.click("Hiccup!")
+  tab.click("Add a puff")
+  tab.type("puff 1 strength", "1")
+  wait(4s)
+  tab.press_in("Hiccup!", "enter")
+  wait(3s)
+  expect tab.texts(css(".outcome b")) == ["On the spire, and snug!"]
+}
+
+test "the last level ends the game" {
+  tab = open_game()
+  tab.click("Level 10")
+  set_volley(tab, 11, [(84, 51), (66, 91), (88, 99)])
+  puff_and_skip(tab)
+  expect tab.texts(css(".summary b")) == ["3 of 3 spires ringed"]
+  expect tab.is_visible("That was the last level. The hiccups are cured!")
+  expect not tab.is_visible("Next level")
+}
