@@ -60,6 +60,7 @@ body { background: var(--night); }
   line-height: 1.15;
   text-align: center;
 }
+.levels .stars { display: block; font-size: 0.625rem; }
 .levels button:hover { background: #3d3672; }
 .levels button[aria-current="true"] { border-color: var(--gold); background: #3d3672; }
 

@@ -1,7 +1,7 @@
 // The Dragon's Smoke Rings, a ring toss that's played with leapfrogging vortex rings.
 import ./desk { Desk }
 import ./game
-import ./report { Report, Victory }
+import ./report { Report, StarRow, Victory }
 import ./rules/levels { Level, advice_for }
 import ./sky { Sky }
 
@@ -31,10 +31,14 @@ view LevelPicker() {
         class="plain"
         aria-label="Level {level.number()}"
         aria-current={level == game.level}
+        aria-describedby="stars-{level.number()}"
         title={level.title}
         on.click={game.open_level(level)}
       >
         "{level.number()}"
+        <span id="stars-{level.number()}">
+          <StarRow stars={game.progress.record_of(level).stars}/>
+        </span>
       </button>
     }
   </nav>

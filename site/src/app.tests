@@ -1,4 +1,5 @@
-import test_tabs { css, open_tab }
+import test_tabs { css, open_tab, wait }
+import ./helpers { open_game, puff_and_skip, set_volley }
 
 with test_tabs
 
@@ -7,4 +8,48 @@ test "any level can be opened" {
   expect tab.texts(css("h2")) == ["1. First Hiccup"]
   tab.click("Level 10")
   expect tab.texts(css("h2")) == ["10. Three Crowns"]
+}
+
+test "the best stars, the level and the last volley outlast a reload" {
+  tab = open_game()
+  tab.click("Level 2")
+  set_volley(tab, 12, [(75, 97)])
+  puff_and_skip(tab)
+  set_volley(tab, 3, [(70, 10)])
+  puff_and_skip(tab)
+  tab.reload()
+  expect tab.texts(css("h2")) == ["2. Over the Crag"]
+  expect tab.count(css("#stars-2 .earned")) == 3 and tab.count(css(".earned")) == 3
+  expect tab.texts(css(".dial b")) == ["3°", "7.0 m", "10"]
+}
+
+test "a volley that is left in the air earns nothing on either level" {
+  tab = open_game()
+  set_volley(tab, 0, [(80, 82)])
+  tab.click("Hiccup!")
+  wait(1s)
+  tab.click("Level 2")
+  wait(7s)
+  expect tab.count(css(".earned")) == 0 and tab.is_disabled("Skip")
+}
+
+test "two tabs that play at once keep each other's stars" {
+  (first, second) = (open_game(), open_game())
+  second.click("Level 2")
+  set_volley(first, 0, [(93, 100)])
+  set_volley(second, 12, [(75, 97)])
+  first.click("Hiccup!")
+  second.click("Hiccup!")
+  wait(9s)
+  for tab in [first, second] {
+    expect tab.count(css("#stars-1 .earned")) == 2 and tab.count(css("#stars-2 .earned")) == 3
+  }
+}
+
+test "a saved volley that has no puffs is set aside" {
+  tab = open_game()
+  record = `{"stars":3,"tries":1,"volley":{"direction":0,"puffs":[]}}`
+  tab.store(:local, "smoke-rings.progress", `{"records":{"first_hiccup":` + record + "}}")
+  tab.reload()
+  expect tab.texts(css(".dial b")) == ["5°", "8.4 m", "60"]
 }

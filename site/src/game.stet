@@ -1,5 +1,7 @@
 // The state of play, and everything that changes it.
-import ./rules/levels { Level, course_of, opening_for }
+import storage
+import ./rules/levels { Level, course_of }
+import ./rules/progress { Progress }
 import ./rules/replay { Replay }
 import ./rules/verdict { Stars, winning_stars }
 import ./rules/volley { Direction, PuffSize, Strength }
@@ -7,11 +9,17 @@ import ./rules/vortex { tick_seconds }
 
 const slow_motion_rate = 0.3
 
-pub var level = Level.first_hiccup
+live saved_progress = storage.slot("smoke-rings.progress", Progress())
+pub live progress = @saved_progress.value
+
+// This is read only as the page opens, so that two tabs can be on different levels.
+live last_level = storage.slot("smoke-rings.level", "")
+
+pub var level = Level.from_name(@last_level.value) else Level.first_hiccup
 pub live course = course_of(@level)
 
 // What the controls are set to.
-pub var volley = opening_for(:first_hiccup)
+pub var volley = @progress.record_of(@level).volley
 
 // The latest volley to be let go. It has its own copy of the settings, so the controls can be moved
 // while it flies.
@@ -33,8 +41,9 @@ pub live victory: Stars? = match @shot {
 pub fn open_level(chosen: Level) {
   if chosen == @level { return }
   @level = chosen
-  @volley = opening_for(chosen)
+  @volley = @progress.record_of(chosen).volley
   @shot = none
+  @last_level.set(chosen.name)
 }
 
 pub fn set_direction(direction: Direction) { @volley.direction = direction }
@@ -53,9 +62,19 @@ pub fn launch() {
 pub fn advance(seconds: F64) {
   if @shot is none { return }
   rate = if @is_slow and @is_flying { slow_motion_rate } else { 1.0 }
-  @playhead += seconds * rate / tick_seconds
+  play_to(@playhead + seconds * rate / tick_seconds)
 }
 
 pub fn skip_to_end() {
-  if @is_flying and @shot is some(shot) { @playhead = F64(shot.last_tick()) }
+  if @is_flying and @shot is some(shot) { play_to(F64(shot.last_tick())) }
+}
+
+// A volley counts at the moment that it lands, so one that's abandoned in the air is forgotten.
+fn play_to(position: F64) {
+  was_flying = @is_flying
+  @playhead = position
+  if was_flying and not @is_flying and @shot is some(shot) {
+    (played, landed, stars) = (@level, shot.volley, shot.stars())
+    @saved_progress.change(it => it.add_try(played, landed, stars))
+  }
 }

@@ -6,17 +6,19 @@ with test_tabs
 // A lone ring with spin s and radius r flies s × (s + 1) / 2 × 0.00145 / r meters, and its spin is
 // 350 and twice its strength. The first level's tower is at 48 m, and is snug up to 9 m.
 test "a lone ring's report gives its fate, its width and its distance" {
-  (size, strength, expected) = each(
+  cases = [
     (80, 25, "Came down 18.9 m short Ring 1: 8.0 m wide, at 29.1 m"),
     (80, 75, "Clipped the spire, 2.6 m short Ring 1: 8.0 m wide, at 45.4 m"),
     (80, 82, "On the spire, and snug! Ring 1: 8.0 m wide, at 48.0 m"),
     (93, 100, "On the spire, but 0.3 m loose Ring 1: 9.3 m wide, at 47.2 m"),
     (60, 100, "Came down 25.2 m long Ring 1: 6.0 m wide, at 73.2 m"),
-  )
+  ]
   tab = open_game()
-  set_volley(tab, 0, [(size, strength)])
-  puff_and_skip(tab)
-  expect tab.texts(css(".outcome")) == [expected]
+  for (size, strength, expected) in cases {
+    set_volley(tab, 0, [(size, strength)])
+    puff_and_skip(tab)
+    expect tab.texts(css(".outcome")) == [expected]
+  }
 }
 
 test "a win is announced only once the ring has landed, and leads to the next level" {

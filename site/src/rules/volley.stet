@@ -1,4 +1,5 @@
 // What the player chooses: one direction, and up to three puffs to send along it.
+import json { Json }
 import math { pi }
 
 pub const max_puffs = 3
@@ -18,10 +19,12 @@ pub const strongest = 100
 pub type Strength = Int where weakest <= it <= strongest
 
 pub data Puff { size: PuffSize, strength: Strength }
+Puff is Json
 
 pub fn Puff.radius(self) -> F64 { F64(@size) / 20.0 }
 
 pub data Volley { direction: Direction, puffs: List<Puff> } where 1 <= puffs.size <= max_puffs
+Volley is Json
 
 // The direction in radians.
 pub fn Volley.angle(self) -> F64 { F64(@direction) * pi / 180.0 }
