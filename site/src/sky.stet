@@ -2,8 +2,10 @@
 import browser
 import ./art/brush { Pen, look_through }
 import ./art/camera { Camera }
+import ./art/guides { fit_of }
 import ./art/scene { Scene, draw_scene }
 import ./game
+import ./rules/course { Course }
 import ./rules/ring { mouth }
 import ./rules/volley { direction_toward }
 
@@ -18,7 +20,7 @@ pub view Sky() {
 
   <canvas
     role="img"
-    aria-label="A dragon faces distant towers"
+    aria-label={describe(game.course)}
     on.pointerdown={
       @is_aiming = event.button == 0
       if @is_aiming { aim_at(event) }
@@ -28,6 +30,12 @@ pub view Sky() {
     on.pointercancel={@is_aiming = false}
     on.mount={await animate(element)}
   ></canvas>
+}
+
+fn describe(course: Course) -> Text {
+  towers =
+    course.towers.map(tower => "a spire at {tower.x.to_fixed(0)} m that fits {fit_of(tower)}")
+  "A dragon faces {towers.join(", and ")}"
 }
 
 fn aim_at(event: PointerEvent) {

@@ -65,3 +65,18 @@ test "each ring rests on its own spire, and lights its windows" {
   // The near side of each ring passes just in front of its tower's eaves.
   expect is_golden(color_of(tab, 45.0, 11.7)) and is_minty(color_of(tab, 64.0, 16.7))
 }
+
+test "the picture is described by its spires" {
+  tab = open_game()
+  tab.click("Level 5")
+  expect tab.name_of(css("canvas"))
+    == "A dragon faces a spire at 45 m that fits 6–10 m, and a spire at 64 m that fits 5–9 m"
+}
+
+test "a cross is left where a ring came down" {
+  tab = open_game()
+  set_volley(tab, 0, [(80, 25)])
+  puff_and_skip(tab)
+  wait(2s)
+  expect is_golden(color_of(tab, 29.1, 0.45)) and not is_golden(color_of(tab, 31.0, 0.45))
+}

@@ -7,7 +7,10 @@ const right_edge = 106.0
 const bottom_edge = -5.0
 const world_height = 70.0
 
-pub const world_middle = (left_edge + right_edge) / 2.0
+// Below this scale, the rings are hard to follow and the labels run into each other.
+const roomy_scale = 5.5
+
+const world_middle = (left_edge + right_edge) / 2.0
 
 // `width` and `height` are the canvas's, in CSS pixels, and `scale` is the pixels in a meter.
 // `middle` is the x at the center of the canvas. The ground stays at the bottom.
@@ -19,6 +22,7 @@ pub fn Camera.new(width: F64, height: F64) -> Camera {
   Camera { width, height, scale, middle: world_middle }
 }
 
+pub fn Camera.is_cramped(self) -> Bool { @scale < roomy_scale }
 pub fn Camera.left(self) -> F64 { @middle - @width / @scale / 2.0 }
 pub fn Camera.right(self) -> F64 { @middle + @width / @scale / 2.0 }
 pub fn Camera.top(self) -> F64 { bottom_edge + @height / @scale }

@@ -6,6 +6,7 @@ import ../rules/verdict { ringed_towers, winning_stars }
 import ./brush { Pen }
 import ./camera { Camera }
 import ./dragon { Pose, draw_dragon }
+import ./guides
 import ./landscape
 import ./smoke
 import ./stonework
@@ -21,8 +22,12 @@ pub data Scene {
   seconds: F64,
 }
 
+fn Scene.is_flying(self) -> Bool { @shot is some(shot) and @tick < shot.last_tick() }
+
 pub fn draw_scene(pen: Pen, camera: Camera, scene: Scene) {
   landscape.draw_backdrop(pen, camera, scene.seconds)
+  guides.draw_wind(pen, scene.course.wind, scene.seconds)
+  if not scene.is_flying() { guides.draw_aim(pen, camera, scene.angle) }
   if scene.shot is some(shot) {
     smoke.draw_wisps(pen, shot, scene.tick)
     smoke.draw_sparks(pen, shot, scene.tick)
@@ -32,7 +37,11 @@ pub fn draw_scene(pen: Pen, camera: Camera, scene: Scene) {
   draw_course(pen, scene)
   draw_dragon(pen, dragon_pose(scene), scene.seconds)
   landscape.draw_meadow(pen, camera)
-  if scene.shot is some(shot) { smoke.draw_rings(pen, shot, scene.tick, :near) }
+  guides.draw_tower_labels(pen, camera, scene.course)
+  if scene.shot is some(shot) {
+    smoke.draw_rings(pen, shot, scene.tick, :near)
+    guides.draw_misses(pen, camera, shot, scene.tick)
+  }
 }
 
 fn draw_course(pen: Pen, scene: Scene) {
@@ -46,7 +55,7 @@ fn draw_course(pen: Pen, scene: Scene) {
 
 fn dragon_pose(scene: Scene) -> Pose {
   shot = scene.shot else return Pose { angle: scene.angle }
-  if scene.tick >= shot.last_tick() {
+  if not scene.is_flying() {
     return Pose {
       angle: scene.angle,
       is_delighted: shot.stars() >= winning_stars and scene.tick < shot.last_tick() + 400,
