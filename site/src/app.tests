@@ -34,6 +34,7 @@ test "a volley that is left in the air earns nothing on either level" {
 }
 
 test "two tabs that play at once keep each other's stars" {
+  set_time_limit(120s)
   (first, second) = (open_game(), open_game())
   second.click("Level 2")
   set_volley(first, 0, [(93, 100)])

@@ -1,6 +1,7 @@
 // The controls below the picture.
 import icons { Icon }
 import ./game
+import ./rules/progress { tries_for_full_foresight }
 import ./rules/volley { Puff }
 
 pub view Desk() {
@@ -16,6 +17,7 @@ pub view Desk() {
         high={volley.highest_direction}
         on.set={game.set_direction(value)}
       />
+      <Foresight/>
     </section>
     for index in 0..volley.max_puffs {
       if game.volley.puffs.get(index) is some(puff) {
@@ -30,6 +32,18 @@ pub view Desk() {
     }
     <Trigger/>
   </div>
+}
+
+view Foresight() {
+  live tries_left = tries_for_full_foresight - Int(game.tries)
+
+  <p class="foresight">
+    if @tries_left > 0 {
+      "The dragon is learning this air. {@tries_left.with_noun("more volley", "more volleys")}, and it will foresee the landings."
+    } else {
+      "The dragon knows this air, and foresees where each ring will land."
+    }
+  </p>
 }
 
 view Trigger() {

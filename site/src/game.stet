@@ -20,6 +20,8 @@ pub live course = course_of(@level)
 
 // What the controls are set to.
 pub var volley = @progress.record_of(@level).volley
+pub live forecast = Replay(@course, @volley)
+pub live tries = @progress.record_of(@level).tries
 
 // The latest volley to be let go. It has its own copy of the settings, so the controls can be moved
 // while it flies.

@@ -6,6 +6,7 @@ import ./art/guides { fit_of }
 import ./art/scene { Scene, draw_scene }
 import ./game
 import ./rules/course { Course }
+import ./rules/progress { foreseen_ticks }
 import ./rules/ring { mouth }
 import ./rules/volley { direction_toward }
 
@@ -64,7 +65,9 @@ fn paint(canvas: HTMLCanvasElement, pen: Pen, seconds: F64) {
   look_through(pen, @camera, pixel_ratio)
   scene = Scene {
     course: game.course,
-    angle: game.volley.angle(),
+    forecast: game.forecast,
+    foreseen_ticks: foreseen_ticks(game.tries),
+    is_aiming: not game.is_flying and game.victory is none,
     shot: game.shot,
     tick: game.tick,
     seconds,

@@ -80,3 +80,23 @@ test "a cross is left where a ring came down" {
   wait(2s)
   expect is_golden(color_of(tab, 29.1, 0.45)) and not is_golden(color_of(tab, 31.0, 0.45))
 }
+
+test "the landing is foreseen after three volleys, and follows the dials" {
+  set_time_limit(120s)
+  tab = open_game()
+  set_volley(tab, 0, [(60, 1)])
+  for promise in ["3 more volleys", "2 more volleys", "1 more volley,"] {
+    expect tab.has_text(css(".foresight"), promise)
+    puff_and_skip(tab)
+
+    // This ring stalls at 45.4 m. Its far edge breaks on the spire 19 m up, which is marked by a
+    // cross.
+    set_volley(tab, 0, [(80, 75)])
+    wait(250ms)
+    expect is_golden(color_of(tab, 45.4, 19.0)) == (promise == "1 more volley,")
+    set_volley(tab, 0, [(60, 1)])
+  }
+
+  tab.click("Level 2")
+  expect tab.has_text(css(".foresight"), "3 more volleys")
+}

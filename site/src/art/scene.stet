@@ -6,6 +6,7 @@ import ../rules/verdict { ringed_towers, winning_stars }
 import ./brush { Pen }
 import ./camera { Camera }
 import ./dragon { Pose, draw_dragon }
+import ./forecast { draw_forecast }
 import ./guides
 import ./landscape
 import ./smoke
@@ -13,8 +14,10 @@ import ./stonework
 
 pub data Scene {
   course: read Course,
-  // This is where the dragon is aiming, in radians.
-  angle: F64,
+  // The volley that the controls are set to, and how much of it to show.
+  forecast: read Replay,
+  foreseen_ticks: Int,
+  is_aiming: Bool,
   // The latest volley, and how far it has been played.
   shot: read Replay?,
   tick: Int,
@@ -22,12 +25,12 @@ pub data Scene {
   seconds: F64,
 }
 
-fn Scene.is_flying(self) -> Bool { @shot is some(shot) and @tick < shot.last_tick() }
+fn Scene.angle(self) -> F64 { @forecast.volley.angle() }
 
 pub fn draw_scene(pen: Pen, camera: Camera, scene: Scene) {
   landscape.draw_backdrop(pen, camera, scene.seconds)
   guides.draw_wind(pen, scene.course.wind, scene.seconds)
-  if not scene.is_flying() { guides.draw_aim(pen, camera, scene.angle) }
+  if scene.is_aiming { guides.draw_aim(pen, camera, scene.angle()) }
   if scene.shot is some(shot) {
     smoke.draw_wisps(pen, shot, scene.tick)
     smoke.draw_sparks(pen, shot, scene.tick)
@@ -42,6 +45,10 @@ pub fn draw_scene(pen: Pen, camera: Camera, scene: Scene) {
     smoke.draw_rings(pen, shot, scene.tick, :near)
     guides.draw_misses(pen, camera, shot, scene.tick)
   }
+
+  if scene.is_aiming {
+    draw_forecast(pen, camera, scene.forecast, scene.foreseen_ticks)
+  }
 }
 
 fn draw_course(pen: Pen, scene: Scene) {
@@ -54,10 +61,10 @@ fn draw_course(pen: Pen, scene: Scene) {
 }
 
 fn dragon_pose(scene: Scene) -> Pose {
-  shot = scene.shot else return Pose { angle: scene.angle }
-  if not scene.is_flying() {
+  shot = scene.shot else return Pose { angle: scene.angle() }
+  if scene.tick >= shot.last_tick() {
     return Pose {
-      angle: scene.angle,
+      angle: scene.angle(),
       is_delighted: shot.stars() >= winning_stars and scene.tick < shot.last_tick() + 400,
     }
   }

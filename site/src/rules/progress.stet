@@ -29,3 +29,13 @@ pub fn Progress.add_try(edit self, level: Level, volley: Volley, stars: Stars) {
   tries = before.tries.checked_add(1) else before.tries
   @records[level.name] = Record { stars: max(stars, before.stars), tries, volley }
 }
+
+// The dragon foresees more of a flight with each try at a level, and at last sees the landings.
+pub const tries_for_full_foresight = 3
+
+pub table foreseen_ticks(tries: u32) -> Int {
+  0    => 160
+  1    => 260
+  2    => 380
+  else => Int.max_value()
+}

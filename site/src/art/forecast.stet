@@ -1,0 +1,75 @@
+// The part of the next flight that the dragon can foresee.
+import browser
+import math { tau }
+import ../rules/replay { Replay }
+import ../rules/ring { Ring }
+import ../rules/shapes { Point }
+import ../rules/verdict { width_of }
+import ./brush { Pen, cross, label }
+import ./camera { Camera }
+import ./smoke { foreshortening, ring_colors }
+
+pub fn draw_forecast(pen: Pen, camera: Camera, forecast: Replay, foreseen_ticks: Int) {
+  horizon = min(foreseen_ticks, forecast.last_tick())
+  for index, ring in forecast.rings_at(horizon) {
+    pen.save()
+    pen.stroke_style = "rgb({ring_colors[index]})"
+    pen.fill_style = "rgb({ring_colors[index]})"
+    pen.line_width = 1.5 / camera.scale
+    draw_track(pen, forecast, index, horizon)
+    draw_ghost(pen, camera, ring)
+    pen.restore()
+  }
+}
+
+// A flying ring is traced by its two edges, and a sinking one by its center.
+fn draw_track(pen: Pen, forecast: Replay, index: Int, horizon: Int) {
+  var upper = List<Point>(), lower = List<Point>(), descent = List<Point>()
+  for tick in 0..=horizon {
+    ring = forecast.rings_at(tick).get(index) else continue
+    if ring.stage == :flying {
+      upper.push(ring.hoop.upper_edge())
+      lower.push(ring.hoop.lower_edge())
+    } else if ring.stage is :sinking(_) {
+      descent.push(Point { x: ring.hoop.x, y: ring.hoop.y })
+    }
+  }
+
+  pen.global_alpha = 0.06
+  follow(pen, upper + lower.reversed())
+  pen.fill()
+  pen.global_alpha = 0.65
+  for edge in [upper, lower] {
+    follow(pen, edge)
+    pen.stroke()
+  }
+
+  pen.set_line_dash([0.5, 0.8])
+  follow(pen, descent)
+  pen.stroke()
+}
+
+fn follow(pen: Pen, points: [Point]) {
+  pen.begin_path()
+  for point in points { pen.line_to(point.x, point.y) }
+}
+
+// The outline is solid only for a ring that will score, and is crossed out for one that will break.
+fn draw_ghost(pen: Pen, camera: Camera, ring: Ring) {
+  hoop = ring.hoop
+  pen.global_alpha = 1
+  pen.line_width = 2.0 / camera.scale
+  if ring.stage is :scored(_) { pen.set_line_dash(List<F64>()) }
+  pen.begin_path()
+  pen.ellipse(hoop.x, hoop.y, hoop.radius, hoop.radius * foreshortening, hoop.tilt, 0, tau)
+  pen.stroke()
+
+  pen.set_line_dash(List<F64>())
+  if ring.stage == :broken { cross(pen, hoop.x, hoop.y, 0.9) }
+  if ring.has_ended() {
+    pen.shadow_color = "#17162f"
+    pen.shadow_blur = 4
+    side = hoop.x + hoop.radius + 20.0 / camera.scale
+    label(pen, camera, "{width_of(hoop).to_fixed(1)} m", side, hoop.y + 1.2)
+  }
+}
