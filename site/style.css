@@ -21,6 +21,7 @@ body { background: var(--night); }
   background: var(--night);
   color: var(--ink);
 }
+.game :where(p, h1, h2, h3) { margin: 0; }
 .game button:not(.plain, .ghost, .primary) { background: #322e60; }
 .game button:not(.plain, .ghost, .primary):enabled:hover { background: #453f80; }
 
@@ -55,7 +56,7 @@ body { background: var(--night); }
   height: 2.5rem;
   border: 1px solid var(--edge);
   border-radius: 0.625rem;
-  background: #17162f99;
+  background: #1b1a3a;
   font-weight: 600;
   line-height: 1.15;
   text-align: center;
@@ -91,7 +92,7 @@ body { background: var(--night); }
 .panel {
   display: grid;
   align-content: start;
-  gap: 0.125rem;
+  gap: 0.25rem;
   padding: 0.5rem 0.75rem;
   border-radius: 0.875rem;
   background: var(--panel);
@@ -105,7 +106,7 @@ body { background: var(--night); }
 .dial { display: grid; grid-template-columns: auto minmax(0, 1fr) auto; align-items: center; }
 .dial p { grid-column: 1 / -1; display: flex; justify-content: space-between; color: var(--faint-ink); }
 .dial b { color: var(--ink); font-variant-numeric: tabular-nums; }
-.dial input { width: 100%; height: 1.75rem; min-height: 0; margin: 0; --primary: var(--smoke, #b9a8ff); }
+.dial input { width: 100%; height: 1.75rem; min-height: 0; margin: 0; --primary-text: var(--smoke, #b9a8ff); }
 
 .desk .vacancy {
   display: flex;

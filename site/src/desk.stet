@@ -39,9 +39,9 @@ view Foresight() {
 
   <p class="foresight">
     if @tries_left > 0 {
-      "The dragon is learning this air. {@tries_left.with_noun("more volley", "more volleys")}, and it will foresee the landings."
+      "After {@tries_left.with_noun("more volley", "more volleys")}, the dragon will foresee the whole flight."
     } else {
-      "The dragon knows this air, and foresees where each ring will land."
+      "The dragon now foresees where each ring will land."
     }
   </p>
 }

@@ -52,6 +52,7 @@ fn describe(outcome: Outcome) -> Text {
     :loose(excess) => "On the spire, but {meters(excess)} loose"
     :too_narrow => "Too narrow for the spire"
     :clipped(offset) => "Clipped the spire, {short_or_long(offset)}"
+    :too_low => "Came in too low for the tower"
     :hit_tower => "Hit the side of a tower"
     :hit_rock => "Broke on a rock"
     :missed(offset) => "Came down {short_or_long(offset)}"

@@ -35,9 +35,12 @@ pub fn draw_aim(pen: Pen, camera: Camera, angle: F64) {
   pen.set_line_dash(List<F64>())
 
   limit = point_on_line(lone_reach, angle)
-  line(pen, limit.x, limit.y - 0.8, limit.x, limit.y + 6.0)
+
+  // High in the sky, the words go under the line to keep clear of the level buttons.
+  side = if limit.y > 45.0 { -1.0 } else { 1.0 }
+  line(pen, limit.x, limit.y, limit.x, limit.y + side * 6.0)
   pen.fill_style = "rgb(255 255 255 / 0.65)"
-  label(pen, camera, "a lone ring's limit", limit.x, limit.y + 6.0 + 10.0 / camera.scale)
+  label(pen, camera, "a lone ring's limit", limit.x, limit.y + side * (6.0 + 10.0 / camera.scale))
 }
 
 // A cross stays where each ring of the last volley was lost.

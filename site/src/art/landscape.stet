@@ -29,11 +29,14 @@ fn draw_sky(pen: Pen, camera: Camera) {
 
 fn draw_stars(pen: Pen, seconds: F64) {
   pen.fill_style = "#fff6e0"
-  for star in 0..150 {
-    y = 36.0 + 70.0 * scatter(star, 1)
+  for star in 0..260 {
+    (x, y) = (-70.0 + 220.0 * scatter(star, 3), 36.0 + 70.0 * scatter(star, 1))
+
+    // A star behind the heading would look like punctuation.
+    if x < 36.0 and y > 50.0 { continue }
     twinkle = 0.6 + 0.3 * (seconds * (0.6 + scatter(star, 2)) + F64(star)).sin()
     pen.global_alpha = twinkle * min((y - 36.0) / 22.0, 1.0)
-    disc(pen, -70.0 + 220.0 * scatter(star, 3), y, 0.07 + 0.12 * scatter(star, 4))
+    disc(pen, x, y, 0.07 + 0.12 * scatter(star, 4))
   }
 
   pen.global_alpha = 1

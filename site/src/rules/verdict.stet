@@ -66,6 +66,7 @@ pub type Outcome =
   | loose(excess: F64)
   | too_narrow
   | clipped(offset: F64)
+  | too_low
   | hit_tower
   | hit_rock
   | missed(offset: F64)
@@ -92,6 +93,7 @@ pub fn outcome_of(ring: Ring, course: Course) -> Outcome {
 
 fn cause_of_break(hoop: Hoop, course: Course) -> Outcome {
   struck = course.towers.first_where(tower => tower.is_touched_by(hoop)) else return :hit_rock
-  if hoop.tilt != 0.0 or hoop.y < struck.height { return :hit_tower }
+  if hoop.tilt != 0.0 { return :too_low }
+  if hoop.y < struck.height { return :hit_tower }
   if width_of(hoop) <= narrowest_fit(struck) { :too_narrow } else { :clipped(hoop.x - struck.x) }
 }

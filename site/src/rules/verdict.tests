@@ -35,7 +35,7 @@ test "a ring that didn't score is told why" {
   expect outcome_of(ended(:grounded, 58.0, 8.0), two_towers) == :missed(-12.0)
   expect outcome_of(ended(:broken, 70.0, 6.5), two_towers) == :too_narrow
   expect outcome_of(ended(:broken, 68.0, 8.0), two_towers) == :clipped(-2.0)
-  expect outcome_of(ended(:broken, 38.0, 8.0, tilt: 1.5), two_towers) == :hit_tower
+  expect outcome_of(ended(:broken, 38.0, 8.0, tilt: 1.5), two_towers) == :too_low
   expect outcome_of(ended(:broken, 34.0, 8.0, y: 5.0), two_towers) == :hit_tower
   expect outcome_of(ended(:broken, 20.0, 8.0), two_towers) == :hit_rock
 }
