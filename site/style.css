@@ -46,6 +46,7 @@ body { background: var(--night); }
 .top h1 { font: 600 0.75rem var(--font-sans); letter-spacing: 0.14em; text-transform: uppercase; color: var(--gold); }
 .top h2 { font: 600 2rem/1.15 var(--storybook); }
 .top p { font-size: 0.9375rem; color: var(--faint-ink); }
+.top .hint { color: var(--gold); font-weight: 600; }
 
 .levels { display: flex; gap: 0.25rem; }
 .levels button {

@@ -2,16 +2,22 @@
 import ./desk { Desk }
 import ./game
 import ./report { Report, StarRow, Victory }
-import ./rules/levels { Level, advice_for }
+import ./rules/levels { Level, advice_for, follows_hint }
 import ./sky { Sky }
 
 view Page() {
   <main class="game dark">
     <header class="top">
-      <hgroup>
+      <hgroup aria-live="polite">
         <h1>"The Dragon's Smoke Rings"</h1>
         <h2>"{game.level.number()}. {game.level.title}"</h2>
-        <p>{advice_for(game.level)}</p>
+        if follows_hint(game.level, game.volley) and game.victory is none {
+          <p class="hint">
+            "Now find the strength for puff {game.volley.puffs.size}. The other dials are right."
+          </p>
+        } else {
+          <p>{advice_for(game.level)}</p>
+        }
       </hgroup>
       <LevelPicker/>
     </header>

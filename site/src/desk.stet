@@ -7,7 +7,13 @@ import ./rules/volley { Puff }
 pub view Desk() {
   <div class="desk">
     <section class="panel aim" aria-label="Aim">
-      <header><h3>"Aim"</h3></header>
+      <header>
+        <h3>"Aim"</h3>
+        <button class="ghost small" title="Sets every dial but one" on.click={game.take_hint()}>
+          <Icon name={icons.lightbulb}/>
+          "Hint"
+        </button>
+      </header>
       <Dial
         name="Direction"
         label="direction"

@@ -1,4 +1,5 @@
 import test_tabs { css, open_tab }
+import ./helpers { open_game, puff_and_skip }
 
 with test_tabs
 
@@ -33,4 +34,16 @@ test "there are from one to three puffs, and the chosen one is removed" {
   expect tab.texts(css(".dial b")) == ["5°", "8.4 m", "60", "8.4 m", "30"]
   tab.click("Remove puff 1")
   expect tab.value("puff 1 strength") == "30"
+}
+
+test "a hint leaves one strength to find, and stops speaking if another dial is moved" {
+  tab = open_game()
+  tab.click("Level 4")
+  tab.click("Hint")
+  tab.type("puff 2 strength", "93")
+  expect tab.texts(css(".hint")) == ["Now find the strength for puff 2. The other dials are right."]
+  puff_and_skip(tab)
+  expect tab.is_visible("A perfect fit!")
+  tab.click("Lower puff 1 size")
+  expect not tab.is_visible(css(".hint"))
 }

@@ -1,6 +1,6 @@
 // The state of play, and everything that changes it.
 import storage
-import ./rules/levels { Level, course_of }
+import ./rules/levels { Level, course_of, hint_for }
 import ./rules/progress { Progress }
 import ./rules/replay { Replay }
 import ./rules/verdict { Stars, winning_stars }
@@ -53,6 +53,7 @@ pub fn set_size(puff: Int, size: PuffSize) { @volley.puffs[puff].size = size }
 pub fn set_strength(puff: Int, strength: Strength) { @volley.puffs[puff].strength = strength }
 pub fn add_puff() { @volley.add_puff() }
 pub fn remove_puff(puff: Int) { @volley.remove_puff(puff) }
+pub fn take_hint() { @volley = hint_for(@level) }
 pub fn toggle_slow_motion() { @is_slow = not @is_slow }
 
 pub fn launch() {

@@ -89,8 +89,13 @@ table solution_for(level: Level) -> Volley {
 }
 
 // The solution, with the last puff's strength left for the player to find.
-pub fn hint_for(level: Level) -> Volley {
-  var volley = solution_for(level)
+pub fn hint_for(level: Level) -> Volley { with_middling_finish(solution_for(level)) }
+
+pub fn follows_hint(level: Level, volley: Volley) -> Bool {
+  with_middling_finish(volley) == hint_for(level)
+}
+
+fn with_middling_finish(take volley: Volley) -> Volley {
   volley.puffs[volley.puffs.size - 1].strength = 50
   volley
 }
