@@ -48,6 +48,9 @@ body { background: var(--night); }
 .top p { font-size: 0.9375rem; color: var(--faint-ink); }
 .top .hint { color: var(--gold); font-weight: 600; }
 
+.tools { display: flex; align-items: center; height: 2.5rem; }
+.tools button:not(:hover) { background: none; color: var(--ink); }
+
 .levels { display: flex; gap: 0.25rem; }
 .levels button {
   display: grid;

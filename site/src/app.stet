@@ -1,9 +1,11 @@
 // The Dragon's Smoke Rings, a ring toss that's played with leapfrogging vortex rings.
+import icons { Icon }
 import ./desk { Desk }
 import ./game
 import ./report { Report, StarRow, Victory }
 import ./rules/levels { Level, advice_for, follows_hint }
 import ./sky { Sky }
+import ./sounds
 
 view Page() {
   <main class="game dark">
@@ -20,6 +22,16 @@ view Page() {
         }
       </hgroup>
       <LevelPicker/>
+      <div class="tools">
+        <button
+          class="ghost icon"
+          aria-label="Sound"
+          aria-pressed={sounds.is_on}
+          on.click={sounds.toggle()}
+        >
+          <Icon name={if sounds.is_on { icons.volume_2 } else { icons.volume_x }}/>
+        </button>
+      </div>
     </header>
     <div class="stage">
       <Sky/>

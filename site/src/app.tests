@@ -54,3 +54,11 @@ test "a saved volley that has no puffs is set aside" {
   tab.reload()
   expect tab.texts(css(".dial b")) == ["5°", "8.4 m", "60"]
 }
+
+test "the sound stays off after a reload" {
+  tab = open_game()
+  expect tab.attribute("Sound", "aria-pressed") == "true"
+  tab.click("Sound")
+  tab.reload()
+  expect tab.attribute("Sound", "aria-pressed") == "false"
+}

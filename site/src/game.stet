@@ -6,6 +6,7 @@ import ./rules/replay { Replay }
 import ./rules/verdict { Stars, winning_stars }
 import ./rules/volley { Direction, PuffSize, Strength }
 import ./rules/vortex { tick_seconds }
+import ./sounds
 
 const slow_motion_rate = 0.3
 
@@ -60,12 +61,23 @@ pub fn launch() {
   if @is_flying { return }
   @shot = Replay(@course, @volley)
   @playhead = 0.0
+  sounds.wake()
 }
 
 pub fn advance(seconds: F64) {
   if @shot is none { return }
   rate = if @is_slow and @is_flying { slow_motion_rate } else { 1.0 }
-  play_to(@playhead + seconds * rate / tick_seconds)
+  position = @playhead + seconds * rate / tick_seconds
+  sound_events_until(position)
+  play_to(position)
+}
+
+fn sound_events_until(position: F64) {
+  if @shot is some(shot) {
+    for event in shot.events {
+      if @playhead <= F64(event.tick) < position { sounds.play(event, shot) }
+    }
+  }
 }
 
 pub fn skip_to_end() {
