@@ -91,7 +91,7 @@ body { background: var(--night); }
   margin-inline: auto;
   padding-inline: 1rem;
 }
-.desk { grid-area: desk; padding-bottom: 0.875rem; }
+.desk { grid-area: desk; padding-bottom: 0.875rem; outline: none; }
 
 .panel {
   display: grid;
@@ -174,3 +174,13 @@ body { background: var(--night); }
   .victory { animation: arrive 0.45s cubic-bezier(0.2, 1.4, 0.5, 1); }
 }
 @keyframes arrive { from { opacity: 0; scale: 0.8; } }
+
+/* The help */
+
+.help { width: min(34rem, 100vw - 2rem); background: var(--panel); color: var(--ink); font-size: 0.9375rem; }
+.help[open] { display: grid; gap: 0.875rem; }
+.help > * { margin: 0; }
+.help h2 { font: 600 1.75rem var(--storybook); outline: none; }
+.help b { color: var(--gold); }
+.help ul { padding: 0; }
+.help li { display: grid; grid-template-columns: 3.25rem 1fr; }

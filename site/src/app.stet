@@ -1,37 +1,35 @@
 // The Dragon's Smoke Rings, a ring toss that's played with leapfrogging vortex rings.
 import icons { Icon }
+import widgets/shortcuts
 import ./desk { Desk }
 import ./game
+import ./help { Help, Shortcut, commands }
 import ./report { Report, StarRow, Victory }
 import ./rules/levels { Level, advice_for, follows_hint }
 import ./sky { Sky }
 import ./sounds
 
+var shows_help = false
+var keyboard = shortcuts.Listener()
+
+fn obey(shortcut: Shortcut) {
+  match shortcut {
+    :hiccup => game.launch()
+    :skip_flight => game.skip_to_end()
+    :slow_motion => game.toggle_slow_motion()
+    :help => @shows_help = true
+  }
+}
+
 view Page() {
-  <main class="game dark">
+  <main
+    class="game dark"
+    on.keydown={if @keyboard.press(event, commands) is some(shortcut) { obey(shortcut) }}
+  >
     <header class="top">
-      <hgroup aria-live="polite">
-        <h1>"The Dragon's Smoke Rings"</h1>
-        <h2>"{game.level.number()}. {game.level.title}"</h2>
-        if follows_hint(game.level, game.volley) and game.victory is none {
-          <p class="hint">
-            "Now find the strength for puff {game.volley.puffs.size}. The other dials are right."
-          </p>
-        } else {
-          <p>{advice_for(game.level)}</p>
-        }
-      </hgroup>
+      <Heading/>
       <LevelPicker/>
-      <div class="tools">
-        <button
-          class="ghost icon"
-          aria-label="Sound"
-          aria-pressed={sounds.is_on}
-          on.click={sounds.toggle()}
-        >
-          <Icon name={if sounds.is_on { icons.volume_2 } else { icons.volume_x }}/>
-        </button>
-      </div>
+      <Tools/>
     </header>
     <div class="stage">
       <Sky/>
@@ -39,6 +37,7 @@ view Page() {
     </div>
     <Report/>
     <Desk/>
+    if @shows_help { <Help on.close={@shows_help = false}/> }
   </main>
 }
 
@@ -60,4 +59,34 @@ view LevelPicker() {
       </button>
     }
   </nav>
+}
+
+view Heading() {
+  <hgroup aria-live="polite">
+    <h1>"The Dragon's Smoke Rings"</h1>
+    <h2>"{game.level.number()}. {game.level.title}"</h2>
+    if follows_hint(game.level, game.volley) and game.victory is none {
+      <p class="hint">
+        "Now find the strength for puff {game.volley.puffs.size}. The other dials are right."
+      </p>
+    } else {
+      <p>{advice_for(game.level)}</p>
+    }
+  </hgroup>
+}
+
+view Tools() {
+  <div class="tools">
+    <button
+      class="ghost icon"
+      aria-label="Sound"
+      aria-pressed={sounds.is_on}
+      on.click={sounds.toggle()}
+    >
+      <Icon name={if sounds.is_on { icons.volume_2 } else { icons.volume_x }}/>
+    </button>
+    <button class="ghost icon" aria-label="Help" on.click={@shows_help = true}>
+      <Icon name={icons.circle_question_mark}/>
+    </button>
+  </div>
 }

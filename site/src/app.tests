@@ -62,3 +62,24 @@ test "the sound stays off after a reload" {
   tab.reload()
   expect tab.attribute("Sound", "aria-pressed") == "false"
 }
+
+test "the shortcuts work from a dial, but not behind the help" {
+  tab = open_game()
+  tab.click("Help")
+  tab.press("h")
+  tab.click("Back to the game")
+  expect tab.is_disabled("Skip")
+
+  tab.press_in("puff 1 strength", "h")
+  expect tab.is_visible("In the air…")
+  tab.press("s")
+  tab.press("k")
+  expect tab.attribute("Slow", "aria-pressed") == "true" and tab.count(css(".outcome")) == 1
+  tab.press("?")
+  expect tab.is_visible("How to play")
+}
+
+test "nothing that a person does at random breaks the page" {
+  set_time_limit(120s)
+  open_game().run_random_steps(40)
+}

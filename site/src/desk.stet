@@ -5,7 +5,8 @@ import ./rules/progress { tries_for_full_foresight }
 import ./rules/volley { Puff }
 
 pub view Desk() {
-  <div class="desk">
+  // The tabindex keeps the focus here when a puff's button is removed.
+  <div class="desk" tabindex="-1">
     <section class="panel aim" aria-label="Aim">
       <header>
         <h3>"Aim"</h3>

@@ -1,0 +1,39 @@
+// The rules in the player's words, and the keyboard shortcuts.
+import widgets/dialog
+import widgets/shortcuts { Command }
+
+pub type Shortcut = hiccup | skip_flight | slow_motion | help
+
+pub const commands: List<Command<Shortcut>> = [
+  Command { id: :hiccup, label: "Hiccup", keys: "h" },
+  Command { id: :skip_flight, label: "Skip to the landing", keys: "k" },
+  Command { id: :slow_motion, label: "Slow motion", keys: "s" },
+  Command { id: :help, label: "This page", keys: "?" },
+]
+
+pub view Help(on.close) {
+  <dialog.Dialog class="help" aria-label="The rules" on.close={on.close()}>
+    <h2 tabindex="-1" autofocus>"How to play"</h2>
+    <p>
+      "The dragon has hiccups, and has made a ring toss of them. Aim it, set the size and strength "
+      "of up to three puffs, and let them go. Each hiccup makes one ring."
+    </p>
+    <p>
+      <b>"Rings pull on each other. "</b>
+      "The one behind narrows and shoots through, while the leader widens and slows. Together they "
+      "fly farther than any ring can alone."
+    </p>
+    <p>
+      <b>"A tired ring tips flat and sinks. "</b>
+      "It scores if it settles around a spire, and breaks if it touches any stone. A ring that only "
+      "helps another along costs you nothing."
+    </p>
+    <ul>
+      <li><b>"★"</b>" Ring a spire."</li>
+      <li><b>"★★"</b>" Ring every spire in one volley."</li>
+      <li><b>"★★★"</b>" Make each fit snug, within the widths under its tower."</li>
+    </ul>
+    <shortcuts.Sheet class="wide-only" commands={commands}/>
+    <button class="primary" on.click={on.close()}>"Back to the game"</button>
+  </dialog.Dialog>
+}
