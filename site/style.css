@@ -180,7 +180,52 @@ body { background: var(--night); }
 .help { width: min(34rem, 100vw - 2rem); background: var(--panel); color: var(--ink); font-size: 0.9375rem; }
 .help[open] { display: grid; gap: 0.875rem; }
 .help > * { margin: 0; }
+.help p, .help kbd { color: inherit; }
 .help h2 { font: 600 1.75rem var(--storybook); outline: none; }
 .help b { color: var(--gold); }
 .help ul { padding: 0; }
 .help li { display: grid; grid-template-columns: 3.25rem 1fr; }
+
+@media (max-width: 78rem) {
+  .report { font-size: 0.75rem; }
+  .report p { padding-inline: 0.25rem 0; }
+  .report small { font-size: 0.75rem; }
+}
+
+/* On a narrow screen the dials scroll between the picture and the trigger, which both stay in view. */
+@media (max-width: 60rem) {
+  .game { display: block; }
+  .top { flex-wrap: wrap; padding: 0.75rem 0.75rem 0.5rem; }
+  .top h2 { font-size: 1.5rem; }
+  .top p { min-height: 2lh; font-size: 0.875rem; }
+  .levels { order: 1; width: 100%; gap: 0.125rem; }
+  .levels button { flex: 1; width: auto; min-width: 0; }
+  .stage { height: min(68vw, 70dvh); }
+
+  .victory { inset: 0.5rem 0.75rem auto; gap: 0.625rem; padding: 0.5rem 0.75rem; }
+  .victory div { flex: 1; }
+  .victory .stars, .victory h3 { font-size: 1.125rem; }
+
+  .desk, .report { grid-template-columns: repeat(2, minmax(0, 1fr)); gap: 0.5rem; padding: 0.5rem 0.5rem 0; }
+  .report { min-height: 5.25rem; }
+  .report small { font-size: 0.6875rem; }
+  .report .outcome { grid-column: auto; }
+  .desk .vacancy { min-height: 3rem; }
+  .desk div.vacancy { display: none; }
+
+  .trigger {
+    position: sticky;
+    bottom: 0;
+    grid-column: 1 / -1;
+    grid-template: 3rem / 2fr 1fr 1fr;
+    align-items: stretch;
+    padding-block: 0.5rem;
+    background: var(--night);
+  }
+  .trigger button { height: auto; }
+  .trigger .hiccup { grid-column: auto; font-size: 1.5rem; }
+}
+
+@media (max-width: 60rem) and (orientation: portrait) {
+  .stage { position: sticky; top: 0; z-index: 2; }
+}

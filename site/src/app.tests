@@ -83,3 +83,13 @@ test "nothing that a person does at random breaks the page" {
   set_time_limit(120s)
   open_game().run_random_steps(40)
 }
+
+test "the page fits a phone, and a level can be won there" {
+  tab = open_game()
+  tab.resize(360, 740)
+  set_volley(tab, 0, [(80, 82)])
+  puff_and_skip(tab)
+  expect not tab.overflows_horizontally(css("html"))
+  tab.click("Next level")
+  expect tab.texts(css("h2")) == ["2. Over the Crag"]
+}

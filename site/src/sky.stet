@@ -16,6 +16,10 @@ const max_pixel_ratio = 2.0
 // This is the camera of the last frame that was painted.
 var camera = Camera(1.0, 1.0)
 
+// Where a small canvas is closing in, and how far it has got.
+var focus_x = 0.0
+var closeness = 0.0
+
 pub view Sky() {
   var is_aiming = false
 
@@ -51,15 +55,31 @@ fn animate(canvas: HTMLCanvasElement) {
     now = await Window.next_frame()
 
     // A hidden tab gets no frames, so a long gap counts as a short one.
-    game.advance(min(now - last_frame, 250.0) / 1000.0)
+    elapsed = min(now - last_frame, 250.0) / 1000.0
     last_frame = now
+    game.advance(elapsed)
+    follow_rings(elapsed)
     paint(canvas, pen, now / 1000.0)
+  }
+}
+
+fn follow_rings(elapsed: F64) {
+  easing = 1.0 - (-3.0 * elapsed).exp()
+  if game.is_flying and game.shot is some(shot) {
+    airborne = shot.rings_at(game.tick).filter(ring => not ring.has_ended())
+    leader_x = airborne.map(ring => ring.hoop.x).max() else @focus_x
+    @focus_x += (leader_x - @focus_x) * easing
+    @closeness += (1.0 - @closeness) * easing
+  } else {
+    @closeness -= @closeness * easing
+    if @closeness < 0.002 { @focus_x = mouth.x }
   }
 }
 
 fn paint(canvas: HTMLCanvasElement, pen: Pen, seconds: F64) {
   if canvas.client_width == 0 or canvas.client_height == 0 { return }
-  @camera = Camera(F64(canvas.client_width), F64(canvas.client_height))
+  overview = Camera(F64(canvas.client_width), F64(canvas.client_height))
+  @camera = overview.closed_in(@focus_x, @closeness)
   pixel_ratio = min(window.device_pixel_ratio, max_pixel_ratio)
   resize(canvas, @camera.width * pixel_ratio, @camera.height * pixel_ratio)
   look_through(pen, @camera, pixel_ratio)

@@ -100,3 +100,17 @@ test "the landing is foreseen after three volleys, and follows the dials" {
   tab.click("Level 2")
   expect tab.has_text(css(".foresight"), "3 more volleys")
 }
+
+test "a phone's picture follows the rings, and then goes back to the dragon" {
+  tab = open_game()
+  tab.resize(390, 800)
+  set_volley(tab, 0, [(60, 100)])
+  tab.click("Hiccup!")
+  wait(4s)
+
+  // This is the dragon's green shoulder, when the whole level is in view.
+  expect not is_minty(color_of(tab, -14.0, 25.0))
+  tab.click("Skip")
+  wait(3s)
+  expect is_minty(color_of(tab, -14.0, 25.0))
+}

@@ -6,6 +6,7 @@ const left_edge = -28.0
 const right_edge = 106.0
 const bottom_edge = -5.0
 const world_height = 70.0
+const close_up_height = 60.0
 
 // Below this scale, the rings are hard to follow and the labels run into each other.
 const roomy_scale = 5.5
@@ -29,4 +30,13 @@ pub fn Camera.top(self) -> F64 { bottom_edge + @height / @scale }
 
 pub fn Camera.point_at(self, pixel_x: F64, pixel_y: F64) -> Point {
   Point { x: @left() + pixel_x / @scale, y: @top() - pixel_y / @scale }
+}
+
+// A small canvas closes in on `x`, by a `share` from 0 to 1. A roomy one stays as it is.
+pub fn Camera.closed_in(self, x: F64, share: F64) -> Camera {
+  closest = min(roomy_scale, @height / close_up_height)
+  if closest <= @scale { return self }
+  scale = @scale + (closest - @scale) * share
+  slack = max((right_edge - left_edge - @width / scale) / 2.0, 0.0)
+  Camera { ..self, scale, middle: x.clamp(world_middle - slack, world_middle + slack) }
 }

@@ -8,3 +8,12 @@ test "a canvas of any shape shows the whole level" (width: u16, height: u16) {
   camera = Camera(F64(width) + 1.0, F64(height) + 1.0)
   expect camera.left() < -27.9 and camera.right() > 105.9 and camera.top() > 64.9
 }
+
+test "only a small canvas closes in, and it stops at the edge of the world" {
+  expect Camera(1340.0, 700.0).closed_in(90.0, 1.0) == Camera(1340.0, 700.0)
+
+  phone = Camera(335.0, 300.0)
+  expect phone.closed_in(90.0, 0.0) == phone
+  expect phone.closed_in(60.0, 1.0) == Camera { ..phone, scale: 5.0, middle: 60.0 }
+  expect phone.closed_in(100.0, 1.0).right() == 106.0
+}
