@@ -1,4 +1,5 @@
 import math { tau }
+import ./models { may_touch, surely_touches }
 import ./replay { Replay }
 import ./shapes { Hoop }
 
@@ -28,6 +29,10 @@ test "no pair of puffs reaches the last light" (direction: Direction, first: Puf
   expect stars(:last_light, Volley { direction, puffs: [first, second] }) == 0
 }
 
+fn stones_of(course: Course) -> List<Stone> {
+  course.rocks + course.towers.flat_map(tower => [tower.shaft(), tower.spire()])
+}
+
 // A slow model in three dimensions, which walks all the way around the ring.
 fn enters(hoop: Hoop, stone: Stone) -> Bool {
   for step in 0..72 {
@@ -44,7 +49,7 @@ fn enters(hoop: Hoop, stone: Stone) -> Bool {
 
 test "no part of a ring that scores ever meets stone" (level: Level, nudge: u8) {
   course = course_of(level)
-  stones = course.rocks + course.towers.flat_map(tower => [tower.shaft(), tower.spire()])
+  stones = stones_of(course)
   var volley = solution_for(level)
   volley.puffs[0].strength -= Int(nudge) % 8
   replay = Replay(course, volley)
@@ -54,4 +59,36 @@ test "no part of a ring that scores ever meets stone" (level: Level, nudge: u8) 
       expect not stones.any(stone => enters(ring.hoop, stone))
     }
   }
+}
+
+// Follows every ring through every tick, whether it scores or not.
+fn expect_breaks_on_contact(level: Level, volley: Volley) {
+  replay = Replay(course_of(level), volley)
+  stones = stones_of(replay.course)
+  for tick in 0..=replay.last_tick() {
+    for ring in replay.rings_at(tick) {
+      if ring.stage == :broken {
+        expect stones.any(stone => may_touch(ring.hoop, stone))
+      } else {
+        expect not stones.any(stone => surely_touches(ring.hoop, stone))
+      }
+    }
+  }
+}
+
+test "on any level, a ring breaks just when it meets stone" (level: Level, volley: Volley) {
+  expect_breaks_on_contact(level, volley)
+}
+
+test "rings that skim a rock's rim break just when they meet it" {
+  level = each(Level.over_the_crag, :needle, :floating_isle)
+  for direction in -15..=20 {
+    for size in 60..=120 by 10 {
+      expect_breaks_on_contact(level, volley_of(direction, [(size, 100)]))
+    }
+  }
+}
+
+test "a ring breaks as soon as its sides meet the isle's overhang" {
+  expect_breaks_on_contact(:floating_isle, volley_of(20, [(100, 100)]))
 }

@@ -1,8 +1,9 @@
 // The shapes of smoke and stone, seen from the side. x runs away from the dragon and y runs up
 // from the ground, both in meters.
 //
-// Every ring and stone is round, and is centered on the plane of the picture. So a ring meets a
-// stone first at one of the two edges where it crosses that plane, and only those are checked.
+// Every ring and stone is round, and is centered on the plane of the picture. A ring's two edges
+// are where it crosses that plane, but a tilted ring can also meet a stone in front of it or behind
+// it.
 
 // The smoke reaches this far to each side of a ring's center line.
 pub const smoke_radius = 0.5
@@ -28,9 +29,47 @@ pub fn Hoop.upper_edge(self) -> Point {
   Point { x: @x + @radius * @tilt.cos(), y: @y + @radius * @tilt.sin() }
 }
 
+// Between its edges, a ring bulges away from a stone's axis, and so from its side. That leaves only
+// the stone's two ends for the rest of the ring to meet.
 pub fn Hoop.touches(self, stone: Stone) -> Bool {
-  stone.distance_to(@lower_edge()) <= smoke_radius
-    or stone.distance_to(@upper_edge()) <= smoke_radius
+  if @is_far_from(stone) { return false }
+  @touches_at(-@radius, stone)
+    or @touches_at(@radius, stone)
+    or @touches_end(stone, stone.bottom, stone.bottom_radius)
+    or @touches_end(stone, stone.top, stone.top_radius)
+}
+
+// This settles most cases cheaply, whatever the tilt.
+fn Hoop.is_far_from(self, stone: Stone) -> Bool {
+  reach = @radius + smoke_radius
+  (@x - stone.x).abs() > reach + max(stone.bottom_radius, stone.top_radius)
+    or @y - reach > stone.top
+    or @y + reach < stone.bottom
+}
+
+// `across` picks a place on the ring, by how far along its diameter that is from its center.
+fn Hoop.touches_at(self, across: F64, stone: Stone) -> Bool {
+  if not (across.abs() <= @radius) { return false }
+  depth = (@radius * @radius - across * across).sqrt()
+
+  // The place is swung around the stone's axis, into the plane of the picture.
+  from_axis = (@x + across * @tilt.cos() - stone.x).hypot(depth)
+  stone.distance_to(Point { x: stone.x + from_axis, y: @y + across * @tilt.sin() }) <= smoke_radius
+}
+
+// An end is a level disc. A ring either passes through it, or comes nearest to its rim.
+fn Hoop.touches_end(self, stone: Stone, height: F64, rim_radius: F64) -> Bool {
+  slope = @tilt.sin()
+
+  // All of a flat ring is at one height, so one of its edges is nearest.
+  if slope == 0.0 { return false }
+
+  // The ring lies on a sphere that's centered on the stone's axis. The part of that sphere that's
+  // nearest to the rim is straight out from its center.
+  to_axis = (@x - stone.x) / slope
+  center_y = @y + to_axis * @tilt.cos()
+  nearest_y = center_y + @radius.hypot(to_axis) * (height - center_y).atan2(rim_radius).sin()
+  @touches_at((height - @y) / slope, stone) or @touches_at((nearest_y - @y) / slope, stone)
 }
 
 // A cylinder, a cone, or a cone with its tip cut off.
