@@ -29,6 +29,17 @@ pub fn Tower.is_touched_by(self, hoop: Hoop) -> Bool {
 
 // Whether the ring lies flat at the foot of the spire, with all of the spire inside it.
 pub fn Tower.is_ringed_by(self, hoop: Hoop) -> Bool {
+  // This is the least room between the spire's foot and the middle of the smoke, which is 1 m
+  // thick.
+  spec room = hoop.radius - @radius - (hoop.x - @x).abs()
+  spec is_ordinary = every length in [@x, @height, @radius, hoop.x, hoop.radius] {
+    length.abs() <= 1000.0
+  }
+
+  spec is_at_foot = hoop.tilt == 0.0 and @height <= hoop.y <= @height + 1.0
+  claim if is_ordinary and result { is_at_foot and room >= 0.499 }
+  claim if is_ordinary and is_at_foot and room >= 0.501 { result }
+
   hoop.tilt == 0.0
     and @height <= hoop.y <= @height + resting_gap
     and hoop.x - hoop.radius + smoke_radius < @x - @radius
@@ -39,5 +50,14 @@ pub fn Tower.is_ringed_by(self, hoop: Hoop) -> Bool {
 pub data Course { towers: List<Tower>, rocks: List<Stone> = [], wind: F64 = 0.0 }
 
 pub fn Course.is_touched_by(self, hoop: Hoop) -> Bool {
+  // Every rock, shaft and spire is stone, and nothing else is.
+  claim result
+    == ((any rock in @rocks { hoop.touches(rock) })
+      or (any tower in @towers { hoop.touches(tower.shaft()) or hoop.touches(tower.spire()) }))
+
   @towers.any(tower => tower.is_touched_by(hoop)) or @rocks.any(rock => hoop.touches(rock))
+}
+
+pub spec fn Course.is_cleanly_ringed_by(self, hoop: Hoop) -> Bool {
+  not @is_touched_by(hoop) and any tower in @towers { tower.is_ringed_by(hoop) }
 }

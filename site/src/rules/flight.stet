@@ -26,6 +26,10 @@ pub type Flight {
         and not @course.is_touched_by(ring.hoop)
     }
   }
+  // A ring breaks only on stone.
+  claim every ring in @rings {
+    if ring.stage == :broken { @course.is_touched_by(ring.hoop) }
+  }
 
 // A flight begins with its first hiccup.
 pub fn Flight.new(course: Course, volley: Volley) -> Flight {
@@ -45,9 +49,19 @@ pub fn Flight.step(edit self) {
     if was.stage == :flying { @rings[i].vortex.spin < was.vortex.spin }
   }
 
+  // Each ring that moves is judged by where it gets to.
+  claim every i, was in old @rings { was.has_ended() or @rings[i].is_judged_rightly(@course) }
+
   // A ring that moves onto stone breaks.
   claim every i, was in old @rings {
     if not was.has_ended() and @course.is_touched_by(@rings[i].hoop) { @rings[i].stage == :broken }
+  }
+
+  // A ring that settles around a spire, clear of all stone, scores.
+  claim every i, was in old @rings {
+    if not was.has_ended() and @course.is_cleanly_ringed_by(@rings[i].hoop) {
+      @rings[i].stage is :scored(_)
+    }
   }
 
   // A ring that has ended never changes, so it can't score twice, or score after it has broken.

@@ -2,7 +2,7 @@
 // flat and sinks. It ends on a spire, on the ground, or against stone.
 import math { pi }
 import ./course { Course }
-import ./shapes { Hoop, Point, smoke_radius }
+import ./shapes { Hoop, Point }
 import ./volley { Puff }
 import ./vortex { Vortex, tick_seconds }
 
@@ -35,6 +35,11 @@ fn hoop_on_line(vortex: Vortex, angle: F64) -> Hoop {
 
 // A spent ring falls faster, and catches more of the wind, as it tips flat.
 fn sunk(hoop: Hoop, ticks: Int, angle: F64, wind: F64) -> Hoop {
+  // Only a ring that's exactly flat can score, and only in the meter above a spire's foot. So a
+  // ring has to end up flat, and must never fall that meter in one tick.
+  claim if ticks == tipping_ticks and angle.abs() <= 1.0 { result.tilt == 0.0 }
+  claim if 0 <= ticks <= tipping_ticks and hoop.y.abs() <= 1000.0 { hoop.y - result.y <= 0.2 }
+
   share = F64(ticks) / F64(tipping_ticks)
   flatness = share * share * (3.0 - 2.0 * share)
   Hoop {
@@ -55,6 +60,23 @@ fn Ring.moved(self, next: Vortex, angle: F64, wind: F64) -> Ring {
   Ring { vortex: next, hoop: hoop_on_line(next, angle), stage }
 }
 
+// Where a ring has to be at each stage. No place suits two of these cases, so the rule runs both
+// ways: a ring scores just when it's cleanly around a spire, and breaks just when it's on stone.
+pub spec fn Ring.is_judged_rightly(self, course: Course) -> Bool {
+  opaque
+
+  is_on_stone = course.is_touched_by(@hoop)
+  is_clear = not is_on_stone and every tower in course.towers { not tower.is_ringed_by(@hoop) }
+  match @stage {
+    :scored(tower) => 0 <= tower < course.towers.size
+      and course.towers[tower].is_ringed_by(@hoop)
+      and not is_on_stone
+    :broken => is_on_stone
+    :grounded => is_clear and @hoop.is_on_ground()
+    :flying | :sinking(_) => is_clear and not @hoop.is_on_ground()
+  }
+}
+
 // Stone is checked first, so a ring that surrounds one spire and touches another doesn't score.
 fn ending_at(hoop: Hoop, course: Course) -> Stage? {
   if course.is_touched_by(hoop) { return :broken }
@@ -62,11 +84,13 @@ fn ending_at(hoop: Hoop, course: Course) -> Stage? {
     return :scored(tower)
   }
 
-  if hoop.lower_edge().y <= smoke_radius { :grounded } else { none }
+  if hoop.is_on_ground() { :grounded } else { none }
 }
 
 // The ring one tick later. `next` is where the flow of all the rings takes it, if it's flying.
 pub fn Ring.stepped(self, next: Vortex, angle: F64, course: Course) -> Ring {
+  claim @has_ended() or result.is_judged_rightly(course)
+
   if @has_ended() { return self }
   ring = @moved(next, angle, course.wind)
   stage = ending_at(ring.hoop, course) else return ring

@@ -29,6 +29,8 @@ pub fn Hoop.upper_edge(self) -> Point {
   Point { x: @x + @radius * @tilt.cos(), y: @y + @radius * @tilt.sin() }
 }
 
+pub fn Hoop.is_on_ground(self) -> Bool { @lower_edge().y <= smoke_radius }
+
 // Between its edges, a ring bulges away from a stone's axis, and so from its side. That leaves only
 // the stone's two ends for the rest of the ring to meet.
 pub fn Hoop.touches(self, stone: Stone) -> Bool {

@@ -75,6 +75,12 @@ pub fn outcome_of(ring: Ring, course: Course) -> Outcome {
   // The player is told that a ring is on a spire just when it has scored.
   claim (result is :snug | :loose(_)) == (ring.stage is :scored(_))
 
+  // A ring is said to have come down only if it did, and a rock is blamed only if it was touched.
+  claim if ring.has_ended() { (result is :missed(_)) == (ring.stage == :grounded) }
+  claim if result == :hit_rock and course.is_touched_by(ring.hoop) {
+    any rock in course.rocks { ring.hoop.touches(rock) }
+  }
+
   hoop = ring.hoop
   if ring.stage is :scored(index) {
     tower = course.towers[index]
