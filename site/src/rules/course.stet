@@ -29,8 +29,7 @@ pub fn Tower.is_touched_by(self, hoop: Hoop) -> Bool {
 
 // Whether the ring lies flat at the foot of the spire, with all of the spire inside it.
 pub fn Tower.is_ringed_by(self, hoop: Hoop) -> Bool {
-  // This is the least room between the spire's foot and the middle of the smoke, which is 1 m
-  // thick.
+  // The smoke is 1 m thick, so its middle needs half a meter of room all around.
   spec room = hoop.radius - @radius - (hoop.x - @x).abs()
   spec is_ordinary = every length in [@x, @height, @radius, hoop.x, hoop.radius] {
     length.abs() <= 1000.0
@@ -40,8 +39,12 @@ pub fn Tower.is_ringed_by(self, hoop: Hoop) -> Bool {
   claim if is_ordinary and result { is_at_foot and room >= 0.499 }
   claim if is_ordinary and is_at_foot and room >= 0.501 { result }
 
-  hoop.tilt == 0.0
-    and @height <= hoop.y <= @height + resting_gap
+  hoop.tilt == 0.0 and @has_caught(hoop)
+}
+
+// Whether the ring has only to tip flat, where it is, to ring the spire.
+pub fn Tower.has_caught(self, hoop: Hoop) -> Bool {
+  @height <= hoop.y <= @height + resting_gap
     and hoop.x - hoop.radius + smoke_radius < @x - @radius
     and hoop.x + hoop.radius - smoke_radius > @x + @radius
 }

@@ -64,6 +64,13 @@ pub fn Flight.step(edit self) {
     }
   }
 
+  // A ring that has sunk to a spire's foot, with the spire inside it, doesn't slip past.
+  claim every i, was in old @rings {
+    if was.stage is :sinking(_) and any tower in @course.towers { tower.has_caught(was.hoop) } {
+      identical(@rings[i].hoop.y, was.hoop.y)
+    }
+  }
+
   // A ring that has ended never changes, so it can't score twice, or score after it has broken.
   claim every i, was in old @rings {
     if was.has_ended() { identical(@rings[i], was) }

@@ -49,6 +49,16 @@ test "a ring that brushes a rock on its way doesn't score" {
   expect endings(Course { ..one_tower(45.4), rocks: [lower] }, [plain]) == [:scored(0)]
 }
 
+test "however tall a tower is, a ring that comes down over it scores or breaks" {
+  // This ring is 12 m wide, and stalls 32 m up at 36.6 m.
+  wide = Puff { size: 120, strength: 100 }
+  for tenths in 200..=320 {
+    course = Course { towers: [Tower { x: 38.0, height: F64(tenths) / 10.0, radius: 0.5 }] }
+    expect endings(course, [wide]) != [:grounded]
+    if tenths <= 275 { expect endings(course, [wide]) == [:scored(0)] }
+  }
+}
+
 test "a ring around two spires scores on only one" {
   towers = [
     Tower { x: 44.4, height: 12.0, radius: 0.5 },

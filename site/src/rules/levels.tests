@@ -92,3 +92,9 @@ test "rings that skim a rock's rim break just when they meet it" {
 test "a ring breaks as soon as its sides meet the isle's overhang" {
   expect_breaks_on_contact(:floating_isle, volley_of(20, [(100, 100)]))
 }
+
+test "a ring that is still tipping when it reaches a spire's foot settles there, and scores" {
+  // The second ring stalls beside the spire, and swings its far edge over the tip.
+  volley = volley_of(-15, [(96, 98), (112, 98), (118, 91)])
+  expect Replay(course_of(:first_hiccup), volley).final_rings()[1].stage == :scored(0)
+}

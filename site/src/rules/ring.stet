@@ -50,9 +50,12 @@ fn sunk(hoop: Hoop, ticks: Int, angle: F64, wind: F64) -> Hoop {
   }
 }
 
-fn Ring.moved(self, next: Vortex, angle: F64, wind: F64) -> Ring {
+fn Ring.moved(self, next: Vortex, angle: F64, course: Course) -> Ring {
   if @stage is :sinking(ticks) {
-    hoop = sunk(@hoop, ticks, angle, wind)
+    var hoop = sunk(@hoop, ticks, angle, course.wind)
+
+    // A ring that stalled low finishes tipping at the spire's foot, and doesn't slide past it.
+    if course.towers.any(tower => tower.has_caught(@hoop)) { hoop.y = @hoop.y }
     return Ring { ..self, hoop, stage: :sinking(min(ticks + 1, tipping_ticks)) }
   }
 
@@ -92,7 +95,7 @@ pub fn Ring.stepped(self, next: Vortex, angle: F64, course: Course) -> Ring {
   claim @has_ended() or result.is_judged_rightly(course)
 
   if @has_ended() { return self }
-  ring = @moved(next, angle, course.wind)
+  ring = @moved(next, angle, course)
   stage = ending_at(ring.hoop, course) else return ring
   Ring { vortex: Vortex { ..ring.vortex, spin: 0 }, hoop: ring.hoop, stage }
 }
