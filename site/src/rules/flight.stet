@@ -44,6 +44,24 @@ pub fn Flight.step(edit self) {
   claim @tick == old @tick + 1 and @rings.size >= old @rings.size
   claim identical(@course, old @course) and identical(@volley, old @volley)
 
+  // A new ring is made from the next puff.
+  claim every i in old @rings.size..@rings.size {
+    identical(@rings[i], Ring(@volley.puffs[i], @volley.angle()))
+  }
+
+  // Every live ring goes where the flow of all the rings takes it. So the one in the lead widens,
+  // and the one at the back narrows.
+  spec vortices = (old @rings).map(ring => ring.vortex)
+  claim every i, was in old @rings {
+    if was.stage == :flying {
+      @rings[i].is_at(vortex.advanced(vortices)[i], @volley.angle())
+    }
+  }
+
+  claim every i, was in old @rings {
+    if was.stage == :flying { vortex.feels_the_others(vortices, i, @rings[i].hoop.radius) }
+  }
+
   // Every live ring weakens.
   claim every i, was in old @rings {
     if was.stage == :flying { @rings[i].vortex.spin < was.vortex.spin }

@@ -96,3 +96,24 @@ test "every volley ends within twelve seconds, and no ring collapses or jumps" (
     }
   }
 }
+
+fn expect_in_range(volley: Volley) {
+  var flight = Flight(open_country, volley)
+  while not flight.is_over() {
+    expect vortex.are_in_range(flight.rings.map(ring => ring.vortex))
+    flight.step()
+  }
+}
+
+test "every volley keeps to the limits that the proofs assume" (volley: Volley) {
+  expect_in_range(volley)
+}
+
+test "a volley with every dial at one of its ends keeps to those limits too" {
+  var puffs = List<Puff>()
+  for _ in 0..3 {
+    puffs.push(Puff { size: each(60, 120), strength: each(1, 100) })
+  }
+
+  expect_in_range(Volley { direction: 0, puffs })
+}

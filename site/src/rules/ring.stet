@@ -33,6 +33,15 @@ fn hoop_on_line(vortex: Vortex, angle: F64) -> Hoop {
   Hoop { x: center.x, y: center.y, radius: vortex.radius, tilt: angle + pi / 2.0 }
 }
 
+// Whether the ring has this vortex's place and size, both in the flow and in the sky.
+pub spec fn Ring.is_at(self, vortex: Vortex, angle: F64) -> Bool {
+  opaque
+
+  identical(@vortex.along, vortex.along)
+    and identical(@vortex.radius, vortex.radius)
+    and identical(@hoop, hoop_on_line(vortex, angle))
+}
+
 // A spent ring falls faster, and catches more of the wind, as it tips flat.
 fn sunk(hoop: Hoop, ticks: Int, angle: F64, wind: F64) -> Hoop {
   // Only a ring that's exactly flat can score, and only in the meter above a spire's foot. So a
@@ -93,6 +102,7 @@ fn ending_at(hoop: Hoop, course: Course) -> Stage? {
 // The ring one tick later. `next` is where the flow of all the rings takes it, if it's flying.
 pub fn Ring.stepped(self, next: Vortex, angle: F64, course: Course) -> Ring {
   claim @has_ended() or result.is_judged_rightly(course)
+  claim if @stage == :flying { result.is_at(next, angle) }
 
   if @has_ended() { return self }
   ring = @moved(next, angle, course)

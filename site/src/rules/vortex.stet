@@ -8,6 +8,7 @@
 // That is a smoothed form of a real vortex ring's field. It stays finite when two rings meet, and
 // it is the same with r and R swapped, so what one ring loses in width the other gains. Nothing
 // here mentions leapfrogging, which follows from the formula.
+part proofs/vortex
 
 pub const ticks_per_second = 100
 pub const tick_seconds = 1.0 / F64(ticks_per_second)
@@ -38,6 +39,16 @@ fn pull(source: Vortex, target: Vortex) -> Flow {
   claim if is_ordinary and 0.001 <= target.along - source.along <= 500.0 { result.outward > 0.0 }
   claim if is_ordinary and -500.0 <= target.along - source.along <= -0.001 { result.outward < 0.0 }
 
+  // Between rings of the game's sizes, a pull is never huge, nor so faint that it rounds away.
+  spec lead = target.along - source.along
+  spec is_in_range =
+    1.2 <= source.radius <= 20.0 and 1.2 <= target.radius <= 20.0 and lead.abs() <= 130.0
+  claim if is_in_range { result.outward.abs() <= 250.0 }
+  claim if is_in_range { result.forward.abs() <= 1e9 }
+  claim if is_in_range and source.spin == 0 { result.outward == 0.0 }
+  claim if is_in_range and source.spin > 0 and lead >= 0.04 { result.outward >= 5e-13 }
+  claim if is_in_range and source.spin > 0 and lead <= -0.04 { result.outward <= -5e-13 }
+
   gap = target.along - source.along
   source_squared = source.radius * source.radius
   target_squared = target.radius * target.radius
@@ -51,9 +62,31 @@ fn pull(source: Vortex, target: Vortex) -> Flow {
 
 // A ring drives itself along, faster when it is narrow, and every other ring adds its pull.
 fn flow_at(vortices: [Vortex], index: Int) -> Flow {
+  claim identical(result, flow_from(vortices, index, vortices.size))
+
+  spec is_in_range = are_nearly_in_range(vortices)
+  spec is_first = is_in_range and leads_by(vortices, index, 0.04, 130.0)
+  spec is_last = is_in_range and leads_by(vortices, index, -130.0, -0.04)
+  claim if is_in_range { result.outward.abs() <= 900.0 }
+  claim if is_in_range { result.forward.abs() <= 1e10 }
+  claim if is_first { result.outward >= 4e-13 }
+  claim if is_last { result.outward <= -4e-13 }
+
   target = vortices[index]
   var flow = Flow { forward: own_drive * F64(target.spin) / target.radius, outward: 0.0 }
   for other, source in vortices {
+    invariant if is_in_range { flow.outward.abs() <= 260.0 * F64(other) }
+    invariant if is_in_range { flow.forward.abs() <= 2e9 * F64(other + 1) }
+    invariant if is_first { flow.outward >= 0.0 }
+    invariant if is_last { flow.outward <= 0.0 }
+    invariant every i in 0..other {
+      if is_first and i != index and vortices[i].spin > 0 { flow.outward >= 4e-13 }
+    }
+
+    invariant every i in 0..other {
+      if is_last and i != index and vortices[i].spin > 0 { flow.outward <= -4e-13 }
+    }
+
     if other == index { continue }
     added = pull(source, target)
     flow.forward += added.forward
@@ -65,6 +98,12 @@ fn flow_at(vortices: [Vortex], index: Int) -> Flow {
 
 // A ring that has no spin left has dropped out of the line, so the flow there passes it by.
 fn Vortex.carried(self, flow: Flow, seconds: F64) -> Vortex {
+  spec is_whole_tick = seconds == 0.01 and @spin > 0 and 1.2 <= @radius <= 15.0
+  claim if is_whole_tick and 4e-13 <= flow.outward <= 900.0 { result.radius > @radius }
+  claim if is_whole_tick and -900.0 <= flow.outward <= -4e-13 {
+    result.radius < @radius or result.radius == 1.2
+  }
+
   if @spin == 0 { return self }
   Vortex {
     along: @along + flow.forward.clamp(-top_speed, top_speed) * seconds,
@@ -80,9 +119,102 @@ pub fn advanced(vortices: [Vortex]) -> List<Vortex> {
   claim result.size == vortices.size
   claim every i in 0..vortices.size { result[i].spin == max(vortices[i].spin - 1, 0) }
 
+  // Each ring goes where the flow of all the rings takes it.
+  claim every i, was in vortices {
+    identical(
+      result[i],
+      was.carried(flow_from(at_half_tick(vortices), i, vortices.size), 0.01).aged(),
+    )
+  }
+
+  claim every i in 0..vortices.size { feels_the_others(vortices, i, result[i].radius) }
+
+  halfway = at_half_tick(vortices)
+  List.filled_by(vortices.size, i => vortices[i].carried(flow_at(halfway, i), tick_seconds).aged())
+}
+
+fn at_half_tick(vortices: [Vortex]) -> List<Vortex> {
+  claim result.size == vortices.size
+  spec is_in_range = are_in_range(vortices)
+  claim every i, was in vortices { result[i].spin == was.spin }
+  claim every i, was in vortices {
+    if is_in_range { (result[i].along - was.along).abs() <= 0.476 }
+  }
+
+  claim if is_in_range { are_nearly_in_range(result) }
+
+  // Half a tick is too short to lose a lead of a meter.
+  claim every i in 0..vortices.size {
+    if is_in_range and leads_by(vortices, i, 1.0, 126.0) { leads_by(result, i, 0.04, 130.0) }
+  }
+
+  claim every i in 0..vortices.size {
+    if is_in_range and leads_by(vortices, i, -126.0, -1.0) { leads_by(result, i, -130.0, -0.04) }
+  }
+
   halfway = List.filled_by(
     vortices.size,
     i => vortices[i].carried(flow_at(vortices, i), tick_seconds / 2.0),
   )
-  List.filled_by(vortices.size, i => vortices[i].carried(flow_at(halfway, i), tick_seconds).aged())
+  prove every i, was in vortices { halfway[i].spin == was.spin }
+  prove every i, was in vortices {
+    if is_in_range { is_near(was.along, halfway[i].along) }
+  }
+
+  prove every i, first in vortices {
+    every j, second in vortices {
+      if is_in_range {
+        keeps_lead(first.along - second.along, halfway[i].along - halfway[j].along)
+      }
+    }
+  } by {
+    lead_survives(first.along, second.along, halfway[i].along, halfway[j].along)
+  }
+
+  halfway
+}
+
+// A ring's own drive, with the pulls of the first `count` rings added in.
+spec fn flow_from(vortices: [Vortex], index: Int, count: Int) -> Flow {
+  require 0 <= index < vortices.size, 0 <= count <= vortices.size
+
+  target = vortices[index]
+  if count == 0 {
+    return Flow { forward: own_drive * F64(target.spin) / target.radius, outward: 0.0 }
+  }
+
+  rest = flow_from(vortices, index, count - 1)
+  if count - 1 == index { return rest }
+  last = pull(vortices[count - 1], target)
+  Flow { forward: rest.forward + last.forward, outward: rest.outward + last.outward }
+}
+
+// What the player sees of the pulls, in a ring's radius a tick later. The ring in the lead has
+// widened, and the one at the back has narrowed, unless it's as tight as it can be.
+pub spec fn feels_the_others(vortices: [Vortex], index: Int, radius: F64) -> Bool {
+  opaque
+
+  require 0 <= index < vortices.size
+
+  if not are_in_range(vortices) { return true }
+  was = vortices[index].radius
+  (if leads_by(vortices, index, 1.0, 126.0) { radius > was })
+    and (if leads_by(vortices, index, -126.0, -1.0) { radius < was or radius == 1.2 })
+}
+
+// Whether a ring is live and has live company, all of which it leads by `least` to `most` meters.
+pub spec fn leads_by(vortices: [Vortex], index: Int, least: F64, most: F64) -> Bool {
+  require 0 <= index < vortices.size
+
+  vortices[index].spin > 0
+    and (any i, other in vortices { i != index and other.spin > 0 })
+    and every i, other in vortices {
+      if i != index and other.spin > 0 { least <= vortices[index].along - other.along <= most }
+    }
+}
+
+// The proofs allow for rounding, so they need limits. A test checks that flights keep to these.
+pub fn are_in_range(vortices: [Vortex]) -> Bool {
+  vortices.size <= 3
+    and vortices.all(ring => 1.2 <= ring.radius <= 15.0 and -5.0 <= ring.along <= 120.0)
 }

@@ -8,6 +8,23 @@ fn after(ticks: Int, start: [Vortex]) -> List<Vortex> {
   vortices
 }
 
+// The formula at the top of vortex.stet.
+fn stream(source: Vortex, along: F64, radius: F64) -> F64 {
+  spread = (along - source.along).powi(2) + radius.powi(2) + source.radius.powi(2)
+  0.22 * F64(source.spin) * (radius * source.radius).powi(2) / spread.sqrt().powi(3)
+}
+
+test "a pull is the slope of the stream function" (gap: i8, first: u8, second: u8, spin: Spin) {
+  source = ring_at(3.0, radius: 1.2 + F64(first) / 25.0, spin: spin)
+  (along, radius) = (3.0 + F64(gap) / 5.0, 1.2 + F64(second) / 25.0)
+  across = stream(source, along, radius + 1e-5) - stream(source, along, radius - 1e-5)
+  ahead = stream(source, along + 1e-5, radius) - stream(source, along - 1e-5, radius)
+
+  flow = pull(source, ring_at(along, radius: radius))
+  expect (flow.forward - across / 2e-5 / radius).abs() < 1e-6
+  expect (flow.outward + ahead / 2e-5 / radius).abs() < 1e-6
+}
+
 test "a lone ring keeps its size, and stops when its spin is gone" {
   ring = after(600, [ring_at(0.0)])[0]
   expect ring.radius == 4.0 and ring.spin == 0
