@@ -7,9 +7,9 @@ import ./vortex
 pub const ticks_between_hiccups = 45
 
 pub type Flight {
-  course: Course,
-  volley: Volley,
-  tick: Size,
+  pub readonly course: Course,
+  pub readonly volley: Volley,
+  pub readonly tick: Size,
   // These are in the order of their hiccups, and none is ever removed.
   pub readonly rings: List<Ring>,
 }
@@ -26,9 +26,12 @@ pub type Flight {
         and not @course.is_touched_by(ring.hoop)
     }
   }
-  // A ring breaks only on stone.
+  // A ring breaks only on stone, and any other ending suits the place where it lies.
   claim every ring in @rings {
     if ring.stage == :broken { @course.is_touched_by(ring.hoop) }
+  }
+  claim every ring in @rings {
+    if ring.has_ended() { ring.is_judged_rightly(@course) }
   }
 
 // A flight begins with its first hiccup.
@@ -43,6 +46,7 @@ pub fn Flight.is_over(self) -> Bool {
 pub fn Flight.step(edit self) {
   claim @tick == old @tick + 1 and @rings.size >= old @rings.size
   claim identical(@course, old @course) and identical(@volley, old @volley)
+  claim follows(old @rings, @rings, @course, @volley)
 
   // A new ring is made from the next puff.
   claim every i in old @rings.size..@rings.size {
@@ -103,4 +107,25 @@ pub fn Flight.step(edit self) {
   }
 
   @rings = rings
+}
+
+// Whether `after` is `before`, one tick later. This carries the rules over to a recorded flight.
+pub spec fn follows(before: [Ring], after: [Ring], course: Course, volley: Volley) -> Bool {
+  opaque
+
+  vortices = before.map(ring => ring.vortex)
+  before.size <= after.size <= volley.puffs.size
+    and (every i in before.size..after.size {
+      identical(after[i], Ring(volley.puffs[i], volley.angle()))
+    })
+    and (every i, was in before {
+      if was.has_ended() { identical(after[i], was) } else { after[i].is_judged_rightly(course) }
+    })
+    and every i, was in before {
+      if was.stage == :flying {
+        after[i].vortex.spin < was.vortex.spin
+          and after[i].is_at(vortex.advanced(vortices)[i], volley.angle())
+          and vortex.feels_the_others(vortices, i, after[i].hoop.radius)
+      }
+    }
 }

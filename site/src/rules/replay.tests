@@ -23,6 +23,9 @@ test "each puff has one hiccup and one ending, and the last frame lasts" (volley
   for ring in 0..volley.puffs.size {
     own = replay.events.filter(event => event.ring == ring and event.kind != :pass)
     expect own.map(event => event.kind) == [:hiccup, :ending]
+    expect own[0].tick == 45 * ring
+    expect replay.rings_at(own[1].tick)[ring].has_ended()
+    expect not replay.rings_at(own[1].tick - 1)[ring].has_ended()
   }
 }
 

@@ -1,6 +1,6 @@
 // What a finished flight is worth, and what became of each ring.
 import ./course { Course, Tower }
-import ./ring { Ring }
+import ./ring { Ring, Stage }
 import ./shapes { Hoop, smoke_radius }
 
 pub const winning_stars = 2
@@ -18,7 +18,15 @@ pub fn widest_snug_fit(tower: Tower) -> F64 { 2.0 * tower.radius + snug_margin }
 // A width is judged as it's shown, to a tenth of a meter.
 pub fn width_of(hoop: Hoop) -> F64 { (hoop.radius * 20.0).round() / 10.0 }
 
-fn is_snug(hoop: Hoop, tower: Tower) -> Bool { width_of(hoop) <= widest_snug_fit(tower) }
+fn is_snug(hoop: Hoop, tower: Tower) -> Bool {
+  // Snug is at most 5 m wider than the spire, give or take the rounding of the width.
+  spec is_ordinary = 0.0 <= hoop.radius <= 1000.0 and 0.0 <= tower.radius <= 1000.0
+  spec excess = 2.0 * (hoop.radius - tower.radius)
+  claim if is_ordinary and excess <= 4.949 { result }
+  claim if is_ordinary and excess >= 5.051 { not result }
+
+  width_of(hoop) <= widest_snug_fit(tower)
+}
 
 // The towers that have a ring, by their places in the course.
 pub fn ringed_towers(rings: [Ring]) -> Set<Int> {
@@ -50,6 +58,9 @@ pub fn stars_for(course: Course, rings: [Ring]) -> Stars {
       any ring in rings { ring.stage == :scored(i) and is_snug(ring.hoop, tower) }
     })
 
+  // One ring never counts for two spires.
+  claim if result >= 2 { course.towers.size <= rings.size }
+
   if not rings.any(ring => ring.stage is :scored(_)) { return 0 }
   var stars: Stars = 3
   for i, tower in course.towers {
@@ -57,6 +68,11 @@ pub fn stars_for(course: Course, rings: [Ring]) -> Stars {
     if not rings.any(ring => ring.stage == :scored(i) and is_snug(ring.hoop, tower)) { stars = 2 }
   }
 
+  proof pigeonhole(
+    range_list(0, course.towers.size),
+    i => Stage.scored(i),
+    rings.map(ring => ring.stage),
+  )
   stars
 }
 
