@@ -9,6 +9,9 @@ import ./rules/levels { Level, advice_for, follows_hint }
 import ./sky { Sky }
 import ./sounds
 
+// Nothing is saved but a try, the open level and the sound setting.
+claim never uses Storage.set except [game.save_try, game.save_level, sounds.toggle]
+
 var shows_help = false
 var keyboard = shortcuts.Listener()
 

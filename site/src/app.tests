@@ -33,6 +33,17 @@ test "a volley that is left in the air earns nothing on either level" {
   expect tab.count(css(".earned")) == 0 and tab.is_disabled("Skip")
 }
 
+test "what's saved is the volley that flew, and not the dials as it lands" {
+  (flown, dialed, stars) = each((82, 25, 3), (25, 82, 0))
+  tab = open_game()
+  set_volley(tab, 0, [(80, flown)])
+  tab.click("Hiccup!")
+  set_volley(tab, 0, [(80, dialed)])
+  tab.click("Skip")
+  tab.reload()
+  expect tab.count(css(".earned")) == stars and tab.value("puff 1 strength") == "{flown}"
+}
+
 test "two tabs that play at once keep each other's stars" {
   set_time_limit(120s)
   (first, second) = (open_game(), open_game())

@@ -1,5 +1,6 @@
 // The state of play, and everything that changes it.
 import storage
+import ./rules/attempt { Attempt }
 import ./rules/levels { Level, course_of, hint_for }
 import ./rules/progress { Progress }
 import ./rules/replay { Replay }
@@ -26,7 +27,11 @@ pub live tries = @progress.record_of(@level).tries
 
 // The latest volley to be let go. It has its own copy of the settings, so the controls can be moved
 // while it flies.
-pub var shot: Replay? = none
+var attempt: Attempt? = none
+pub live shot: Replay? = @attempt?.replay
+
+// The rings are drawn among the towers that they were flown at.
+tested claim if @attempt is some(latest) { latest.level == @level }
 
 // This counts the shot's ticks, and runs on after it ends so that the smoke can clear.
 var playhead = 0.0
@@ -45,9 +50,11 @@ pub fn open_level(chosen: Level) {
   if chosen == @level { return }
   @level = chosen
   @volley = @progress.record_of(chosen).volley
-  @shot = none
-  @last_level.set(chosen.name)
+  @attempt = none
+  save_level()
 }
+
+fn save_level() { @last_level.set(@level.name) }
 
 pub fn set_direction(direction: Direction) { @volley.direction = direction }
 pub fn set_size(puff: Int, size: PuffSize) { @volley.puffs[puff].size = size }
@@ -59,7 +66,7 @@ pub fn toggle_slow_motion() { @is_slow = not @is_slow }
 
 pub fn launch() {
   if @is_flying { return }
-  @shot = Replay(@course, @volley)
+  @attempt = Attempt(@level, @volley)
   @playhead = 0.0
   sounds.wake()
 }
@@ -88,8 +95,7 @@ pub fn skip_to_end() {
 fn play_to(position: F64) {
   was_flying = @is_flying
   @playhead = position
-  if was_flying and not @is_flying and @shot is some(shot) {
-    (played, landed, stars) = (@level, shot.volley, shot.stars())
-    @saved_progress.change(it => it.add_try(played, landed, stars))
-  }
+  if was_flying and not @is_flying and @attempt is some(landed) { save_try(landed) }
 }
+
+fn save_try(landed: Attempt) { @saved_progress.change(it => it.add_try(landed)) }

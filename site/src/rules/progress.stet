@@ -1,5 +1,6 @@
 // What is remembered between visits.
 import json { Json }
+import ./attempt { Attempt }
 import ./levels { Level, opening_for }
 import ./verdict { Stars }
 import ./volley { Volley }
@@ -12,22 +13,34 @@ Record is Json
 pub type Progress { records: Map<Text, Record> }
 pub Progress is Json
 
-pub fn Progress.new() -> Progress { Progress { records: Map() } }
+pub fn Progress.new() -> Progress {
+  claim every level: Level { result.record_of(level).stars == 0 }
+
+  Progress { records: Map() }
+}
 
 pub fn Progress.record_of(self, level: Level) -> Record {
   @records.get(level.name) else Record { stars: 0, tries: 0, volley: opening_for(level) }
 }
 
-pub fn Progress.add_try(edit self, level: Level, volley: Volley, stars: Stars) {
+// This is the only way to gain a star, and it takes them from the replay that was played.
+pub fn Progress.add_try(edit self, attempt: Attempt) {
+  spec was = (old self).record_of(attempt.level)
+
   // A level keeps its best result. Stars are never lost, and never add up over several tries.
-  claim @record_of(level).stars == max(stars, (old self).record_of(level).stars)
+  claim @record_of(attempt.level).stars == max(attempt.replay.stars(), was.stars)
+  claim @record_of(attempt.level).volley == attempt.replay.volley
+  claim @record_of(attempt.level).tries == min(was.tries + 1, u32.max_value())
   claim every other: Level {
-    other == level or @record_of(other).stars == (old self).record_of(other).stars
+    other == attempt.level or @record_of(other) == (old self).record_of(other)
   }
 
-  before = @record_of(level)
-  tries = before.tries.checked_add(1) else before.tries
-  @records[level.name] = Record { stars: max(stars, before.stars), tries, volley }
+  before = @record_of(attempt.level)
+  @records[attempt.level.name] = Record {
+    stars: max(attempt.replay.stars(), before.stars),
+    tries: before.tries.checked_add(1) else before.tries,
+    volley: attempt.replay.volley,
+  }
 }
 
 // The dragon foresees more of a flight with each try at a level, and at last sees the landings.
