@@ -8,6 +8,28 @@ test "any level can be opened" {
   expect tab.texts(css("h2")) == ["1. First Hiccup"]
   tab.click("Level 10")
   expect tab.texts(css("h2")) == ["10. Three Crowns"]
+  expect tab.name_of(css(".levels [aria-current=true]")) == "Level 10"
+  expect tab.texts(css("hgroup p")) == ["Three spires, three hiccups, and not a ring to spare."]
+  expect tab.texts(css(".dial b")) == ["8°", "9.0 m", "80", "9.0 m", "80", "9.0 m", "80"]
+}
+
+test "choosing the level that's open doesn't lose the volley in the air" {
+  tab = open_game()
+  set_volley(tab, 0, [(80, 82)])
+  tab.click("Hiccup!")
+  tab.click("Level 1")
+  tab.click("Skip")
+  expect tab.count(css("#stars-1 .earned")) == 3
+}
+
+test "a flight waits while its tab is hidden" {
+  tab = open_game()
+  tab.click("Hiccup!")
+  tab.hide()
+  wait(1m)
+  tab.show()
+  wait(1s)
+  expect tab.texts(css(".report")) == ["In the air…"]
 }
 
 test "the best stars, the level and the last volley outlast a reload" {

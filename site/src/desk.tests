@@ -47,3 +47,17 @@ test "a hint leaves one strength to find, and stops speaking if another dial is 
   tab.click("Lower puff 1 size")
   expect not tab.is_visible(css(".hint"))
 }
+
+test "the buttons show whether a volley is in the air, and whether it's slowed" {
+  tab = open_game()
+  for (pressed, is_flying) in [("Hiccup!", true), ("Skip", false)] {
+    tab.click(pressed)
+    expect tab.attribute("Hiccup!", "aria-disabled") == "{is_flying}"
+    expect tab.is_enabled("Skip") == is_flying
+  }
+
+  for is_slow in [true, false] {
+    tab.click("Slow")
+    expect tab.attribute("Slow", "aria-pressed") == "{is_slow}"
+  }
+}

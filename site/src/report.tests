@@ -21,6 +21,32 @@ test "a lone ring's report gives its fate, its width and its distance" {
   }
 }
 
+test "a ring that breaks is told what it met" {
+  cases = [
+    ("Level 1", -15, (60, 100), "Came in too low for the tower"),
+    ("Level 2", 0, (80, 82), "Broke on a rock"),
+    ("Level 4", 0, (80, 82), "Too narrow for the spire"),
+  ]
+  tab = open_game()
+  for (level, direction, puff, expected) in cases {
+    tab.click(level)
+    set_volley(tab, direction, [puff])
+    puff_and_skip(tab)
+    expect tab.texts(css(".outcome b")) == [expected]
+  }
+}
+
+test "each ring of a pair has its own report, and their leapfrogs are counted" {
+  tab = open_game()
+  set_volley(tab, 0, [(80, 70), (80, 70)])
+  puff_and_skip(tab)
+  expect tab.texts(css(".report p")) == [
+    "0 of 1 spire ringed 2 leapfrogs",
+    "Came down 13.2 m long Ring 1: 8.1 m wide, at 61.2 m",
+    "Came down 7.3 m long Ring 2: 8.4 m wide, at 55.3 m",
+  ]
+}
+
 test "a win is announced only once the ring has landed, and leads to the next level" {
   tab = open_game()
   set_volley(tab, 0, [(80, 82)])
@@ -39,6 +65,7 @@ test "a loose ring wins two stars, and the banner goes when a dial is moved" {
   set_volley(tab, 0, [(93, 100)])
   puff_and_skip(tab)
   expect tab.count(css(".victory .earned")) == 2
+  expect tab.texts(css(".victory h3")) == ["Ringed!"]
   tab.click("Lower puff 1 size")
   expect not tab.is_visible(css(".victory"))
 }
@@ -51,6 +78,16 @@ test "one spire of two isn't a win" {
   puff_and_skip(tab)
   expect tab.texts(css(".summary b")) == ["1 of 2 spires ringed"]
   expect not tab.is_visible(css(".victory"))
+}
+
+test "two rings on one spire count as one, and save one star" {
+  tab = open_game()
+  tab.click("Level 5")
+  set_volley(tab, 0, [(100, 60), (100, 65)])
+  puff_and_skip(tab)
+  expect tab.count(css(".outcome"), showing: "On the spire") == 2
+  expect tab.texts(css(".summary b")) == ["1 of 2 spires ringed"]
+  expect tab.count(css(".earned")) == 1 and tab.count(css("#stars-5 .earned")) == 1
 }
 
 test "a second press, or a change to the puffs, doesn't disturb a volley in the air" {

@@ -23,6 +23,13 @@ test "dragging across the sky aims the dragon, as far as its neck allows" {
   expect tab.value("direction") == "-15"
 }
 
+test "a right click doesn't aim" {
+  tab = open_game()
+  point_at(tab, 50.0, 40.8)
+  tab.right_click(css("canvas"))
+  expect tab.value("direction") == "5"
+}
+
 test "a touch that is interrupted stops aiming" {
   tab = open_tab("/")
   wait(50ms)
