@@ -46,6 +46,8 @@ fn is_golden(color: TestColor) -> Bool {
 
 fn is_minty(color: TestColor) -> Bool { color.g > 170 and color.g > color.r + 30 }
 
+fn is_pink(color: TestColor) -> Bool { color.r > 220 and color.b > 200 and color.g < 190 }
+
 test "a ring is drawn where it has flown to, at full speed or in slow motion" {
   tab = open_game()
   set_volley(tab, 0, [(80, 75)])
@@ -57,6 +59,49 @@ test "a ring is drawn where it has flown to, at full speed or in slow motion" {
   // The spins from 500 down to 351 add up to 63,825, which carries a ring of radius 4 by 23.1 m.
   expect is_golden(color_of(tab, 23.1, 36.0)) and is_golden(color_of(tab, 23.1, 28.0))
   expect not is_golden(color_of(tab, 23.1, 38.0)) and not is_golden(color_of(tab, 27.0, 36.0))
+}
+
+test "three rings are drawn whole, at the sizes that they've pulled each other to" {
+  tab = open_game()
+  set_volley(tab, 0, [(80, 70), (80, 70), (80, 70)])
+  tab.click("Hiccup!")
+  wait(2.5s)
+
+  // Each left the mouth with a radius of 4 m. They now have 3.9, 5.5 and 2.
+  expect is_golden(color_of(tab, 36.5, 35.9))
+  expect is_minty(color_of(tab, 41.9, 37.5)) and not is_minty(color_of(tab, 41.9, 36.0))
+  expect is_pink(color_of(tab, 33.7, 34.0)) and not is_pink(color_of(tab, 33.7, 36.0))
+
+  // These are the first ring's far and near sides.
+  expect is_golden(color_of(tab, 35.3, 32.0)) and is_golden(color_of(tab, 37.7, 32.0))
+}
+
+test "a tower stays dark until its own ring has landed" {
+  tab = open_game()
+  tab.click("Level 5")
+  set_volley(tab, 0, [(100, 60), (100, 65)])
+  tab.click("Hiccup!")
+  wait(500ms)
+  expect not is_golden(color_of(tab, 45.0, 9.0))
+  tab.click("Skip")
+  wait(500ms)
+  expect is_golden(color_of(tab, 45.0, 9.0)) and not is_golden(color_of(tab, 64.0, 14.0))
+}
+
+test "a rock is drawn out to the outline that breaks rings, and no farther" {
+  // The isle is at 52 m. Its radius is 11.6 m at a height of 48, and 6.2 m at a height of 40.
+  inside = [(41.0, 48.0), (63.0, 48.0), (46.4, 40.0), (57.6, 40.0)]
+  outside = [(39.8, 48.0), (64.2, 48.0), (45.2, 40.0), (58.8, 40.0)]
+  (places, is_rock) = each((inside, true), (outside, false))
+  tab = open_game()
+  open_sky = places.map(((x, y)) => color_of(tab, x, y))
+  tab.click("Level 8")
+  wait(250ms)
+  for i, (x, y) in places {
+    (now, was) = (color_of(tab, x, y), open_sky[i])
+    change = (now.r - was.r).abs() + (now.g - was.g).abs() + (now.b - was.b).abs()
+    expect (change > 10) == is_rock
+  }
 }
 
 test "each ring rests on its own spire, and lights its windows" {
@@ -86,6 +131,40 @@ test "a cross is left where a ring came down" {
   puff_and_skip(tab)
   wait(2s)
   expect is_golden(color_of(tab, 29.1, 0.45)) and not is_golden(color_of(tab, 31.0, 0.45))
+}
+
+test "a ring that breaks comes apart, and leaves a cross that wasn't there before" {
+  tab = open_game()
+  set_volley(tab, 0, [(80, 75)])
+  tab.click("Hiccup!")
+  wait(250ms)
+  expect not is_golden(color_of(tab, 45.4, 19.0))
+
+  // The ring breaks 6.2 seconds in, with its near edge at 41.4 m.
+  wait(6s)
+  expect is_golden(color_of(tab, 41.4, 19.0))
+  wait(2s)
+  expect is_golden(color_of(tab, 45.4, 19.0)) and not is_golden(color_of(tab, 41.4, 19.0))
+}
+
+// Whether the forecast traces the top of a level, 8 m ring at `x`. The line is thin and pale.
+fn is_traced(tab: BrowserTab, x: F64) -> Bool {
+  [35.9, 36.0, 36.1].any(y => color_of(tab, x, y).g > 130)
+}
+
+test "the forecast grows with each try, and is hidden during a flight" {
+  tab = open_game()
+  set_volley(tab, 0, [(80, 75)])
+
+  // This is how far the ring flies in 1.6, 2.6 and 3.8 seconds.
+  for reach in [24.4, 34.9, 42.8] {
+    wait(250ms)
+    expect is_traced(tab, reach - 2.0) and not is_traced(tab, reach + 2.0)
+    tab.click("Hiccup!")
+    wait(250ms)
+    expect not is_traced(tab, reach - 2.0)
+    tab.click("Skip")
+  }
 }
 
 test "the landing is foreseen after three volleys, and follows the dials" {
