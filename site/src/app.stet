@@ -7,7 +7,9 @@ import ./help { Help, Shortcut, commands }
 import ./report { Report, StarRow, Victory }
 import ./rules/levels { Level, advice_for, follows_hint }
 import ./sky { Sky }
-import ./sounds
+import ./sounds { BrowserSpeaker, Speaker }
+
+with Speaker = BrowserSpeaker {}
 
 // Nothing is saved but a try, the open level and the sound setting.
 claim never uses Storage.set except [game.save_try, game.save_level, sounds.toggle]

@@ -2,6 +2,7 @@
 import browser
 import storage
 import ./rules/replay { Event, Replay }
+import ./rules/ring { Ring }
 
 // A major chord, with a note for each ring.
 const notes = [523.25, 659.25, 783.99]
@@ -22,7 +23,21 @@ pub fn wake() {
 }
 
 pub fn play(event: Event, shot: Replay) {
-  ring = shot.rings_at(event.tick)[event.ring]
+  if @is_on { Speaker.sound(event, shot.rings_at(event.tick)[event.ring]) }
+}
+
+// This is a port so that a test can listen.
+pub port Speaker {
+  sound(event: Event, ring: Ring)
+}
+
+pub data BrowserSpeaker {}
+
+pub BrowserSpeaker is Speaker {
+  fn sound(self, event: Event, ring: Ring) { play_tones(event, ring) }
+}
+
+fn play_tones(event: Event, ring: Ring) {
   note = notes[event.ring]
   match event.kind {
     :hiccup => tone(:triangle, 700.0 / ring.hoop.radius, 3200.0 / ring.hoop.radius, 0.16, 0.3)
@@ -36,7 +51,6 @@ pub fn play(event: Event, shot: Replay) {
 }
 
 fn tone(shape: OscillatorType, from_hertz: F64, to_hertz: F64, seconds: F64, loudness: F64) {
-  if not @is_on { return }
   context = @audio else return
   now = context.current_time
   wave = OscillatorNode(context, type: shape)
