@@ -71,6 +71,13 @@ pub fn Flight.step(edit self) {
     if was.stage == :flying { @rings[i].vortex.spin < was.vortex.spin }
   }
 
+  // A spent ring never flies again, and keeps the size that it stalled at.
+  claim every i, was in old @rings {
+    if was.stage != :flying {
+      @rings[i].stage != :flying and identical(@rings[i].hoop.radius, was.hoop.radius)
+    }
+  }
+
   // Each ring that moves is judged by where it gets to.
   claim every i, was in old @rings { was.has_ended() or @rings[i].is_judged_rightly(@course) }
 
@@ -117,6 +124,9 @@ pub spec fn follows(before: [Ring], after: [Ring], course: Course, volley: Volle
   before.size <= after.size <= volley.puffs.size
     and (every i in before.size..after.size {
       identical(after[i], Ring(volley.puffs[i], volley.angle()))
+    })
+    and (every i, was in before {
+      identical(after[i], was.stepped(vortex.advanced(vortices)[i], volley.angle(), course))
     })
     and (every i, was in before {
       if was.has_ended() { identical(after[i], was) } else { after[i].is_judged_rightly(course) }

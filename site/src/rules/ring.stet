@@ -9,11 +9,12 @@ import ./vortex { Vortex, tick_seconds }
 pub const mouth = Point { x: 0.0, y: 32.0 }
 
 const tipping_ticks = 70
+pub type TicksTipped = Int where 0 <= it <= tipping_ticks
 
 // In meters a second.
 const sinking_speed = 15.0
 
-pub type Stage = flying | sinking(ticks: Int) | scored(tower: Int) | broken | grounded
+pub type Stage = flying | sinking(ticks: TicksTipped) | scored(tower: Int) | broken | grounded
 
 pub data Ring { vortex: Vortex, hoop: Hoop, stage: Stage }
 
@@ -43,11 +44,11 @@ pub spec fn Ring.is_at(self, vortex: Vortex, angle: F64) -> Bool {
 }
 
 // A spent ring falls faster, and catches more of the wind, as it tips flat.
-fn sunk(hoop: Hoop, ticks: Int, angle: F64, wind: F64) -> Hoop {
+fn sunk(hoop: Hoop, ticks: TicksTipped, angle: F64, wind: F64) -> Hoop {
   // Only a ring that's exactly flat can score, and only in the meter above a spire's foot. So a
   // ring has to end up flat, and must never fall that meter in one tick.
   claim if ticks == tipping_ticks and angle.abs() <= 1.0 { result.tilt == 0.0 }
-  claim if 0 <= ticks <= tipping_ticks and hoop.y.abs() <= 1000.0 { hoop.y - result.y <= 0.2 }
+  claim if hoop.y.abs() <= 1000.0 { hoop.y - result.y <= 0.2 }
 
   share = F64(ticks) / F64(tipping_ticks)
   flatness = share * share * (3.0 - 2.0 * share)
