@@ -41,9 +41,9 @@ pub fn Replay.new(course: Course, volley: Volley) -> Replay {
   var frames: List<List<Ring>> = [flight.rings]
   var events = events_between([], flight.rings, 0)
   while not flight.is_over() {
-    invariant identical(flight.course, course) and identical(flight.volley, volley)
-    invariant frames.size == flight.tick + 1 and identical(frames[flight.tick], flight.rings)
+    // The frames so far record the flight so far.
     invariant is_recording(frames, course, volley)
+    invariant frames.size == flight.tick + 1 and identical(frames[flight.tick], flight.rings)
 
     flight.step()
     events.append(events_between(frames[frames.size - 1], flight.rings, frames.size))
