@@ -36,6 +36,13 @@ test "a ring that breaks is told what it met" {
   }
 }
 
+test "a ring that clips a spire's foot by a hair isn't said to have hit the tower's side" {
+  tab = open_game()
+  set_volley(tab, 0, [(60, 60)])
+  puff_and_skip(tab)
+  expect tab.texts(css(".outcome b")) == ["Clipped the spire, 5.5 m long"]
+}
+
 test "each ring of a pair has its own report, and their leapfrogs are counted" {
   tab = open_game()
   set_volley(tab, 0, [(80, 70), (80, 70)])
