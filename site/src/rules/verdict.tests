@@ -1,5 +1,8 @@
+import random
+import ./replay { Replay }
 import ./ring { Stage }
 import ./shapes { Stone }
+import ./volley { Puff, Volley }
 import ./vortex { Vortex }
 
 const two_towers = Course {
@@ -38,4 +41,31 @@ test "a ring that didn't score is told why" {
   expect outcome_of(ended(:broken, 38.0, 8.0, tilt: 1.5), two_towers) == :too_low
   expect outcome_of(ended(:broken, 34.0, 8.0, y: 5.0), two_towers) == :hit_tower
   expect outcome_of(ended(:broken, 20.0, 8.0), two_towers) == :hit_rock
+}
+
+fn outcome_on(course: Course, puff: Puff) -> Outcome {
+  outcome_of(Replay(course, Volley { direction: 0, puffs: [puff] }).final_rings()[0], course)
+}
+
+test "a ring that sinks onto a spire's rim has clipped the spire" (puff: Puff, seed: u64) {
+  var dice = random.new(seed)
+  open_country = Replay(Course { towers: [] }, Volley { direction: 0, puffs: [puff] })
+  hoop = open_country.final_rings()[0].hoop
+
+  // The smoke overlaps the rim by up to 2 cm, from the outside or the inside, short or long.
+  for side in [-1.0, 1.0] {
+    overlap = 0.0001 + 0.02 * dice.float()
+    for offset in [hoop.radius + 2.5 - overlap, hoop.radius - 2.5 + overlap] {
+      tower = Tower { x: hoop.x + side * offset, height: 5.0 + 10.0 * dice.float(), radius: 2.0 }
+      expect outcome_on(Course { towers: [tower] }, puff) is :clipped(_)
+    }
+  }
+}
+
+test "a ring that is blown into a shaft has hit the tower's side" {
+  // This ring's near edge is 41.4 m out as it stalls, and has drifted to 35 m by a height of 12.8
+  // m.
+  tower = Tower { x: 32.5, height: each(13.5, 16.0, 18.0), radius: 2.0 }
+  expect outcome_on(Course { towers: [tower], wind: -5.0 }, Puff { size: 80, strength: 75 })
+    == :hit_tower
 }
