@@ -116,6 +116,9 @@ pub fn outcome_of(ring: Ring, course: Course) -> Outcome {
 fn cause_of_break(hoop: Hoop, course: Course) -> Outcome {
   struck = course.towers.first_where(tower => tower.is_touched_by(hoop)) else return :hit_rock
   if hoop.tilt != 0.0 { return :too_low }
-  if hoop.y < struck.height { return :hit_tower }
+
+  // A ring can graze the rim with its middle just below it, so it's the top of the smoke that
+  // counts.
+  if hoop.y + smoke_radius < struck.height { return :hit_tower }
   if width_of(hoop) <= narrowest_fit(struck) { :too_narrow } else { :clipped(hoop.x - struck.x) }
 }

@@ -63,8 +63,7 @@ test "a ring that sinks onto a spire's rim has clipped the spire" (puff: Puff, s
 }
 
 test "a ring that is blown into a shaft has hit the tower's side" {
-  // This ring's near edge is 41.4 m out as it stalls, and has drifted to 35 m by a height of 12.8
-  // m.
+  // This ring's near edge stalls 41.4 m out, and has drifted to 35 m when it's 12.8 m up.
   tower = Tower { x: 32.5, height: each(13.5, 16.0, 18.0), radius: 2.0 }
   expect outcome_on(Course { towers: [tower], wind: -5.0 }, Puff { size: 80, strength: 75 })
     == :hit_tower
