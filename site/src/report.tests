@@ -43,6 +43,15 @@ test "a ring that clips a spire's foot by a hair isn't said to have hit the towe
   expect tab.texts(css(".outcome b")) == ["Clipped the spire, 5.5 m long"]
 }
 
+test "a ring that is blown back onto the dragon's perch breaks on it" {
+  tab = open_game()
+  tab.click("Level 7")
+  tab.click("Remove puff 2")
+  set_volley(tab, 20, [(120, 1)])
+  puff_and_skip(tab)
+  expect tab.texts(css(".outcome b")) == ["Broke on a rock"]
+}
+
 test "each ring of a pair has its own report, and their leapfrogs are counted" {
   tab = open_game()
   set_volley(tab, 0, [(80, 70), (80, 70)])
