@@ -1,6 +1,8 @@
 // The Dragon's Smoke Rings, a ring toss that's played with leapfrogging vortex rings.
 import icons { Icon }
 import widgets/shortcuts
+import ./art/scene
+import ./art/stonework
 import ./desk { Desk }
 import ./game
 import ./help { Help, Shortcut, commands }
@@ -13,6 +15,9 @@ with Speaker = BrowserSpeaker {}
 
 // Nothing is saved but a try, the open level and the sound setting.
 claim never uses Storage.set except [game.save_try, game.save_level, sounds.toggle]
+
+// The only stone in the picture is the course's, so there's none that a ring can pass through.
+claim never uses stonework.draw_stone except [scene.draw_course]
 
 var shows_help = false
 var keyboard = shortcuts.Listener()
