@@ -1,11 +1,7 @@
 // The dragon. Its shapes are SVG paths in tenths of a meter, with y downward from its mouth.
 import browser
 import ../rules/ring { mouth }
-import ../rules/shapes { Stone }
 import ./brush { Pen, disc, glow, oval }
-import ./stonework { draw_rock }
-
-const perch = Stone { x: -16.0, bottom: 0.0, top: 15.0, bottom_radius: 12.0, top_radius: 7.5 }
 
 const hide = "#48b08a"
 const dark_hide = "#2f8672"
@@ -18,7 +14,6 @@ const ink = "#1d2140"
 pub data Pose { angle: F64, jolt: F64 = 0.0, is_delighted: Bool = false }
 
 pub fn draw_dragon(pen: Pen, pose: Pose, seconds: F64) {
-  draw_rock(pen, perch)
   pen.save()
   pen.translate(mouth.x, mouth.y)
   pen.scale(0.1, -0.1)

@@ -45,7 +45,17 @@ fn gorge_wall(x: F64) -> Stone {
 
 const isle = Stone { x: 52.0, bottom: 33.0, top: 50.0, bottom_radius: 1.5, top_radius: 13.0 }
 
-pub table course_of(level: Level) -> Course {
+// The dragon sits on this, and a headwind can blow a ring back onto it.
+const perch = Stone { x: -16.0, bottom: 0.0, top: 15.0, bottom_radius: 12.0, top_radius: 7.5 }
+
+pub fn course_of(level: Level) -> Course {
+  var course = valley_of(level)
+  course.rocks.push(perch)
+  course
+}
+
+// What lies in front of the dragon.
+table valley_of(level: Level) -> Course {
   :first_hiccup  => Course { towers: [tower(48.0, 14.0, 2.0)] }
   :over_the_crag => Course { towers: [tower(56.0, 18.0, 1.5)], rocks: [crag(32.0, 34.0, 10.0)] }
   :out_of_reach  => Course { towers: [tower(81.0, 15.0, 1.5)] }
