@@ -43,6 +43,13 @@ test "a ring that clips a spire's foot by a hair isn't said to have hit the towe
   expect tab.texts(css(".outcome b")) == ["Clipped the spire, 5.5 m long"]
 }
 
+test "a ring that is all but flat as it clips a spire is told how far off it was" {
+  tab = open_game()
+  set_volley(tab, -5, [(103, 100)])
+  puff_and_skip(tab)
+  expect tab.texts(css(".outcome b")) == ["Clipped the spire, 5.5 m short"]
+}
+
 test "a ring that is blown back onto the dragon's perch breaks on it" {
   tab = open_game()
   tab.click("Level 7")
