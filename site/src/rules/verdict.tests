@@ -2,7 +2,7 @@ import random
 import ./replay { Replay }
 import ./ring { Stage }
 import ./shapes { Stone }
-import ./volley { Puff, Volley }
+import ./volley { Puff, PuffSize, Volley }
 import ./vortex { Vortex }
 
 const two_towers = Course {
@@ -41,6 +41,16 @@ test "a ring that didn't score is told why" {
   expect outcome_of(ended(:broken, 38.0, 8.0, tilt: 1.5), two_towers) == :too_low
   expect outcome_of(ended(:broken, 34.0, 8.0, y: 5.0), two_towers) == :hit_tower
   expect outcome_of(ended(:broken, 20.0, 8.0), two_towers) == :hit_rock
+}
+
+test "a ring is too low only if it's tilted by more than its smoke" (size: PuffSize, lift: u8) {
+  // One edge lies on the tip of the spire at 40 m, and is up to 2.55 m above the ring's middle.
+  (radius, rise) = (F64(size) / 20.0, F64(lift) / 100.0)
+  (run, tilt) = ((radius * radius - rise * rise).sqrt(), (rise / radius).asin())
+  outcome =
+    outcome_of(ended(:broken, 40.0 - run, 2.0 * radius, y: 19.0 - rise, tilt: tilt), two_towers)
+  if lift < 50 { expect outcome is :clipped(_) }
+  if lift > 50 { expect outcome == :too_low }
 }
 
 fn outcome_on(course: Course, puff: Puff) -> Outcome {
