@@ -115,7 +115,9 @@ pub fn outcome_of(ring: Ring, course: Course) -> Outcome {
 
 fn cause_of_break(hoop: Hoop, course: Course) -> Outcome {
   struck = course.towers.first_where(tower => tower.is_touched_by(hoop)) else return :hit_rock
-  if hoop.tilt != 0.0 { return :too_low }
+
+  // A ring whose tilt is lost in the thickness of its smoke is as good as flat.
+  if hoop.upper_edge().y - hoop.y > smoke_radius { return :too_low }
 
   // A ring can graze the rim with its middle just below it, so it's the top of the smoke that
   // counts.
