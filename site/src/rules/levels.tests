@@ -93,6 +93,10 @@ test "a ring breaks as soon as its sides meet the isle's overhang" {
   expect_breaks_on_contact(:floating_isle, volley_of(20, [(100, 100)]))
 }
 
+test "a ring that grazes the crag between two ticks doesn't go on to score" {
+  expect stars(:over_the_crag, volley_of(10, [(61, 33), (85, 66)])) == 0
+}
+
 test "a ring that is still tipping when it reaches a spire's foot settles there, and scores" {
   // The second ring stalls beside the spire, and swings its far edge over the tip.
   volley = volley_of(-15, [(96, 98), (112, 98), (118, 91)])
