@@ -1,6 +1,8 @@
+import random
 import ./course { Tower }
+import ./replay { Replay }
 import ./ring { Stage }
-import ./shapes { Stone }
+import ./shapes { Hoop, Stone }
 import ./volley { Puff }
 
 // This has 500 spin and a radius of 4 m, so by itself it flies 45.4 m.
@@ -47,6 +49,30 @@ test "a ring that brushes a rock on its way doesn't score" {
   expect endings(Course { ..one_tower(45.4), rocks: [rock] }, [plain]) == [:broken]
   lower = Stone { ..rock, top: 27.3 }
   expect endings(Course { ..one_tower(45.4), rocks: [lower] }, [plain]) == [:scored(0)]
+}
+
+// A grain of stone, 2 mm inside the smoke of the edge that is `side` of the ring's center.
+fn grain_beside(was: Hoop, now: Hoop, share: F64, side: F64) -> Stone {
+  reach = side * (was.radius * (1.0 - share) + now.radius * share + 0.498)
+  tilt = was.tilt * (1.0 - share) + now.tilt * share
+  x = was.x * (1.0 - share) + now.x * share + reach * tilt.cos()
+  y = was.y * (1.0 - share) + now.y * share + reach * tilt.sin()
+  Stone { x, bottom: y, top: y + 0.0001, bottom_radius: 0.0, top_radius: 0.0 }
+}
+
+test "a grain of stone anywhere in a ring's way stops the volley from passing whole" (
+  volley: Volley,
+  seed: u64,
+) {
+  var dice = random.new(seed)
+  open_flight = Replay(open_country, volley)
+  ring = dice.below(volley.puffs.size)
+  tick = 45 * ring + dice.below(430)
+  (was, now) = (open_flight.rings_at(tick)[ring], open_flight.rings_at(tick + 1)[ring])
+  for side in [-1.0, 1.0] {
+    course = Course { towers: [], rocks: [grain_beside(was.hoop, now.hoop, dice.float(), side)] }
+    expect Replay(course, volley).rings_at(tick + 1).any(it => it.stage == :broken)
+  }
 }
 
 test "however tall a tower is, a ring that comes down over it scores or breaks" {
