@@ -61,6 +61,18 @@ pub fn Course.is_touched_by(self, hoop: Hoop) -> Bool {
   @towers.any(tower => tower.is_touched_by(hoop)) or @rocks.any(rock => hoop.touches(rock))
 }
 
+// Where a ring that's moving to `end` gets to. The first stone that it meets stops it.
+pub fn Course.stop_between(self, start: Hoop, end: Hoop) -> Hoop {
+  claim if @is_clear_between(start, end) { identical(result, end) } else { @is_touched_by(result) }
+  claim any place in start.way_to(end) { identical(place, result) }
+
+  start.way_to(end).first_where(place => @is_touched_by(place)) else end
+}
+
+pub spec fn Course.is_clear_between(self, start: Hoop, end: Hoop) -> Bool {
+  every place in start.way_to(end) { not @is_touched_by(place) }
+}
+
 pub spec fn Course.is_cleanly_ringed_by(self, hoop: Hoop) -> Bool {
   not @is_touched_by(hoop) and any tower in @towers { tower.is_ringed_by(hoop) }
 }

@@ -58,12 +58,14 @@ pub fn Flight.step(edit self) {
   spec vortices = (old @rings).map(ring => ring.vortex)
   claim every i, was in old @rings {
     if was.stage == :flying {
-      @rings[i].is_at(vortex.advanced(vortices)[i], @volley.angle())
+      @rings[i].has_flown(was.hoop, vortex.advanced(vortices)[i], @volley.angle(), @course)
     }
   }
 
   claim every i, was in old @rings {
-    if was.stage == :flying { vortex.feels_the_others(vortices, i, @rings[i].hoop.radius) }
+    if was.stage == :flying and @rings[i].stage != :broken {
+      vortex.feels_the_others(vortices, i, @rings[i].hoop.radius)
+    }
   }
 
   // Every live ring weakens.
@@ -74,7 +76,8 @@ pub fn Flight.step(edit self) {
   // A spent ring never flies again, and keeps the size that it stalled at.
   claim every i, was in old @rings {
     if was.stage != :flying {
-      @rings[i].stage != :flying and identical(@rings[i].hoop.radius, was.hoop.radius)
+      @rings[i].stage != :flying
+        and (@rings[i].stage == :broken or identical(@rings[i].hoop.radius, was.hoop.radius))
     }
   }
 
@@ -84,6 +87,13 @@ pub fn Flight.step(edit self) {
   // A ring that moves onto stone breaks.
   claim every i, was in old @rings {
     if not was.has_ended() and @course.is_touched_by(@rings[i].hoop) { @rings[i].stage == :broken }
+  }
+
+  // A ring that's still whole has met no stone on its way, even between ticks.
+  claim every i, was in old @rings {
+    was.has_ended()
+      or @rings[i].stage == :broken
+      or @course.is_clear_between(was.hoop, @rings[i].hoop)
   }
 
   // A ring that settles around a spire, clear of all stone, scores.
@@ -96,7 +106,7 @@ pub fn Flight.step(edit self) {
   // A ring that has sunk to a spire's foot, with the spire inside it, doesn't slip past.
   claim every i, was in old @rings {
     if was.stage is :sinking(_) and any tower in @course.towers { tower.has_caught(was.hoop) } {
-      identical(@rings[i].hoop.y, was.hoop.y)
+      @rings[i].stage == :broken or identical(@rings[i].hoop.y, was.hoop.y)
     }
   }
 
@@ -131,11 +141,17 @@ pub spec fn follows(before: [Ring], after: [Ring], course: Course, volley: Volle
     and (every i, was in before {
       if was.has_ended() { identical(after[i], was) } else { after[i].is_judged_rightly(course) }
     })
+    and (every i, was in before {
+      was.has_ended()
+        or after[i].stage == :broken
+        or course.is_clear_between(was.hoop, after[i].hoop)
+    })
     and every i, was in before {
       if was.stage == :flying {
         after[i].vortex.spin < was.vortex.spin
-          and after[i].is_at(vortex.advanced(vortices)[i], volley.angle())
-          and vortex.feels_the_others(vortices, i, after[i].hoop.radius)
+          and after[i].has_flown(was.hoop, vortex.advanced(vortices)[i], volley.angle(), course)
+          and (after[i].stage == :broken
+            or vortex.feels_the_others(vortices, i, after[i].hoop.radius))
       }
     }
 }

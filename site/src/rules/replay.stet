@@ -99,6 +99,11 @@ pub proof fn what_is_shown_is_what_counts(replay: Replay, tick: Size, ring: Size
     replay.final_rings()[ring].stage == :broken
   }
 
+  // Nor does one that meets stone on its way to the next frame.
+  claim if not shown.has_ended() and replay.final_rings()[ring].stage != :broken {
+    replay.course.is_clear_between(shown.hoop, replay.rings_at(tick + 1)[ring].hoop)
+  }
+
   decreases max(replay.last_tick() - tick, 0)
 
   each_frame_follows_the_last(replay, tick)

@@ -34,13 +34,14 @@ fn hoop_on_line(vortex: Vortex, angle: F64) -> Hoop {
   Hoop { x: center.x, y: center.y, radius: vortex.radius, tilt: angle + pi / 2.0 }
 }
 
-// Whether the ring has this vortex's place and size, both in the flow and in the sky.
-pub spec fn Ring.is_at(self, vortex: Vortex, angle: F64) -> Bool {
+// Whether the ring has gone from `start` to this vortex's place and size, both in the flow and in
+// the sky, or as far toward them as the stone allows.
+pub spec fn Ring.has_flown(self, start: Hoop, vortex: Vortex, angle: F64, course: Course) -> Bool {
   opaque
 
   identical(@vortex.along, vortex.along)
     and identical(@vortex.radius, vortex.radius)
-    and identical(@hoop, hoop_on_line(vortex, angle))
+    and identical(@hoop, course.stop_between(start, hoop_on_line(vortex, angle)))
 }
 
 // A spent ring falls faster, and catches more of the wind, as it tips flat.
@@ -103,10 +104,12 @@ fn ending_at(hoop: Hoop, course: Course) -> Stage? {
 // The ring one tick later. `next` is where the flow of all the rings takes it, if it's flying.
 pub fn Ring.stepped(self, next: Vortex, angle: F64, course: Course) -> Ring {
   claim @has_ended() or result.is_judged_rightly(course)
-  claim if @stage == :flying { result.is_at(next, angle) }
+  claim if @stage == :flying { result.has_flown(@hoop, next, angle, course) }
+  claim @has_ended() or result.stage == :broken or course.is_clear_between(@hoop, result.hoop)
 
   if @has_ended() { return self }
-  ring = @moved(next, angle, course)
+  var ring = @moved(next, angle, course)
+  ring.hoop = course.stop_between(@hoop, ring.hoop)
   stage = ending_at(ring.hoop, course) else return ring
   Ring { vortex: Vortex { ..ring.vortex, spin: 0 }, hoop: ring.hoop, stage }
 }

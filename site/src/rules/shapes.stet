@@ -8,6 +8,10 @@
 // The smoke reaches this far to each side of a ring's center line.
 pub const smoke_radius = 0.5
 
+// A moving ring is checked for stone at least this often. Between two checks, a stone can get less
+// than a millimeter into its smoke.
+const longest_stride = 0.05
+
 pub data Point { x: F64, y: F64 }
 
 fn Point.distance_to_segment(self, from: Point, to: Point) -> F64 {
@@ -30,6 +34,29 @@ pub fn Hoop.upper_edge(self) -> Point {
 }
 
 pub fn Hoop.is_on_ground(self) -> Bool { @lower_edge().y <= smoke_radius }
+
+// The places that a ring goes through, a stride apart, as it moves evenly to `end`.
+pub fn Hoop.way_to(self, end: Hoop) -> List<Hoop> {
+  claim result.size >= 1 and identical(result[result.size - 1], end)
+
+  // No part of the ring moves farther than this.
+  travel = (end.x - @x).hypot(end.y - @y)
+    + (end.radius - @radius).abs()
+    + max(@radius, end.radius) * (end.tilt - @tilt).abs()
+  strides = (travel / longest_stride).ceil().to_int_clamped(1, 1000)
+  var places = List.filled_by(strides - 1, i => @partway_to(end, F64(i + 1) / F64(strides)))
+  places.push(end)
+  places
+}
+
+fn Hoop.partway_to(self, end: Hoop, share: F64) -> Hoop {
+  Hoop {
+    x: @x + (end.x - @x) * share,
+    y: @y + (end.y - @y) * share,
+    radius: @radius + (end.radius - @radius) * share,
+    tilt: @tilt + (end.tilt - @tilt) * share,
+  }
+}
 
 // Between its edges, a ring bulges away from a stone's axis, and so from its side. That leaves only
 // the stone's two ends for the rest of the ring to meet.

@@ -20,7 +20,7 @@ const mutual_drive = 0.22
 // Two strong rings could otherwise squeeze a weak one until it had no hole.
 const tightest_radius = 1.2
 
-// In one tick a ring moves less than the thickness of its smoke, so it can't skip through a stone.
+// In one tick a ring moves less than the thickness of its smoke.
 const top_speed = 95.0
 
 // A ring loses one spin at every tick, so its spin is also the time that it has left to live.
