@@ -1,5 +1,6 @@
 import random
 import ./course { Tower }
+import ./levels { course_of }
 import ./replay { Replay }
 import ./ring { Stage }
 import ./shapes { Hoop, Stone }
@@ -123,8 +124,8 @@ test "every volley ends within twelve seconds, and no ring collapses or jumps" (
   }
 }
 
-fn expect_in_range(volley: Volley) {
-  var flight = Flight(open_country, volley)
+fn expect_in_range(course: Course, volley: Volley) {
+  var flight = Flight(course, volley)
   while not flight.is_over() {
     expect vortex.are_in_range(flight.rings.map(ring => ring.vortex))
     flight.step()
@@ -132,7 +133,7 @@ fn expect_in_range(volley: Volley) {
 }
 
 test "every volley keeps to the limits that the proofs assume" (volley: Volley) {
-  expect_in_range(volley)
+  expect_in_range(open_country, volley)
 }
 
 test "a volley with every dial at one of its ends keeps to those limits too" {
@@ -141,5 +142,15 @@ test "a volley with every dial at one of its ends keeps to those limits too" {
     puffs.push(Puff { size: each(60, 120), strength: each(1, 100) })
   }
 
-  expect_in_range(Volley { direction: 0, puffs })
+  expect_in_range(open_country, Volley { direction: 0, puffs })
+}
+
+test "a ring that is left at its narrowest, as the others break, keeps to those limits too" {
+  // The last ring flies 168 m, which is the farthest that a search has found.
+  puffs = [
+    Puff { size: 73, strength: 99 },
+    Puff { size: 82, strength: 85 },
+    Puff { size: 60, strength: 100 },
+  ]
+  expect_in_range(course_of(:over_the_crag), Volley { direction: 7, puffs })
 }
