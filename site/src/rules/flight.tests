@@ -1,10 +1,11 @@
 import random
 import ./course { Tower }
-import ./levels { course_of }
+import ./levels { Level, course_of }
 import ./replay { Replay }
 import ./ring { Stage }
 import ./shapes { Hoop, Stone }
 import ./volley { Puff }
+import ./vortex { Vortex }
 
 // This has 500 spin and a radius of 4 m, so by itself it flies 45.4 m.
 const plain = Puff { size: 80, strength: 75 }
@@ -124,15 +125,24 @@ test "every volley ends within twelve seconds, and no ring collapses or jumps" (
   }
 }
 
+// Where a ring would stall if stone broke all the others now. It would keep its size from then on.
+fn left_alone(ring: Vortex) -> Vortex {
+  spins = F64(ring.spin * (ring.spin + 1) / 2)
+  Vortex { along: ring.along + spins * 0.00145 / ring.radius, radius: ring.radius, spin: 0 }
+}
+
 fn expect_in_range(course: Course, volley: Volley) {
   var flight = Flight(course, volley)
   while not flight.is_over() {
-    expect vortex.are_in_range(flight.rings.map(ring => ring.vortex))
+    vortices = flight.rings.map(ring => ring.vortex)
+    expect vortex.are_in_range(vortices)
+    expect vortex.are_in_range(vortices.map(left_alone))
     flight.step()
   }
 }
 
-test "every volley keeps to the limits that the proofs assume" (volley: Volley) {
+test "every volley keeps to the limits that the proofs assume" (level: Level, volley: Volley) {
+  expect_in_range(course_of(level), volley)
   expect_in_range(open_country, volley)
 }
 
