@@ -42,7 +42,7 @@ fn pull(source: Vortex, target: Vortex) -> Flow {
   // Between rings of the game's sizes, a pull is never huge, nor so faint that it rounds away.
   spec lead = target.along - source.along
   spec is_in_range =
-    1.2 <= source.radius <= 20.0 and 1.2 <= target.radius <= 20.0 and lead.abs() <= 130.0
+    1.2 <= source.radius <= 20.0 and 1.2 <= target.radius <= 20.0 and lead.abs() <= 260.0
   claim if is_in_range { result.outward.abs() <= 250.0 }
   claim if is_in_range { result.forward.abs() <= 1e9 }
   claim if is_in_range and source.spin == 0 { result.outward == 0.0 }
@@ -65,8 +65,8 @@ fn flow_at(vortices: [Vortex], index: Int) -> Flow {
   claim identical(result, flow_from(vortices, index, vortices.size))
 
   spec is_in_range = are_nearly_in_range(vortices)
-  spec is_first = is_in_range and leads_by(vortices, index, 0.04, 130.0)
-  spec is_last = is_in_range and leads_by(vortices, index, -130.0, -0.04)
+  spec is_first = is_in_range and leads_by(vortices, index, 0.04, 260.0)
+  spec is_last = is_in_range and leads_by(vortices, index, -260.0, -0.04)
   claim if is_in_range { result.outward.abs() <= 900.0 }
   claim if is_in_range { result.forward.abs() <= 1e10 }
   claim if is_first { result.outward >= 4e-13 }
@@ -145,11 +145,11 @@ fn at_half_tick(vortices: [Vortex]) -> List<Vortex> {
 
   // Half a tick is too short to lose a lead of a meter.
   claim every i in 0..vortices.size {
-    if is_in_range and leads_by(vortices, i, 1.0, 126.0) { leads_by(result, i, 0.04, 130.0) }
+    if is_in_range and leads_by(vortices, i, 1.0, 256.0) { leads_by(result, i, 0.04, 260.0) }
   }
 
   claim every i in 0..vortices.size {
-    if is_in_range and leads_by(vortices, i, -126.0, -1.0) { leads_by(result, i, -130.0, -0.04) }
+    if is_in_range and leads_by(vortices, i, -256.0, -1.0) { leads_by(result, i, -260.0, -0.04) }
   }
 
   halfway = List.filled_by(
@@ -198,8 +198,8 @@ pub spec fn feels_the_others(vortices: [Vortex], index: Int, radius: F64) -> Boo
 
   if not are_in_range(vortices) { return true }
   was = vortices[index].radius
-  (if leads_by(vortices, index, 1.0, 126.0) { radius > was })
-    and (if leads_by(vortices, index, -126.0, -1.0) { radius < was or radius == 1.2 })
+  (if leads_by(vortices, index, 1.0, 256.0) { radius > was })
+    and (if leads_by(vortices, index, -256.0, -1.0) { radius < was or radius == 1.2 })
 }
 
 // Whether a ring is live and has live company, all of which it leads by `least` to `most` meters.
@@ -216,5 +216,5 @@ pub spec fn leads_by(vortices: [Vortex], index: Int, least: F64, most: F64) -> B
 // The proofs allow for rounding, so they need limits. A test checks that flights keep to these.
 pub fn are_in_range(vortices: [Vortex]) -> Bool {
   vortices.size <= 3
-    and vortices.all(ring => 1.2 <= ring.radius <= 15.0 and -5.0 <= ring.along <= 120.0)
+    and vortices.all(ring => 1.2 <= ring.radius <= 15.0 and -5.0 <= ring.along <= 250.0)
 }
