@@ -44,6 +44,14 @@ pub fn Tower.is_ringed_by(self, hoop: Hoop) -> Bool {
 
 // Whether the ring has only to tip flat, where it is, to ring the spire.
 pub fn Tower.has_caught(self, hoop: Hoop) -> Bool {
+  // Its tilt doesn't matter.
+  spec is_ordinary = every length in [@x, @height, @radius, hoop.x, hoop.radius] {
+    length.abs() <= 1000.0
+  }
+
+  spec has_room = hoop.radius - @radius - (hoop.x - @x).abs() >= 0.501
+  claim if is_ordinary and has_room and @height <= hoop.y <= @height + 1.0 { result }
+
   @height <= hoop.y <= @height + resting_gap
     and hoop.x - hoop.radius + smoke_radius < @x - @radius
     and hoop.x + hoop.radius - smoke_radius > @x + @radius

@@ -19,11 +19,22 @@ pub type Stage = flying | sinking(ticks: TicksTipped) | scored(tower: Int) | bro
 pub data Ring { vortex: Vortex, hoop: Hoop, stage: Stage }
 
 pub fn Ring.new(puff: Puff, angle: F64) -> Ring {
+  // A ring leaves the mouth as wide as its dial says, and a stronger one lives longer.
+  claim result.stage == :flying and result.vortex.along == 0.0
+  claim (2.0 * result.hoop.radius - F64(puff.size) / 10.0).abs() <= 0.001
+  claim result.vortex.radius == result.hoop.radius
+  claim result.vortex.spin == 350 + 2 * puff.strength
+
   vortex = Vortex { along: 0.0, radius: puff.radius(), spin: 350 + 2 * puff.strength }
   Ring { vortex, hoop: hoop_on_line(vortex, angle), stage: :flying }
 }
 
-pub fn Ring.has_ended(self) -> Bool { @stage is :scored(_) | :broken | :grounded }
+pub fn Ring.has_ended(self) -> Bool {
+  // The claims that an ended ring never changes rest on this.
+  claim result or @stage is :flying | :sinking(_)
+
+  @stage is :scored(_) | :broken | :grounded
+}
 
 pub fn point_on_line(along: F64, angle: F64) -> Point {
   Point { x: mouth.x + along * angle.cos(), y: mouth.y + along * angle.sin() }
@@ -106,6 +117,19 @@ pub fn Ring.stepped(self, next: Vortex, angle: F64, course: Course) -> Ring {
   claim @has_ended() or result.is_judged_rightly(course)
   claim if @stage == :flying { result.has_flown(@hoop, next, angle, course) }
   claim @has_ended() or result.stage == :broken or course.is_clear_between(@hoop, result.hoop)
+
+  // A spent ring tips further at every tick, until it's flat.
+  claim if @stage is :sinking(ticks) and not result.has_ended() {
+    result.stage == :sinking(min(ticks + 1, tipping_ticks))
+  }
+
+  // Then it stays flat, and comes down unless a spire has caught it.
+  spec is_level = @stage == :sinking(tipping_ticks) and result.stage != :broken
+  spec is_caught = any tower in course.towers { tower.has_caught(@hoop) }
+  claim if is_level and angle.abs() <= 1.0 { result.hoop.tilt == 0.0 }
+  claim if is_level and not is_caught and @hoop.y.abs() <= 1000.0 {
+    0.1 <= @hoop.y - result.hoop.y <= 0.2
+  }
 
   if @has_ended() { return self }
   var ring = @moved(next, angle, course)

@@ -72,6 +72,11 @@ fn flow_at(vortices: [Vortex], index: Int) -> Flow {
   claim if is_first { result.outward >= 4e-13 }
   claim if is_last { result.outward <= -4e-13 }
 
+  // By itself, a live ring drives forward.
+  claim if is_in_range and vortices.size == 1 and vortices[index].spin > 0 {
+    result.forward >= 0.007
+  }
+
   target = vortices[index]
   var flow = Flow { forward: own_drive * F64(target.spin) / target.radius, outward: 0.0 }
   for other, source in vortices {
@@ -104,6 +109,11 @@ fn Vortex.carried(self, flow: Flow, seconds: F64) -> Vortex {
     result.radius < @radius or result.radius == 1.2
   }
 
+  // Up to its top speed, a ring goes along the line as fast as the flow does.
+  claim if is_whole_tick and -5.0 <= @along <= 250.0 and flow.forward.abs() <= 95.0 {
+    (result.along - @along - flow.forward / 100.0).abs() <= 1e-9
+  }
+
   if @spin == 0 { return self }
   Vortex {
     along: @along + flow.forward.clamp(-top_speed, top_speed) * seconds,
@@ -128,6 +138,11 @@ pub fn advanced(vortices: [Vortex]) -> List<Vortex> {
   }
 
   claim every i in 0..vortices.size { feels_the_others(vortices, i, result[i].radius) }
+
+  // A lone ring flies away from the dragon.
+  claim if vortices.size == 1 and are_in_range(vortices) and vortices[0].spin > 0 {
+    result[0].along > vortices[0].along
+  }
 
   halfway = at_half_tick(vortices)
   List.filled_by(vortices.size, i => vortices[i].carried(flow_at(halfway, i), tick_seconds).aged())
