@@ -22,6 +22,14 @@ test "choosing the level that's open doesn't lose the volley in the air" {
   expect tab.count(css("#stars-1 .earned")) == 3
 }
 
+test "a dial that has been moved outlasts a look at another level" {
+  tab = open_game()
+  tab.type("puff 1 size", "100")
+  tab.click("Level 2")
+  tab.click("Level 1")
+  expect tab.value("puff 1 size") == "100"
+}
+
 test "a flight waits while its tab is hidden" {
   tab = open_game()
   tab.click("Hiccup!")
