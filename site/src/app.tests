@@ -30,6 +30,24 @@ test "a dial that has been moved outlasts a look at another level" {
   expect tab.value("puff 1 size") == "100"
 }
 
+test "every level's dials are as they were left, whatever became of its last volley" {
+  set_time_limit(120s)
+  tab = open_game()
+  var left_at = List<List<Text>>()
+  for level in 1..=10 {
+    tab.click("Level {level}")
+    if level % 3 == 0 { puff_and_skip(tab) }
+    set_volley(tab, -level, List.filled(1 + level % 3, (100 + level, level)))
+    if level % 2 == 0 { tab.click("Hiccup!") }
+    left_at.push(tab.texts(css(".dial b")))
+  }
+
+  for index, dials in left_at {
+    tab.click("Level {index + 1}")
+    expect tab.texts(css(".dial b")) == dials
+  }
+}
+
 test "a flight waits while its tab is hidden" {
   tab = open_game()
   tab.click("Hiccup!")
