@@ -5,7 +5,7 @@ import ./rules/levels { Level, course_of, hint_for }
 import ./rules/progress { Progress }
 import ./rules/replay { Replay }
 import ./rules/verdict { Stars, winning_stars }
-import ./rules/volley { Direction, PuffSize, Strength }
+import ./rules/volley { Direction, PuffSize, Strength, Volley }
 import ./rules/vortex { tick_seconds }
 import ./sounds
 
@@ -24,6 +24,9 @@ pub live course = course_of(@level)
 pub var volley = @progress.record_of(@level).volley
 pub live forecast = Replay(@course, @volley)
 pub live tries = @progress.record_of(@level).tries
+
+// How the controls were left on each level that has been open since the page loaded.
+var drafts = Map<Level, Volley>()
 
 // The latest volley to be let go. It has its own copy of the settings, so the controls can be moved
 // while it flies.
@@ -48,8 +51,9 @@ pub live victory: Stars? = match @shot {
 
 pub fn open_level(chosen: Level) {
   if chosen == @level { return }
+  @drafts[@level] = @volley
   @level = chosen
-  @volley = @progress.record_of(chosen).volley
+  @volley = @drafts.get(chosen) else @progress.record_of(chosen).volley
   @attempt = none
   save_level()
 }
