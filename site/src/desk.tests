@@ -61,3 +61,12 @@ test "the buttons show whether a volley is in the air, and whether it's slowed" 
     expect tab.attribute("Slow", "aria-pressed") == "{is_slow}"
   }
 }
+
+test "on a narrow screen, Tab doesn't take the focus under the trigger" {
+  tab = open_game()
+  tab.resize(390, 660)
+  tab.click("Level 10")
+  tab.press_in("puff 1 size", "tab")
+  expect tab.is_focused("puff 1 strength")
+  expect not tab.bounding_box("puff 1 strength").overlaps(tab.bounding_box(css(".trigger")))
+}
