@@ -70,3 +70,20 @@ test "on a narrow screen, Tab doesn't take the focus under the trigger" {
   expect tab.is_focused("puff 1 strength")
   expect not tab.bounding_box("puff 1 strength").overlaps(tab.bounding_box(css(".trigger")))
 }
+
+test "whatever the screen, each dial that the keyboard reaches can be read" {
+  set_time_limit(120s)
+  (width, height) = each((320, 568), (390, 660), (700, 760), (640, 360), (1280, 500))
+  tab = open_game()
+  tab.resize(width, height)
+  tab.click("Level 10")
+  tab.focus("Hint")
+
+  // There are seven dials and three buttons that remove a puff.
+  for key in List.filled(10, "tab") + List.filled(10, "shift+tab") {
+    tab.press(key)
+    box = tab.bounding_box(css(".dial:focus-within, .panel button:focus"))
+    expect box.y >= 0.0 and box.y + box.height <= F64(height)
+    for cover in [".stage", ".trigger"] { expect not box.overlaps(tab.bounding_box(css(cover))) }
+  }
+}
