@@ -93,6 +93,11 @@ body { background: var(--night); }
 }
 .desk { grid-area: desk; padding-bottom: 0.875rem; outline: none; }
 
+/* A control that gets the focus is scrolled into view with its label, clear of anything sticky. */
+.panel *, .vacancy {
+  scroll-margin-block: calc(var(--covered-above, 0px) + 2rem) calc(var(--covered-below, 0px) + 0.5rem);
+}
+
 .panel {
   display: grid;
   align-content: start;
@@ -194,13 +199,13 @@ body { background: var(--night); }
 
 /* On a narrow screen the dials scroll between the picture and the trigger, which both stay in view. */
 @media (max-width: 60rem) {
-  .game { display: block; }
+  .game { display: block; --stage-height: min(68vw, 70dvh); --covered-below: 4rem; }
   .top { flex-wrap: wrap; padding: 0.75rem 0.75rem 0.5rem; }
   .top h2 { font-size: 1.5rem; }
   .top p { min-height: 2lh; font-size: 0.875rem; }
   .levels { order: 1; width: 100%; gap: 0.125rem; }
   .levels button { flex: 1; width: auto; min-width: 0; }
-  .stage { height: min(68vw, 70dvh); }
+  .stage { height: var(--stage-height); }
 
   .victory { inset: 0.5rem 0.75rem auto; gap: 0.625rem; padding: 0.5rem 0.75rem; }
   .victory div { flex: 1; }
@@ -227,5 +232,6 @@ body { background: var(--night); }
 }
 
 @media (max-width: 60rem) and (orientation: portrait) {
+  .game { --covered-above: var(--stage-height); }
   .stage { position: sticky; top: 0; z-index: 2; }
 }
