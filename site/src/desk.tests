@@ -1,4 +1,4 @@
-import test_tabs { css, open_tab }
+import test_tabs { css, open_tab, role, wait }
 import ./helpers { open_game, puff_and_skip }
 
 with test_tabs
@@ -86,4 +86,11 @@ test "whatever the screen, each dial that the keyboard reaches can be read" {
     expect box.y >= 0.0 and box.y + box.height <= F64(height)
     for cover in [".stage", ".trigger"] { expect not box.overlaps(tab.bounding_box(css(cover))) }
   }
+}
+
+test "the keyboard can find out what Hint does before pressing it" {
+  tab = open_game()
+  tab.press_in("direction", "shift+tab")
+  wait(1s)
+  expect tab.is_focused("Hint") and tab.texts(role(:tooltip)) == ["Sets every dial but one"]
 }
