@@ -1,4 +1,4 @@
-import test_tabs { css, open_tab, wait }
+import test_tabs { css, open_tab, role, wait }
 import ./helpers { open_game, puff_and_skip, set_volley }
 
 with test_tabs
@@ -136,6 +136,20 @@ test "the shortcuts work from a dial, but not behind the help" {
   expect tab.attribute("Slow", "aria-pressed") == "true" and tab.count(css(".outcome")) == 1
   tab.press("?")
   expect tab.is_visible("How to play")
+}
+
+test "nothing is told only to a mouse" {
+  tab = open_game()
+  set_volley(tab, 0, [(80, 82)])
+  puff_and_skip(tab)
+  tab.press_in("Level 2", "tab")
+  wait(1s)
+  shown = tab.texts(role(:tooltip))
+  tab.click("Help")
+
+  // A browser doesn't show a title for the element that has the focus.
+  expect tab.count(css("body [title]")) == 0
+  expect shown == ["Out of Reach"]
 }
 
 test "nothing that a person does at random breaks the page" {
