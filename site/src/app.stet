@@ -1,6 +1,7 @@
 // The Dragon's Smoke Rings, a ring toss that's played with leapfrogging vortex rings.
 import icons { Icon }
 import widgets/shortcuts
+import widgets/tooltips
 import ./art/scene
 import ./art/stonework
 import ./desk { Desk }
@@ -48,6 +49,7 @@ view Page() {
     <Report/>
     <Desk/>
     if @shows_help { <Help on.close={@shows_help = false}/> }
+    <tooltips.Tooltips/>
   </main>
 }
 
@@ -59,7 +61,7 @@ view LevelPicker() {
         aria-label="Level {level.number()}"
         aria-current={level == game.level}
         aria-describedby="stars-{level.number()}"
-        title={level.title}
+        data-tip={level.title}
         on.click={game.open_level(level)}
       >
         "{level.number()}"

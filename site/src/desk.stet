@@ -10,7 +10,7 @@ pub view Desk() {
     <section class="panel aim" aria-label="Aim">
       <header>
         <h3>"Aim"</h3>
-        <button class="ghost small" title="Sets every dial but one" on.click={game.take_hint()}>
+        <button class="ghost small" data-tip="Sets every dial but one" on.click={game.take_hint()}>
           <Icon name={icons.lightbulb}/>
           "Hint"
         </button>
