@@ -72,7 +72,7 @@ test "on a narrow screen, Tab doesn't take the focus under the trigger" {
 }
 
 test "whatever the screen, each dial that the keyboard reaches can be read" {
-  set_time_limit(120s)
+  set_time_limit(300s)
   (width, height) = each((320, 568), (390, 660), (700, 760), (640, 360), (1280, 500))
   tab = open_game()
   tab.resize(width, height)

@@ -119,8 +119,7 @@ fn cause_of_break(hoop: Hoop, course: Course) -> Outcome {
   // A ring whose tilt is lost in the thickness of its smoke is as good as flat.
   if hoop.upper_edge().y - hoop.y > smoke_radius { return :too_low }
 
-  // A ring can graze the rim with its middle just below it, so it's the top of the smoke that
-  // counts.
+  // A ring's middle can be just below the rim that it grazes, so the top of its smoke decides.
   if hoop.y + smoke_radius < struck.height { return :hit_tower }
   if width_of(hoop) <= narrowest_fit(struck) { :too_narrow } else { :clipped(hoop.x - struck.x) }
 }
