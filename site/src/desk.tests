@@ -1,4 +1,4 @@
-import test_tabs { css, open_tab, role, wait }
+import test_tabs { BoundingBox, css, open_tab, role, wait }
 import ./helpers { open_game, puff_and_skip }
 
 with test_tabs
@@ -93,4 +93,24 @@ test "the keyboard can find out what Hint does before pressing it" {
   tab.press_in("direction", "shift+tab")
   wait(1s)
   expect tab.is_focused("Hint") and tab.texts(role(:tooltip)) == ["Sets every dial but one"]
+}
+
+fn is_in_window(box: BoundingBox, width: Int, height: Int) -> Bool {
+  box.x >= 0.0
+    and box.y >= 0.0
+    and box.x + box.width <= F64(width)
+    and box.y + box.height <= F64(height)
+}
+
+test "on a phone held sideways, the picture stays in view from the last dial to the landing" {
+  tab = open_game()
+  tab.resize(844, 390)
+  tab.click("Level 10")
+  tab.click("Raise puff 3 strength")
+  expect is_in_window(tab.bounding_box(css("canvas")), 844, 390)
+  for button in ["Hiccup!", "Skip"] {
+    tab.click(button)
+    wait(500ms)
+    expect is_in_window(tab.bounding_box(css("canvas")), 844, 390)
+  }
 }
