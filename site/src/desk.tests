@@ -114,3 +114,24 @@ test "on a phone held sideways, the picture stays in view from the last dial to 
     expect is_in_window(tab.bounding_box(css("canvas")), 844, 390)
   }
 }
+
+test "whatever the screen, the whole picture shows beside each dial, and through a flight" {
+  set_time_limit(300s)
+  (width, height) = each((568, 320), (667, 375), (932, 430), (900, 700), (1000, 450), (360, 740))
+  tab = open_game()
+  tab.resize(width, height)
+  tab.click("Level 10")
+  var controls: List<Text> = ["Raise direction"]
+  for puff in 1..=3 {
+    controls.extend(["Raise puff {puff} size", "Raise puff {puff} strength"])
+  }
+
+  for control in controls + ["Hiccup!", "Skip"] {
+    tab.click(control)
+    picture = tab.bounding_box(css("canvas"))
+    expect is_in_window(picture, width, height) and picture.width >= 320.0
+    expect picture.height >= 180.0 and not picture.overlaps(tab.bounding_box(control))
+  }
+
+  expect not tab.overflows_horizontally(css("html"))
+}

@@ -200,3 +200,30 @@ test "a phone's picture follows the rings, and then goes back to the dragon" {
   wait(3s)
   expect is_minty(color_of(tab, -14.0, 25.0))
 }
+
+// Counts the pale shafts along a row of pixels that's just above the meadow.
+fn towers_in_view(tab: BrowserTab) -> Int {
+  width = tab.bounding_box(css("canvas")).width.to_int_clamped(0, 2000)
+  (_, row) = pixel_of(tab, 0.0, 2.0)
+  var towers = 0, was_pale = false
+  for column in 0..width by 3 {
+    is_pale = tab.color_at(css("canvas"), F64(column), row).r > 170
+    if is_pale and not was_pale { towers += 1 }
+    was_pale = is_pale
+  }
+
+  towers
+}
+
+test "a sideways picture keeps the farthest tower in view, however short the flight" {
+  set_time_limit(120s)
+  (width, height) = each((568, 320), (844, 390), (700, 600))
+  tab = open_game()
+  tab.resize(width, height)
+  tab.click("Level 9")
+  tab.click("Remove puff 2")
+  set_volley(tab, 20, [(120, 1)])
+  tab.click("Hiccup!")
+  wait(2s)
+  expect towers_in_view(tab) == 1
+}
