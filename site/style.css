@@ -27,6 +27,7 @@ body { background: var(--night); }
 
 /* The stage */
 
+.theater { display: contents; }
 .stage { grid-area: stage; position: relative; }
 .stage canvas { position: absolute; inset: 0; width: 100%; height: 100%; cursor: crosshair; touch-action: none; }
 
@@ -197,15 +198,14 @@ body { background: var(--night); }
   .report small { font-size: 0.75rem; }
 }
 
-/* On a narrow screen the dials scroll between the picture and the trigger, which both stay in view. */
-@media (max-width: 60rem) {
-  .game { display: block; --stage-height: min(68vw, 70dvh); --covered-below: 4rem; }
+/* On a small screen the dials scroll, while the picture and the trigger both stay in view. */
+@media (max-width: 60rem), (max-height: 34rem) {
+  .game { --covered-below: 4rem; }
   .top { flex-wrap: wrap; padding: 0.75rem 0.75rem 0.5rem; }
   .top h2 { font-size: 1.5rem; }
   .top p { min-height: 2lh; font-size: 0.875rem; }
   .levels { order: 1; width: 100%; gap: 0.125rem; }
   .levels button { flex: 1; width: auto; min-width: 0; }
-  .stage { height: var(--stage-height); }
 
   .victory { inset: 0.5rem 0.75rem auto; gap: 0.625rem; padding: 0.5rem 0.75rem; }
   .victory div { flex: 1; }
@@ -231,7 +231,30 @@ body { background: var(--night); }
   .trigger .hiccup { grid-column: auto; font-size: 1.5rem; }
 }
 
+/* Upright, the picture is above the dials. */
 @media (max-width: 60rem) and (orientation: portrait) {
-  .game { --covered-above: var(--stage-height); }
-  .stage { position: sticky; top: 0; z-index: 2; }
+  .game { display: block; --stage-height: 68vw; --covered-above: var(--stage-height); }
+  .stage { position: sticky; top: 0; z-index: 2; height: var(--stage-height); }
+}
+
+/* Sideways, it's beside them, with the report under it. */
+@media ((max-width: 60rem) or (max-height: 34rem)) and (orientation: landscape) {
+  .game { grid-template: "theater top" auto "theater desk" 1fr / minmax(0, 1fr) max(15rem, 30vw); }
+  .theater {
+    grid-area: theater;
+    position: sticky;
+    top: 0;
+    display: grid;
+    grid-template: "stage" minmax(0, 1fr) "report" auto / minmax(0, 1fr);
+    height: 100dvh;
+  }
+  .report { padding-block: 0.25rem; row-gap: 0.25rem; }
+
+  .top { grid-area: top; padding: 0.5rem 0.5rem 0; column-gap: 0; }
+  .top h2 { font-size: 1.25rem; }
+  .levels { display: grid; grid-template-columns: repeat(5, 1fr); }
+  .desk { grid-template-columns: minmax(0, 1fr); align-content: start; }
+  .trigger { gap: 0.25rem; }
+  .trigger button { padding-inline: 0.25rem; }
+  .trigger .hiccup { font-size: 1.25rem; }
 }

@@ -42,11 +42,13 @@ view Page() {
       <LevelPicker/>
       <Tools/>
     </header>
-    <div class="stage">
-      <Sky/>
-      if game.victory is some(stars) { <Victory stars={stars}/> }
+    <div class="theater">
+      <div class="stage">
+        <Sky/>
+        if game.victory is some(stars) { <Victory stars={stars}/> }
+      </div>
+      <Report/>
     </div>
-    <Report/>
     <Desk/>
     if @shows_help { <Help on.close={@shows_help = false}/> }
     <tooltips.Tooltips/>

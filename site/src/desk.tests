@@ -117,7 +117,8 @@ test "on a phone held sideways, the picture stays in view from the last dial to 
 
 test "whatever the screen, the whole picture shows beside each dial, and through a flight" {
   set_time_limit(300s)
-  (width, height) = each((568, 320), (667, 375), (932, 430), (900, 700), (1000, 450), (360, 740))
+  (width, height) =
+    each((568, 320), (667, 375), (932, 430), (900, 700), (1000, 450), (961, 545), (360, 740))
   tab = open_game()
   tab.resize(width, height)
   tab.click("Level 10")

@@ -79,7 +79,8 @@ fn follow_rings(elapsed: F64) {
 fn paint(canvas: HTMLCanvasElement, pen: Pen, seconds: F64) {
   if canvas.client_width == 0 or canvas.client_height == 0 { return }
   overview = Camera(F64(canvas.client_width), F64(canvas.client_height))
-  @camera = overview.closed_in(@focus_x, @closeness)
+  is_upright = window.inner_height >= window.inner_width
+  @camera = overview.closed_in(@focus_x, @closeness, is_upright: is_upright)
   pixel_ratio = min(window.device_pixel_ratio, max_pixel_ratio)
   resize(canvas, @camera.width * pixel_ratio, @camera.height * pixel_ratio)
   look_through(pen, @camera, pixel_ratio)

@@ -32,9 +32,11 @@ pub fn Camera.point_at(self, pixel_x: F64, pixel_y: F64) -> Point {
   Point { x: @left() + pixel_x / @scale, y: @top() - pixel_y / @scale }
 }
 
-// A small canvas closes in on `x`, by a `share` from 0 to 1. A roomy one stays as it is.
-pub fn Camera.closed_in(self, x: F64, share: F64) -> Camera {
-  closest = min(roomy_scale, @height / close_up_height)
+// A small canvas closes in on `x`, by a `share` from 0 to 1. A roomy one stays as it is. Only an
+// upright window gives up the sides of the level to get closer.
+pub fn Camera.closed_in(self, x: F64, share: F64, is_upright: Bool = true) -> Camera {
+  var closest = min(roomy_scale, @height / close_up_height)
+  if not is_upright { closest = min(closest, @width / (right_edge - left_edge)) }
   if closest <= @scale { return self }
   scale = @scale + (closest - @scale) * share
   slack = max((right_edge - left_edge - @width / scale) / 2.0, 0.0)
