@@ -114,6 +114,25 @@ test "a saved volley that has no puffs is set aside" {
   expect tab.texts(css(".dial b")) == ["5°", "8.4 m", "60"]
 }
 
+test "a damaged record costs only its own level, which starts afresh" {
+  tab = open_game()
+  for (level, direction, puff) in [("Level 2", 12, (75, 97)), ("Level 1", 5, (86, 92))] {
+    tab.click(level)
+    set_volley(tab, direction, [puff])
+    puff_and_skip(tab)
+  }
+
+  saved = tab.stored(:local, "smoke-rings.progress") else panic("the wins were saved")
+  tab.store(:local, "smoke-rings.progress", saved.replace("92", "920"))
+  tab.reload()
+  expect tab.count(css("#stars-1 .earned")) == 0 and tab.count(css("#stars-2 .earned")) == 3
+  expect tab.texts(css(".dial b")) == ["5°", "8.4 m", "60"]
+  puff_and_skip(tab)
+  tab.reload()
+  expect tab.count(css("#stars-2 .earned")) == 3
+  expect tab.has_text(css(".foresight"), "2 more volleys")
+}
+
 test "the sound stays off after a reload" {
   tab = open_game()
   expect tab.attribute("Sound", "aria-pressed") == "true"
