@@ -11,7 +11,7 @@ import ./sounds
 
 const slow_motion_rate = 0.3
 
-live saved_progress = storage.slot("smoke-rings.progress", Progress())
+live saved_progress = storage.slot("smoke-rings.progress", Progress(), from_text: Progress.from_saved)
 pub live progress = @saved_progress.value
 
 // This is read only as the page opens, so that two tabs can be on different levels.

@@ -19,6 +19,8 @@ pub fn Progress.new() -> Progress {
   Progress { records: Map() }
 }
 
+pub fn Progress.from_saved(text: Str) -> Progress? { json.try_decode<Progress>(text) }
+
 pub fn Progress.record_of(self, level: Level) -> Record {
   @records.get(level.name) else Record { stars: 0, tries: 0, volley: opening_for(level) }
 }
