@@ -19,7 +19,35 @@ pub fn Progress.new() -> Progress {
   Progress { records: Map() }
 }
 
-pub fn Progress.from_saved(text: Str) -> Progress? { json.try_decode<Progress>(text) }
+// Damage to one record can leave a save that isn't JSON at all. So a record that's missing from the
+// whole is looked for by its name, and read alone. A level with no readable record starts afresh.
+pub fn Progress.from_saved(text: Str) -> Progress? {
+  var records = json.try_decode<Progress>(text)?.records else Map<Text, Record>()
+  for level in Level.all {
+    if records.has(level.name) { continue }
+    found = text.split_text("\"{level.name}\"").list()[1..].filter_map(leading_record)
+
+    // There are two only if damage has given this name to another level's record.
+    if found.max_by(record => record.stars) is some(record) { records[level.name] = record }
+  }
+
+  Progress { records }
+}
+
+// Reads the record that follows a level's name, up to its closing brace.
+fn leading_record(after_name: Str) -> Record? {
+  text = try after_name.trim().strip_prefix(":")
+  var depth = 0
+  for at, byte in text.bytes {
+    if byte == '{' { depth += 1 }
+    if byte == '}' {
+      depth -= 1
+      if depth <= 0 { return json.try_decode<Record>(text[..at + 1]) }
+    }
+  }
+
+  none
+}
 
 pub fn Progress.record_of(self, level: Level) -> Record {
   @records.get(level.name) else Record { stars: 0, tries: 0, volley: opening_for(level) }

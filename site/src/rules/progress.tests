@@ -17,7 +17,23 @@ test "a whole save reads back as it was, however it's spaced" (record: Record) {
   expect reread(json.pretty(json.encode(progress)).replace(":", " :\t")) == progress
 }
 
-const debris: List<Text> = ["", "0", "-", "null", `{`, `}`, `}}`, `[`, `]`, `"`, `\`, ",", ":", "é"]
+const debris: List<Text> = [
+  "",
+  "0",
+  "-",
+  "null",
+  `{`,
+  `}`,
+  `}}`,
+  `}},"x":{`,
+  `[`,
+  `]`,
+  `"`,
+  `\`,
+  ",",
+  ":",
+  "é",
+]
 
 test "whatever happens to one level's record, the others read back as they were" (
   record: Record,
