@@ -147,6 +147,26 @@ test "a ring that breaks comes apart, and leaves a cross that wasn't there befor
   expect is_golden(color_of(tab, 45.4, 19.0)) and not is_golden(color_of(tab, 41.4, 19.0))
 }
 
+test "a ring that breaks on the gorge leaves its cross on a wall, and not on the spire" {
+  set_time_limit(120s)
+  is_forecast = each(false, true)
+  tab = open_game()
+  tab.click("Level 6")
+  if is_forecast {
+    set_volley(tab, 5, [(80, 1), (80, 1)])
+    for _ in 0..3 { puff_and_skip(tab) }
+    set_volley(tab, 5, [(80, 70), (80, 70)])
+  } else {
+    puff_and_skip(tab)
+    expect tab.texts(css(".outcome.ring-2")) == ["Broke on a rock Ring 2: 8.4 m wide, at 55.1 m"]
+  }
+
+  // The ring's edges are at 50.9 and 59.3 m, and the walls are 18 m tall.
+  wait(2s)
+  expect is_minty(color_of(tab, 50.9, 18.0)) or is_minty(color_of(tab, 59.3, 18.0))
+  expect not is_minty(color_of(tab, 55.6, 18.0))
+}
+
 // Whether the forecast traces the top of a level, 8 m ring at `x`. The line is thin and pale.
 fn is_traced(tab: BrowserTab, x: F64) -> Bool {
   [35.9, 36.0, 36.1].any(y => color_of(tab, x, y).g > 130)
