@@ -1,10 +1,11 @@
 // The part of the next flight that the dragon can foresee.
 import browser
 import math { tau }
+import ../rules/course { Course }
 import ../rules/replay { Replay }
 import ../rules/ring { Ring }
 import ../rules/shapes { Point }
-import ../rules/verdict { width_of }
+import ../rules/verdict { place_of_loss, width_of }
 import ./brush { Pen, cross, label }
 import ./camera { Camera }
 import ./smoke { foreshortening, ring_colors }
@@ -17,7 +18,7 @@ pub fn draw_forecast(pen: Pen, camera: Camera, forecast: Replay, foreseen_ticks:
     pen.fill_style = "rgb({ring_colors[index]})"
     pen.line_width = 1.5 / camera.scale
     draw_track(pen, forecast, index, horizon)
-    draw_ghost(pen, camera, ring)
+    draw_ghost(pen, camera, ring, forecast.course)
     pen.restore()
   }
 }
@@ -55,7 +56,7 @@ fn follow(pen: Pen, points: [Point]) {
 }
 
 // The outline is solid only for a ring that will score, and is crossed out for one that will break.
-fn draw_ghost(pen: Pen, camera: Camera, ring: Ring) {
+fn draw_ghost(pen: Pen, camera: Camera, ring: Ring, course: Course) {
   hoop = ring.hoop
   pen.global_alpha = 1
   pen.line_width = 2.0 / camera.scale
@@ -65,7 +66,10 @@ fn draw_ghost(pen: Pen, camera: Camera, ring: Ring) {
   pen.stroke()
 
   pen.set_line_dash(List<F64>())
-  if ring.stage == :broken { cross(pen, hoop.x, hoop.y, 0.9) }
+  if ring.stage == :broken and place_of_loss(ring, course) is some(place) {
+    cross(pen, place.x, place.y, 0.9)
+  }
+
   if ring.has_ended() {
     pen.shadow_color = "#17162f"
     pen.shadow_blur = 4

@@ -3,7 +3,7 @@ import browser
 import ../rules/course { Course, Tower }
 import ../rules/replay { Replay, lone_reach }
 import ../rules/ring { mouth, point_on_line }
-import ../rules/verdict { narrowest_fit, widest_snug_fit }
+import ../rules/verdict { narrowest_fit, place_of_loss, widest_snug_fit }
 import ./brush { Pen, cross, label, line, scatter }
 import ./camera { Camera }
 import ./smoke { ring_colors }
@@ -47,9 +47,9 @@ pub fn draw_aim(pen: Pen, camera: Camera, angle: F64) {
 pub fn draw_misses(pen: Pen, camera: Camera, shot: Replay, tick: Int) {
   pen.line_width = 2.5 / camera.scale
   for index, ring in shot.rings_at(tick) {
-    if ring.stage is :broken | :grounded {
+    if place_of_loss(ring, shot.course) is some(place) {
       pen.stroke_style = "rgb({ring_colors[index]})"
-      cross(pen, ring.hoop.x, ring.hoop.y, 0.6)
+      cross(pen, place.x, place.y, 0.6)
     }
   }
 }

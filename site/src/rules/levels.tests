@@ -1,7 +1,8 @@
 import math { tau }
-import ./models { may_touch, surely_touches }
+import ./models { may_touch, meet_at, surely_touches }
 import ./replay { Replay }
 import ./shapes { Hoop }
+import ./verdict { outcome_of, place_of_loss }
 
 fn stars(level: Level, volley: Volley) -> Int { Replay(course_of(level), volley).stars() }
 
@@ -101,4 +102,37 @@ test "a ring that is still tipping when it reaches a spire's foot settles there,
   // The second ring stalls beside the spire, and swings its far edge over the tip.
   volley = volley_of(-15, [(96, 98), (112, 98), (118, 91)])
   expect Replay(course_of(:first_hiccup), volley).final_rings()[1].stage == :scored(0)
+}
+
+fn expect_crosses_where_lost(level: Level, volley: Volley) {
+  course = course_of(level)
+  for ring in Replay(course, volley).final_rings() {
+    cross = place_of_loss(ring, course)
+    if ring.stage == :broken {
+      place = cross else panic("a broken ring has a cross")
+      towers = Course { towers: course.towers }
+      blamed = if outcome_of(ring, course) == :hit_rock { course.rocks } else { stones_of(towers) }
+      expect blamed.any(stone => meet_at(place, ring.hoop, stone))
+    } else if ring.stage == :grounded {
+      expect cross is some(place) and (place.x, place.y) == (ring.hoop.x, ring.hoop.y)
+    } else {
+      expect cross is none
+    }
+  }
+}
+
+test "a broken ring's cross is where it met the stone that's blamed" (
+  level: Level,
+  volley: Volley,
+) {
+  expect_crosses_where_lost(level, volley)
+}
+
+test "a ring that skims a rock's rim has its cross there, even if that's out of the picture's plane" {
+  level = each(Level.over_the_crag, :needle, :floating_isle)
+  for direction in -15..=20 {
+    for size in 60..=120 by 20 {
+      expect_crosses_where_lost(level, volley_of(direction, [(size, 100)]))
+    }
+  }
 }

@@ -1,6 +1,6 @@
 // A slow model of contact in three dimensions. It shares no geometry with shapes.stet.
 import math { pi }
-import ./shapes { Hoop, Stone }
+import ./shapes { Hoop, Point, Stone }
 
 // The smoke reaches 0.5 m. The model can be off by a centimeter, so that much is left undecided.
 pub fn surely_touches(hoop: Hoop, stone: Stone) -> Bool { comes_within(0.4999, hoop, stone) }
@@ -16,6 +16,21 @@ fn comes_within(reach: F64, hoop: Hoop, stone: Stone) -> Bool {
     room = distance(stone, (x - stone.x).hypot(depth), y) - reach
     if room <= 0.0 { return true }
     turn += max(room, 0.02) / hoop.radius
+  }
+
+  false
+}
+
+// Whether `place` is on the stone, as seen from the side, and in smoke that touches that stone.
+pub fn meet_at(place: Point, hoop: Hoop, stone: Stone) -> Bool {
+  if distance(stone, (place.x - stone.x).abs(), place.y) > 0.001 { return false }
+  var turn = 0.0
+  while turn < 2.0 * pi {
+    (across, depth) = (hoop.radius * turn.cos(), hoop.radius * turn.sin())
+    (x, y) = (hoop.x + across * hoop.tilt.cos(), hoop.y + across * hoop.tilt.sin())
+    is_touching = distance(stone, (x - stone.x).hypot(depth), y) <= 0.51
+    if is_touching and (x - place.x).hypot(y - place.y) <= 0.51 { return true }
+    turn += 0.02 / hoop.radius
   }
 
   false

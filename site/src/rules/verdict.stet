@@ -1,7 +1,7 @@
 // What a finished flight is worth, and what became of each ring.
 import ./course { Course, Tower }
 import ./ring { Ring, Stage }
-import ./shapes { Hoop, smoke_radius }
+import ./shapes { Hoop, Point, smoke_radius }
 
 pub const winning_stars = 2
 pub const max_stars = 3
@@ -122,4 +122,9 @@ fn cause_of_break(hoop: Hoop, course: Course) -> Outcome {
   // A ring's middle can be just below the rim that it grazes, so the top of its smoke decides.
   if hoop.y + smoke_radius < struck.height { return :hit_tower }
   if width_of(hoop) <= narrowest_fit(struck) { :too_narrow } else { :clipped(hoop.x - struck.x) }
+}
+
+// Where a ring that has broken or come down was lost.
+pub fn place_of_loss(ring: Ring, _course: Course) -> Point? {
+  if ring.stage is :broken | :grounded { Point { x: ring.hoop.x, y: ring.hoop.y } } else { none }
 }
