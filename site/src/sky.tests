@@ -138,13 +138,14 @@ test "a ring that breaks comes apart, and leaves a cross that wasn't there befor
   set_volley(tab, 0, [(80, 75)])
   tab.click("Hiccup!")
   wait(250ms)
-  expect not is_golden(color_of(tab, 45.4, 19.0))
+  expect not is_golden(color_of(tab, 48.9, 18.9))
 
-  // The ring breaks 6.2 seconds in, with its near edge at 41.4 m.
+  // The ring breaks 6.2 seconds in, with its near edge at 41.4 m. Its far edge has met the spire.
   wait(6s)
   expect is_golden(color_of(tab, 41.4, 19.0))
   wait(2s)
-  expect is_golden(color_of(tab, 45.4, 19.0)) and not is_golden(color_of(tab, 41.4, 19.0))
+  expect is_golden(color_of(tab, 48.9, 18.9)) and not is_golden(color_of(tab, 41.4, 19.0))
+  expect not is_golden(color_of(tab, 45.4, 19.0))
 }
 
 test "a ring that breaks on the gorge leaves its cross on a wall, and not on the spire" {
@@ -199,7 +200,7 @@ test "the landing is foreseen after three volleys, and follows the dials" {
     // cross.
     set_volley(tab, 0, [(80, 75)])
     wait(250ms)
-    expect is_golden(color_of(tab, 45.4, 19.0)) == (promise == "1 more volley,")
+    expect is_golden(color_of(tab, 48.9, 18.9)) == (promise == "1 more volley,")
     set_volley(tab, 0, [(60, 1)])
   }
 

@@ -1,5 +1,5 @@
 // The towers and rocks that a volley is puffed at.
-import ./shapes { Hoop, Stone, smoke_radius }
+import ./shapes { Hoop, Point, Stone, smoke_radius }
 
 pub const spire_height = 9.0
 
@@ -67,6 +67,17 @@ pub fn Course.is_touched_by(self, hoop: Hoop) -> Bool {
       or (any tower in @towers { hoop.touches(tower.shaft()) or hoop.touches(tower.spire()) }))
 
   @towers.any(tower => tower.is_touched_by(hoop)) or @rocks.any(rock => hoop.touches(rock))
+}
+
+// Where a ring touches stone. If it touches a tower and a rock at once, it's the tower that counts.
+pub fn Course.contact_with(self, hoop: Hoop) -> Point? {
+  claim (result is not none) == @is_touched_by(hoop)
+
+  if @towers.first_where(tower => tower.is_touched_by(hoop)) is some(tower) {
+    return hoop.contact_with(tower.spire()) else hoop.contact_with(tower.shaft())
+  }
+
+  hoop.contact_with(try @rocks.first_where(rock => hoop.touches(rock)))
 }
 
 // Where a ring that's moving to `end` gets to. The first stone that it meets stops it.

@@ -14,12 +14,17 @@ const longest_stride = 0.05
 
 pub data Point { x: F64, y: F64 }
 
-fn Point.distance_to_segment(self, from: Point, to: Point) -> F64 {
+// How far a point is across, and up, from the nearest part of something.
+data Gap { run: F64, rise: F64 }
+
+fn Gap.length(self) -> F64 { @run.hypot(@rise) }
+
+fn Point.gap_from_segment(self, from: Point, to: Point) -> Gap {
   (run, rise) = (to.x - from.x, to.y - from.y)
   length_squared = run * run + rise * rise
   progress = (@x - from.x) * run + (@y - from.y) * rise
   share = if length_squared > 0.0 { (progress / length_squared).clamp(0.0, 1.0) } else { 0.0 }
-  (@x - from.x - share * run).hypot(@y - from.y - share * rise)
+  Gap { run: @x - from.x - share * run, rise: @y - from.y - share * rise }
 }
 
 // Where a ring is. `tilt` is the angle of its diameter in radians, and is 0 when it lies flat.
@@ -58,14 +63,18 @@ fn Hoop.partway_to(self, end: Hoop, share: F64) -> Hoop {
   }
 }
 
+pub fn Hoop.touches(self, stone: Stone) -> Bool { @contact_with(stone) is not none }
+
+// A place on the stone that's in the ring's smoke, as seen from the side.
+//
 // Between its edges, a ring bulges away from a stone's axis, and so from its side. That leaves only
 // the stone's two ends for the rest of the ring to meet.
-pub fn Hoop.touches(self, stone: Stone) -> Bool {
-  if @is_far_from(stone) { return false }
-  @touches_at(-@radius, stone)
-    or @touches_at(@radius, stone)
-    or @touches_end(stone, stone.bottom, stone.bottom_radius)
-    or @touches_end(stone, stone.top, stone.top_radius)
+pub fn Hoop.contact_with(self, stone: Stone) -> Point? {
+  if @is_far_from(stone) { return none }
+  @contact_at(-@radius, stone)
+    else @contact_at(@radius, stone)
+    else @contact_with_end(stone, stone.bottom, stone.bottom_radius)
+    else @contact_with_end(stone, stone.top, stone.top_radius)
 }
 
 // This settles most cases cheaply, whatever the tilt.
@@ -77,44 +86,55 @@ fn Hoop.is_far_from(self, stone: Stone) -> Bool {
 }
 
 // `across` picks a place on the ring, by how far along its diameter that is from its center.
-fn Hoop.touches_at(self, across: F64, stone: Stone) -> Bool {
-  if not (across.abs() <= @radius) { return false }
+fn Hoop.contact_at(self, across: F64, stone: Stone) -> Point? {
+  if not (across.abs() <= @radius) { return none }
   depth = (@radius * @radius - across * across).sqrt()
 
   // The place is swung around the stone's axis, into the plane of the picture.
-  from_axis = (@x + across * @tilt.cos() - stone.x).hypot(depth)
-  stone.distance_to(Point { x: stone.x + from_axis, y: @y + across * @tilt.sin() }) <= smoke_radius
+  (aside, y) = (@x + across * @tilt.cos() - stone.x, @y + across * @tilt.sin())
+  from_axis = aside.hypot(depth)
+  gap = stone.gap_to(Point { x: stone.x + from_axis, y })
+  if not (gap.length() <= smoke_radius) { return none }
+
+  // The nearest part of the stone is then swung back.
+  Point { x: stone.x + (from_axis - gap.run) * depth.atan2(aside).cos(), y: y - gap.rise }
 }
 
 // An end is a level disc. A ring either passes through it, or comes nearest to its rim.
-fn Hoop.touches_end(self, stone: Stone, height: F64, rim_radius: F64) -> Bool {
+fn Hoop.contact_with_end(self, stone: Stone, height: F64, rim_radius: F64) -> Point? {
   slope = @tilt.sin()
 
   // All of a flat ring is at one height, so one of its edges is nearest.
-  if slope == 0.0 { return false }
+  if slope == 0.0 { return none }
 
   // The ring lies on a sphere that's centered on the stone's axis. The part of that sphere that's
   // nearest to the rim is straight out from its center.
   to_axis = (@x - stone.x) / slope
   center_y = @y + to_axis * @tilt.cos()
   nearest_y = center_y + @radius.hypot(to_axis) * (height - center_y).atan2(rim_radius).sin()
-  @touches_at((height - @y) / slope, stone) or @touches_at((nearest_y - @y) / slope, stone)
+  @contact_at((height - @y) / slope, stone) else @contact_at((nearest_y - @y) / slope, stone)
 }
 
 // A cylinder, a cone, or a cone with its tip cut off.
 pub data Stone { x: F64, bottom: F64, top: F64, bottom_radius: F64, top_radius: F64 }
 
-// This is 0 for a point inside the stone.
-fn Stone.distance_to(self, point: Point) -> F64 {
+// There's no gap to a point inside the stone.
+fn Stone.gap_to(self, point: Point) -> Gap {
   // A stone is the same on both sides, so the point is mirrored onto its right.
   mirrored = Point { x: (point.x - @x).abs(), y: point.y }
-  if @bottom <= point.y <= @top and mirrored.x <= @radius_at(point.y) { return 0.0 }
+  if @bottom <= point.y <= @top and mirrored.x <= @radius_at(point.y) {
+    return Gap { run: 0.0, rise: 0.0 }
+  }
 
   foot = Point { x: @bottom_radius, y: @bottom }
   shoulder = Point { x: @top_radius, y: @top }
-  to_bottom = mirrored.distance_to_segment(Point { x: 0.0, y: @bottom }, foot)
-  to_top = mirrored.distance_to_segment(Point { x: 0.0, y: @top }, shoulder)
-  min(mirrored.distance_to_segment(foot, shoulder), min(to_bottom, to_top))
+  to_bottom = mirrored.gap_from_segment(Point { x: 0.0, y: @bottom }, foot)
+  to_top = mirrored.gap_from_segment(Point { x: 0.0, y: @top }, shoulder)
+  shorter(mirrored.gap_from_segment(foot, shoulder), shorter(to_bottom, to_top))
+}
+
+fn shorter(a: Gap, b: Gap) -> Gap {
+  if a.length() <= b.length() { a } else { b }
 }
 
 pub fn Stone.radius_at(self, y: F64) -> F64 {

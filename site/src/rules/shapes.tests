@@ -1,8 +1,10 @@
 import math { pi }
 import random
-import ./models { may_touch, surely_touches }
+import ./models { may_touch, meet_at, surely_touches }
 
 const cone = Stone { x: 50.0, bottom: 10.0, top: 14.0, bottom_radius: 3.0, top_radius: 0.0 }
+
+fn Stone.distance_to(self, point: Point) -> F64 { @gap_to(point).length() }
 
 test "the distance to a cone is measured from its nearest part" {
   expect cone.distance_to(Point { x: 49.0, y: 11.0 }) == 0.0
@@ -62,6 +64,7 @@ test "any ring touches any stone just when a model in three dimensions says so" 
       hoop = Hoop { x: 3.0 + F64(step) / 5.0, y, radius, tilt }
       if hoop.touches(stone) {
         expect may_touch(hoop, stone)
+        expect hoop.contact_with(stone) is some(place) and meet_at(place, hoop, stone)
       } else {
         expect not surely_touches(hoop, stone)
       }

@@ -124,7 +124,15 @@ fn cause_of_break(hoop: Hoop, course: Course) -> Outcome {
   if width_of(hoop) <= narrowest_fit(struck) { :too_narrow } else { :clipped(hoop.x - struck.x) }
 }
 
-// Where a ring that has broken or come down was lost.
-pub fn place_of_loss(ring: Ring, _course: Course) -> Point? {
-  if ring.stage is :broken | :grounded { Point { x: ring.hoop.x, y: ring.hoop.y } } else { none }
+// Where a ring met the stone that broke it, or came down.
+pub fn place_of_loss(ring: Ring, course: Course) -> Point? {
+  claim if ring.is_judged_rightly(course) {
+    (result is not none) == (ring.stage is :broken | :grounded)
+  }
+
+  match ring.stage {
+    :broken => course.contact_with(ring.hoop)
+    :grounded => Point { x: ring.hoop.x, y: ring.hoop.y }
+    else => none
+  }
 }
