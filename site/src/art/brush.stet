@@ -32,18 +32,6 @@ pub fn cross(pen: Pen, x: F64, y: F64, arm: F64) {
   line(pen, x - arm, y + arm, x + arm, y - arm)
 }
 
-// Centered text, whose size doesn't follow the camera's scale.
-pub fn label(pen: Pen, camera: Camera, text: Str, x: F64, y: F64) {
-  pen.save()
-  pen.translate(x, y)
-  pen.scale(1.0 / camera.scale, -1.0 / camera.scale)
-  pen.font = "{if camera.is_cramped() { 10 } else { 13 }}px system-ui, sans-serif"
-  pen.text_align = :center
-  pen.text_baseline = :middle
-  pen.fill_text(text, 0, 0)
-  pen.restore()
-}
-
 pub fn polygon(pen: Pen, corners: [(F64, F64)]) {
   pen.begin_path()
   for (x, y) in corners { pen.line_to(x, y) }

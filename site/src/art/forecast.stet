@@ -6,8 +6,9 @@ import ../rules/replay { Replay }
 import ../rules/ring { Ring }
 import ../rules/shapes { Point }
 import ../rules/verdict { place_of_loss, width_of }
-import ./brush { Pen, cross, label }
+import ./brush { Pen, cross }
 import ./camera { Camera }
+import ./labels { Label }
 import ./smoke { foreshortening, ring_colors }
 
 pub fn draw_forecast(pen: Pen, camera: Camera, forecast: Replay, foreseen_ticks: Int) {
@@ -69,11 +70,17 @@ fn draw_ghost(pen: Pen, camera: Camera, ring: Ring, course: Course) {
   if ring.stage == :broken and place_of_loss(ring, course) is some(place) {
     cross(pen, place.x, place.y, 0.9)
   }
+}
 
-  if ring.has_ended() {
-    pen.shadow_color = "#17162f"
-    pen.shadow_blur = 4
-    side = hoop.x + hoop.radius + 20.0 / camera.scale
-    label(pen, camera, "{width_of(hoop).to_fixed(1)} m", side, hoop.y + 1.2)
+// The width of each ring whose ending is foreseen.
+pub fn width_labels(camera: Camera, forecast: Replay, foreseen_ticks: Int) -> List<Label> {
+  var labels = List<Label>()
+  for index, ring in forecast.rings_at(foreseen_ticks) {
+    if not ring.has_ended() { continue }
+    hoop = ring.hoop
+    (text, color) = ("{width_of(hoop).to_fixed(1)} m", "rgb({ring_colors[index]})")
+    labels.push(Label(camera, text, color, hoop.x + hoop.radius + 20.0 / camera.scale, hoop.y + 1.2))
   }
+
+  labels
 }

@@ -3,27 +3,33 @@ import browser
 import ../rules/course { Course, Tower }
 import ../rules/replay { Replay, lone_reach }
 import ../rules/ring { mouth, point_on_line }
+import ../rules/shapes { Point }
 import ../rules/verdict { narrowest_fit, place_of_loss, widest_snug_fit }
-import ./brush { Pen, cross, label, line, scatter }
+import ./brush { Pen, cross, line, scatter }
 import ./camera { Camera }
+import ./labels { Label }
 import ./smoke { ring_colors }
+
+const limit_mark_length = 6.0
 
 // The widths of ring that fit a spire snugly.
 pub fn fit_of(tower: Tower) -> Text {
   "{narrowest_fit(tower).without_exponent()}–{widest_snug_fit(tower).without_exponent()} m"
 }
 
-pub fn draw_tower_labels(pen: Pen, camera: Camera, course: Course) {
+pub fn tower_labels(camera: Camera, course: Course) -> List<Label> {
+  var labels = List<Label>()
   for tower in course.towers {
-    pen.fill_style = "#fdf3e3"
     if camera.is_cramped() {
-      label(pen, camera, fit_of(tower), tower.x, -2.5)
+      labels.push(Label(camera, fit_of(tower), "#fdf3e3", tower.x, -2.5))
     } else {
-      label(pen, camera, "fits {fit_of(tower)}", tower.x, -1.6)
-      pen.fill_style = "#b5b0d6"
-      label(pen, camera, "at {tower.x.to_fixed(0)} m", tower.x, -1.6 - 15.0 / camera.scale)
+      second_line = -1.6 - 15.0 / camera.scale
+      labels.push(Label(camera, "fits {fit_of(tower)}", "#fdf3e3", tower.x, -1.6))
+      labels.push(Label(camera, "at {tower.x.to_fixed(0)} m", "#b5b0d6", tower.x, second_line))
     }
   }
+
+  labels
 }
 
 pub fn draw_aim(pen: Pen, camera: Camera, angle: F64) {
@@ -34,13 +40,19 @@ pub fn draw_aim(pen: Pen, camera: Camera, angle: F64) {
   line(pen, mouth.x, mouth.y, end.x, end.y)
   pen.set_line_dash(List<F64>())
 
-  limit = point_on_line(lone_reach, angle)
+  (limit, mark) = (off_lone_limit(angle, 0.0), off_lone_limit(angle, limit_mark_length))
+  line(pen, limit.x, limit.y, mark.x, mark.y)
+}
 
-  // High in the sky, the words go under the line to keep clear of the level buttons.
-  side = if limit.y > 45.0 { -1.0 } else { 1.0 }
-  line(pen, limit.x, limit.y, limit.x, limit.y + side * 6.0)
-  pen.fill_style = "rgb(255 255 255 / 0.65)"
-  label(pen, camera, "a lone ring's limit", limit.x, limit.y + side * (6.0 + 10.0 / camera.scale))
+pub fn aim_label(camera: Camera, angle: F64) -> Label {
+  place = off_lone_limit(angle, limit_mark_length + 10.0 / camera.scale)
+  Label(camera, "a lone ring's limit", "rgb(255 255 255 / 0.65)", place.x, place.y)
+}
+
+// High in the sky, the mark and its words go under the line to keep clear of the level buttons.
+fn off_lone_limit(angle: F64, distance: F64) -> Point {
+  limit = point_on_line(lone_reach, angle)
+  Point { x: limit.x, y: if limit.y > 45.0 { limit.y - distance } else { limit.y + distance } }
 }
 
 // A cross stays where each ring of the last volley was lost.

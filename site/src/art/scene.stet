@@ -6,8 +6,9 @@ import ../rules/verdict { ringed_towers, winning_stars }
 import ./brush { Pen }
 import ./camera { Camera }
 import ./dragon { Pose, draw_dragon }
-import ./forecast { draw_forecast }
+import ./forecast { draw_forecast, width_labels }
 import ./guides
+import ./labels { Label, draw_labels }
 import ./landscape
 import ./smoke
 import ./stonework
@@ -40,7 +41,6 @@ pub fn draw_scene(pen: Pen, camera: Camera, scene: Scene) {
   draw_course(pen, scene)
   draw_dragon(pen, dragon_pose(scene), scene.seconds)
   landscape.draw_meadow(pen, camera)
-  guides.draw_tower_labels(pen, camera, scene.course)
   if scene.shot is some(shot) {
     smoke.draw_rings(pen, shot, scene.tick, :near)
     guides.draw_misses(pen, camera, shot, scene.tick)
@@ -49,6 +49,18 @@ pub fn draw_scene(pen: Pen, camera: Camera, scene: Scene) {
   if scene.is_aiming {
     draw_forecast(pen, camera, scene.forecast, scene.foreseen_ticks)
   }
+
+  draw_labels(pen, camera, labels_of(camera, scene))
+}
+
+fn labels_of(camera: Camera, scene: Scene) -> List<Label> {
+  var labels = guides.tower_labels(camera, scene.course)
+  if scene.is_aiming {
+    labels.append(width_labels(camera, scene.forecast, scene.foreseen_ticks))
+    labels.push(guides.aim_label(camera, scene.angle()))
+  }
+
+  labels
 }
 
 fn draw_course(pen: Pen, scene: Scene) {

@@ -1,0 +1,51 @@
+// The words in the picture. Their size doesn't follow the camera's scale.
+import browser
+import ./brush { Pen }
+import ./camera { Camera }
+
+// In meters, like everything else that's drawn.
+pub data Patch { left: F64, bottom: F64, width: F64, height: F64 }
+
+pub fn Patch.around(x: F64, y: F64, width: F64, height: F64) -> Patch {
+  Patch { left: x - width / 2.0, bottom: y - height / 2.0, width, height }
+}
+
+pub fn Patch.right(self) -> F64 { @left + @width }
+pub fn Patch.top(self) -> F64 { @bottom + @height }
+
+pub fn Patch.overlaps(self, other: Patch) -> Bool {
+  @left < other.right() and other.left < @right() and @bottom < other.top() and other.bottom < @top()
+}
+
+pub data Label { text: Text, color: Text, patch: Patch }
+
+// A label gets this much of its font's size for each character, and is squeezed if a font needs
+// more. So it keeps to its patch on any device.
+const character_width = 0.58
+const margin_pixels = 4.0
+
+fn font_pixels(camera: Camera) -> F64 { if camera.is_cramped() { 10.0 } else { 13.0 } }
+
+// A label that's centered on a place.
+pub fn Label.new(camera: Camera, text: Str, color: Str, x: F64, y: F64) -> Label {
+  width = F64(text.char_count()) * character_width * font_pixels(camera) + margin_pixels
+  height = font_pixels(camera) + 1.0
+  Label { text, color, patch: Patch.around(x, y, width / camera.scale, height / camera.scale) }
+}
+
+pub fn draw_labels(pen: Pen, camera: Camera, labels: [Label]) {
+  for label in labels {
+    patch = label.patch
+    pen.save()
+    pen.translate(patch.left + patch.width / 2.0, patch.bottom + patch.height / 2.0)
+    pen.scale(1.0 / camera.scale, -1.0 / camera.scale)
+    pen.font = "{font_pixels(camera)}px system-ui, sans-serif"
+    pen.text_align = :center
+    pen.text_baseline = :middle
+    pen.fill_style = label.color
+    pen.shadow_color = "#17162f"
+    pen.shadow_blur = 4
+    pen.fill_text(label.text, 0, 0, patch.width * camera.scale - margin_pixels)
+    pen.restore()
+  }
+}
