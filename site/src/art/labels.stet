@@ -33,6 +33,12 @@ pub fn Label.new(camera: Camera, text: Str, color: Str, x: F64, y: F64) -> Label
   Label { text, color, patch: Patch.around(x, y, width / camera.scale, height / camera.scale) }
 }
 
+pub spec fn are_apart(labels: [Label]) -> Bool {
+  every later in 0..labels.size {
+    every earlier in 0..later { not labels[later].patch.overlaps(labels[earlier].patch) }
+  }
+}
+
 pub fn draw_labels(pen: Pen, camera: Camera, labels: [Label]) {
   for label in labels {
     patch = label.patch

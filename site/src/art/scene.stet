@@ -8,7 +8,7 @@ import ./camera { Camera }
 import ./dragon { Pose, draw_dragon }
 import ./forecast { draw_forecast, width_labels }
 import ./guides
-import ./labels { Label, draw_labels }
+import ./labels { Label, are_apart, draw_labels }
 import ./landscape
 import ./smoke
 import ./stonework
@@ -54,6 +54,8 @@ pub fn draw_scene(pen: Pen, camera: Camera, scene: Scene) {
 }
 
 fn labels_of(camera: Camera, scene: Scene) -> List<Label> {
+  claim are_apart(result)
+
   var labels = guides.tower_labels(camera, scene.course)
   if scene.is_aiming {
     labels.append(width_labels(camera, scene.forecast, scene.foreseen_ticks))

@@ -1,5 +1,7 @@
-import ../rules/levels { Level, course_of }
+import ../rules/levels { Level, course_of, hint_for }
+import ../rules/verdict { place_of_loss, width_of }
 import ../rules/volley { Puff, Volley }
+import ./labels { Patch }
 
 // These are the canvases of a desktop, a phone held sideways, and two upright ones.
 const cameras = [
@@ -53,5 +55,43 @@ test "the widths of rings that end close together can each be read" {
     for text in ["11.1 m", "5.9 m"] {
       expect is_readable(text, labels_for(camera, on_the_crag), camera)
     }
+  }
+}
+
+fn expect_readable_widths(forecast: Replay, camera: Camera) {
+  labels = labels_for(camera, forecast)
+  for label in labels {
+    expect is_in_view(label, camera) and labels.count(it => it.patch.overlaps(label.patch)) == 1
+  }
+
+  for index, ring in forecast.final_rings() {
+    hoop = ring.hoop
+    if hoop.x > camera.right() { continue }
+    color = "rgb({smoke.ring_colors[index]})"
+    label = labels.first_where(it => it.color == color) else panic("a ring in view has its width")
+    expect label.text == "{width_of(hoop).to_fixed(1)} m"
+
+    // It's beside its ring, or a few lines above, and hides no cross.
+    aside = max(label.patch.left - hoop.x, hoop.x - label.patch.right()) - hoop.radius
+    expect aside * camera.scale < 20.0 and (label.patch.bottom - hoop.y).abs() * camera.scale < 80.0
+    for place in forecast.final_rings().filter_map(it => place_of_loss(it, forecast.course)) {
+      expect not label.patch.overlaps(Patch.around(place.x, place.y, 1.0, 1.0))
+    }
+  }
+}
+
+test "any forecast's widths are in view, beside their rings, and clear of all other words" (
+  level: Level,
+  volley: Volley,
+) {
+  forecast = Replay(course_of(level), volley)
+  for camera in cameras { expect_readable_widths(forecast, camera) }
+}
+
+test "so are those of each level's hint, wherever it's aimed" {
+  level = Level.all[each(0..Level.all.size)]
+  for direction in -15..=20 {
+    forecast = Replay(course_of(level), Volley { ..hint_for(level), direction })
+    for camera in cameras { expect_readable_widths(forecast, camera) }
   }
 }
