@@ -8,8 +8,10 @@ import ../rules/shapes { Point }
 import ../rules/verdict { place_of_loss, width_of }
 import ./brush { Pen, cross }
 import ./camera { Camera }
-import ./labels { Label }
+import ./labels { Label, Patch }
 import ./smoke { foreshortening, ring_colors }
+
+const cross_arm = 0.9
 
 pub fn draw_forecast(pen: Pen, camera: Camera, forecast: Replay, foreseen_ticks: Int) {
   horizon = min(foreseen_ticks, forecast.last_tick())
@@ -68,18 +70,32 @@ fn draw_ghost(pen: Pen, camera: Camera, ring: Ring, course: Course) {
 
   pen.set_line_dash(List<F64>())
   if ring.stage == :broken and place_of_loss(ring, course) is some(place) {
-    cross(pen, place.x, place.y, 0.9)
+    cross(pen, place.x, place.y, cross_arm)
   }
 }
 
-// The width of each ring whose ending is foreseen.
+// Where the rings are foreseen to be lost, which is no place for a label.
+pub fn cross_patches(forecast: Replay, foreseen_ticks: Int) -> List<Patch> {
+  forecast.rings_at(foreseen_ticks)
+    .filter_map(ring => place_of_loss(ring, forecast.course))
+    .map(place => Patch.around(place.x, place.y, 2.0 * cross_arm, 2.0 * cross_arm))
+}
+
+// The width of each ring that's foreseen to end in the picture. It goes to the right of its ring,
+// unless that would cut it off.
 pub fn width_labels(camera: Camera, forecast: Replay, foreseen_ticks: Int) -> List<Label> {
   var labels = List<Label>()
   for index, ring in forecast.rings_at(foreseen_ticks) {
-    if not ring.has_ended() { continue }
     hoop = ring.hoop
+    if not ring.has_ended() or hoop.x - hoop.radius > camera.right() { continue }
     (text, color) = ("{width_of(hoop).to_fixed(1)} m", "rgb({ring_colors[index]})")
-    labels.push(Label(camera, text, color, hoop.x + hoop.radius + 20.0 / camera.scale, hoop.y + 1.2))
+    var label = Label(camera, text, color, hoop.x, hoop.y + 1.2)
+    label.patch.left = hoop.x + hoop.radius
+    if label.patch.right() > camera.right() {
+      label.patch.left = hoop.x - hoop.radius - label.patch.width
+    }
+
+    labels.push(label)
   }
 
   labels

@@ -33,14 +33,35 @@ pub fn Label.new(camera: Camera, text: Str, color: Str, x: F64, y: F64) -> Label
   Label { text, color, patch: Patch.around(x, y, width / camera.scale, height / camera.scale) }
 }
 
-pub spec fn are_apart(labels: [Label]) -> Bool {
-  every later in 0..labels.size {
-    every earlier in 0..later { not labels[later].patch.overlaps(labels[earlier].patch) }
+// Only a Lettering can be drawn, so no label is ever printed over another.
+pub type Lettering { pub readonly labels: List<Label> }
+  claim every later in 0..@labels.size {
+    every earlier in 0..later { not @labels[later].patch.overlaps(@labels[earlier].patch) }
   }
+
+pub fn Lettering.new() -> Lettering { Lettering { labels: [] } }
+
+pub type Way = up | right
+
+// The label moves the given way until it's clear of those before it, and of the `marks`.
+pub fn Lettering.add(edit self, label: Label, way: Way, marks: [Patch] = []) {
+  claim @labels.size == old @labels.size + 1 and @labels[old @labels.size].text == label.text
+  claim every i, was in old @labels { identical(@labels[i], was) }
+
+  taken = @labels.map(other => other.patch) + marks
+  var patch = label.patch
+  while taken.first_where(other => patch.overlaps(other)) is some(other) {
+    match way {
+      :up => patch.bottom = other.top()
+      :right => patch.left = other.right()
+    }
+  }
+
+  @labels.push(Label { ..label, patch })
 }
 
-pub fn draw_labels(pen: Pen, camera: Camera, labels: [Label]) {
-  for label in labels {
+pub fn Lettering.draw(self, pen: Pen, camera: Camera) {
+  for label in @labels {
     patch = label.patch
     pen.save()
     pen.translate(patch.left + patch.width / 2.0, patch.bottom + patch.height / 2.0)
@@ -49,9 +70,13 @@ pub fn draw_labels(pen: Pen, camera: Camera, labels: [Label]) {
     pen.text_align = :center
     pen.text_baseline = :middle
     pen.fill_style = label.color
-    pen.shadow_color = "#17162f"
-    pen.shadow_blur = 4
-    pen.fill_text(label.text, 0, 0, patch.width * camera.scale - margin_pixels)
+
+    // The dark edge keeps it readable over a pale tower or a ring's outline.
+    pen.stroke_style = "rgb(23 22 47 / 0.8)"
+    pen.line_width = 3
+    widest = patch.width * camera.scale - margin_pixels
+    pen.stroke_text(label.text, 0, 0, widest)
+    pen.fill_text(label.text, 0, 0, widest)
     pen.restore()
   }
 }

@@ -6,9 +6,9 @@ import ../rules/verdict { ringed_towers, winning_stars }
 import ./brush { Pen }
 import ./camera { Camera }
 import ./dragon { Pose, draw_dragon }
-import ./forecast { draw_forecast, width_labels }
+import ./forecast { cross_patches, draw_forecast, width_labels }
 import ./guides
-import ./labels { Label, are_apart, draw_labels }
+import ./labels { Lettering }
 import ./landscape
 import ./smoke
 import ./stonework
@@ -50,19 +50,22 @@ pub fn draw_scene(pen: Pen, camera: Camera, scene: Scene) {
     draw_forecast(pen, camera, scene.forecast, scene.foreseen_ticks)
   }
 
-  draw_labels(pen, camera, labels_of(camera, scene))
+  lettering_of(camera, scene).draw(pen, camera)
 }
 
-fn labels_of(camera: Camera, scene: Scene) -> List<Label> {
-  claim are_apart(result)
-
-  var labels = guides.tower_labels(camera, scene.course)
+fn lettering_of(camera: Camera, scene: Scene) -> Lettering {
+  var lettering = Lettering()
+  for label in guides.tower_labels(camera, scene.course) { lettering.add(label, :right) }
   if scene.is_aiming {
-    labels.append(width_labels(camera, scene.forecast, scene.foreseen_ticks))
-    labels.push(guides.aim_label(camera, scene.angle()))
+    crosses = cross_patches(scene.forecast, scene.foreseen_ticks)
+    for label in width_labels(camera, scene.forecast, scene.foreseen_ticks) {
+      lettering.add(label, :up, marks: crosses)
+    }
+
+    lettering.add(guides.aim_label(camera, scene.angle()), :up)
   }
 
-  labels
+  lettering
 }
 
 fn draw_course(pen: Pen, scene: Scene) {

@@ -1,7 +1,7 @@
 import ../rules/levels { Level, course_of, hint_for }
 import ../rules/verdict { place_of_loss, width_of }
 import ../rules/volley { Puff, Volley }
-import ./labels { Patch }
+import ./labels { Label, Patch }
 
 // These are the canvases of a desktop, a phone held sideways, and two upright ones.
 const cameras = [
@@ -23,7 +23,7 @@ fn labels_for(camera: Camera, forecast: Replay) -> List<Label> {
     seconds: 0.0,
   }
 
-  labels_of(camera, scene)
+  lettering_of(camera, scene).labels
 }
 
 fn flown(level: Level, direction: Int, puffs: [(Int, Int)]) -> Replay {
