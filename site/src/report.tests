@@ -125,12 +125,12 @@ test "a second press, or a change to the puffs, doesn't disturb a volley in the 
   expect tab.texts(css(".outcome b")) == ["On the spire, and snug!"]
 }
 
-test "the last level ends the game" {
+test "winning the last level alone doesn't cure the hiccups" {
   tab = open_game()
   tab.click("Level 10")
   set_volley(tab, 11, [(84, 51), (66, 91), (88, 99)])
   puff_and_skip(tab)
   expect tab.texts(css(".summary b")) == ["3 of 3 spires ringed"]
-  expect tab.is_visible("That was the last level. The hiccups are cured!")
+  expect tab.texts(css(".victory p")) == ["That was the last level."]
   expect not tab.is_visible("Next level")
 }
