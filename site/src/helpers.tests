@@ -1,4 +1,5 @@
 import test_tabs { BrowserTab, TestColor, css, open_tab, wait }
+import ./rules/levels { Level }
 
 // The canvas's pixel for a place in the world. The picture is at least 134 m by 70 m, with x = 39
 // in its middle, and the ground 5 m above its bottom.
@@ -35,3 +36,11 @@ pub fn puff_and_skip(tab: BrowserTab) {
   tab.click("Hiccup!")
   tab.click("Skip")
 }
+
+// A level's record as it's saved, after two tries that ended with 3 degrees and 7.0/10.
+pub fn saved_record(level: Level, stars: Int) -> Text {
+  volley = `{"direction":3,"puffs":[{"size":70,"strength":10}]}`
+  "\"{level.name}\":\{\"stars\":{stars},\"tries\":2,\"volley\":{volley}}"
+}
+
+pub fn saved_progress(records: [Text]) -> Text { `{"records":{` + records.join(",") + "}}" }

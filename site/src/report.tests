@@ -1,5 +1,6 @@
-import test_tabs { css, wait }
-import ./helpers { open_game, puff_and_skip, set_volley }
+import test_tabs { BrowserTab, css, wait }
+import ./helpers { open_game, puff_and_skip, saved_progress, saved_record, set_volley }
+import ./rules/levels { Level }
 
 with test_tabs
 
@@ -133,4 +134,38 @@ test "winning the last level alone doesn't cure the hiccups" {
   expect tab.texts(css(".summary b")) == ["3 of 3 spires ringed"]
   expect tab.texts(css(".victory p")) == ["That was the last level."]
   expect not tab.is_visible("Next level")
+}
+
+fn says_cured(tab: BrowserTab) -> Bool { tab.has_text(css(".victory"), "The hiccups are cured!") }
+
+test "as the ten levels are won, only the last win's banner says that the hiccups are cured" {
+  set_time_limit(300s)
+  tab = open_game()
+
+  // Each level's hint leaves its last puff's strength to find.
+  finishes = [
+    (1, 92), (1, 97), (2, 100), (2, 93), (2, 99), (2, 28), (2, 92), (3, 84), (3, 100), (3, 99),
+  ]
+  for index, (puff, strength) in reverse finishes {
+    tab.click("Level {index + 1}")
+    tab.click("Hint")
+    tab.type("puff {puff} strength", "{strength}")
+    puff_and_skip(tab)
+    expect tab.is_visible("A perfect fit!") and says_cured(tab) == (index == 0)
+  }
+}
+
+test "a win cures the hiccups just when every other level has two stars or more" {
+  set_time_limit(300s)
+  tab = open_game()
+  set_volley(tab, 0, [(93, 100)])
+  for weakest in Level.all[1..] {
+    for stars in [1, 2] {
+      records =
+        Level.all[1..].map(level => saved_record(level, if level == weakest { stars } else { 3 }))
+      tab.store(:local, "smoke-rings.progress", saved_progress(records))
+      puff_and_skip(tab)
+      expect tab.is_visible("Ringed!") and says_cured(tab) == (stars == 2)
+    }
+  }
 }
