@@ -76,7 +76,8 @@ pub view Victory(stars: Stars) {
         <h3>"Ringed!"</h3>
         <p>"A snugger fit earns the third star."</p>
       }
-      if game.level.next() is none { <p>"That was the last level. The hiccups are cured!"</p> }
+      if game.level.next() is none { <p>"That was the last level."</p> }
+      if game.progress.is_cured() { <p>"The hiccups are cured!"</p> }
     </div>
     if game.level.next() is some(next) {
       <button class="primary" on.click={game.open_level(next)}>"Next level"</button>

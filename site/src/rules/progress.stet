@@ -2,7 +2,7 @@
 import json { Json }
 import ./attempt { Attempt }
 import ./levels { Level, opening_for }
-import ./verdict { Stars }
+import ./verdict { Stars, winning_stars }
 import ./volley { Volley }
 
 // `volley` is the last one that landed, and `tries` counts all that have.
@@ -51,6 +51,12 @@ fn leading_record(after_name: Str) -> Record? {
 
 pub fn Progress.record_of(self, level: Level) -> Record {
   @records.get(level.name) else Record { stars: 0, tries: 0, volley: opening_for(level) }
+}
+
+pub fn Progress.is_cured(self) -> Bool {
+  claim result == every level: Level { @record_of(level).stars >= 2 }
+
+  Level.all.all(level => @record_of(level).stars >= winning_stars)
 }
 
 // This is the only way to gain a star, and it takes them from the replay that was played.
