@@ -157,6 +157,20 @@ test "the shortcuts work from a dial, but not behind the help" {
   expect tab.is_visible("How to play")
 }
 
+test "holding S switches Slow once" {
+  tab = open_game()
+  tab.key_down("s")
+  for _ in 0..3 {
+    tab.key_repeat("s")
+    expect tab.attribute("Slow", "aria-pressed") == "true"
+  }
+
+  tab.key_up("s")
+  expect tab.attribute("Slow", "aria-pressed") == "true"
+  tab.press("s")
+  expect tab.attribute("Slow", "aria-pressed") == "false"
+}
+
 test "nothing is told only to a mouse" {
   tab = open_game()
   set_volley(tab, 0, [(80, 82)])
