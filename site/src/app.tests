@@ -171,6 +171,17 @@ test "holding S switches Slow once" {
   expect tab.attribute("Slow", "aria-pressed") == "false"
 }
 
+test "a shortcut that's held acts once, even after a volley has landed" {
+  set_time_limit(120s)
+  key = commands[each(0..commands.size)].keys
+  tab = open_game()
+  tab.key_down(key)
+  wait(9s)
+  before = tab.screen()
+  tab.key_repeat(key)
+  expect tab.screen() == before
+}
+
 test "nothing is told only to a mouse" {
   tab = open_game()
   set_volley(tab, 0, [(80, 82)])
