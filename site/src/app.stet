@@ -35,7 +35,9 @@ fn obey(shortcut: Shortcut) {
 view Page() {
   <main
     class="game dark"
-    on.keydown={if @keyboard.press(event, commands) is some(shortcut) { obey(shortcut) }}
+    on.keydown={
+      if @keyboard.press(event, commands) is some(shortcut) and not event.repeat { obey(shortcut) }
+    }
   >
     <header class="top">
       <Heading/>
