@@ -2,10 +2,11 @@
 import browser
 import ./art/brush { Pen, look_through }
 import ./art/camera { Camera }
-import ./art/guides { fit_of }
+import ./art/guides { fit_text }
 import ./art/scene { Scene, draw_scene }
 import ./game
 import ./rules/course { Course }
+import ./rules/fit { Fit }
 import ./rules/progress { foreseen_ticks }
 import ./rules/ring { mouth }
 import ./rules/volley { direction_toward }
@@ -25,7 +26,7 @@ pub view Sky() {
 
   <canvas
     role="img"
-    aria-label={describe(game.course)}
+    aria-label={describe(game.course, game.fits)}
     on.pointerdown={
       @is_aiming = event.button == 0
       if @is_aiming { aim_at(event) }
@@ -37,9 +38,11 @@ pub view Sky() {
   ></canvas>
 }
 
-fn describe(course: Course) -> Text {
-  towers =
-    course.towers.map(tower => "a spire at {tower.x.to_fixed(0)} m that fits {fit_of(tower)}")
+fn describe(course: Course, fits: [Fit]) -> Text {
+  towers = List.filled_by(
+    fits.size,
+    i => "a spire at {course.towers[i].x.to_fixed(0)} m that fits {fit_text(fits[i])}",
+  )
   "A dragon faces {towers.join(", and ")}"
 }
 
@@ -86,6 +89,7 @@ fn paint(canvas: HTMLCanvasElement, pen: Pen, seconds: F64) {
   look_through(pen, @camera, pixel_ratio)
   scene = Scene {
     course: game.course,
+    fits: game.fits,
     forecast: game.forecast,
     foreseen_ticks: foreseen_ticks(game.tries),
     is_aiming: not game.is_flying and game.victory is none,

@@ -122,7 +122,9 @@ test "the picture is described by its spires" {
   tab = open_game()
   tab.click("Level 5")
   expect tab.name_of(css("canvas"))
-    == "A dragon faces a spire at 45 m that fits 6–10 m, and a spire at 64 m that fits 5–9 m"
+    == "A dragon faces a spire at 45 m that fits 6.1–10 m, and a spire at 64 m that fits 5.1–9 m"
+  tab.click("Level 6")
+  expect tab.name_of(css("canvas")) == "A dragon faces a spire at 55 m that fits 2.6–5.6 m"
 }
 
 test "a cross is left where a ring came down" {

@@ -1,10 +1,11 @@
 // The marks that help with aiming: distances, the fit of each spire, and the dragon's line.
 import browser
-import ../rules/course { Course, Tower }
+import ../rules/course { Course }
+import ../rules/fit { Fit }
 import ../rules/replay { Replay, lone_reach }
 import ../rules/ring { mouth, point_on_line }
 import ../rules/shapes { Point }
-import ../rules/verdict { narrowest_fit, place_of_loss, widest_snug_fit }
+import ../rules/verdict { place_of_loss }
 import ./brush { Pen, cross, line, scatter }
 import ./camera { Camera }
 import ./labels { Label }
@@ -12,19 +13,19 @@ import ./smoke { ring_colors }
 
 const limit_mark_length = 6.0
 
-// The widths of ring that fit a spire snugly.
-pub fn fit_of(tower: Tower) -> Text {
-  "{narrowest_fit(tower).without_exponent()}–{widest_snug_fit(tower).without_exponent()} m"
-}
+pub fn fit_text(fit: Fit) -> Text { "{in_meters(fit.narrowest)}–{in_meters(fit.widest)} m" }
 
-pub fn tower_labels(camera: Camera, course: Course) -> List<Label> {
+fn in_meters(tenths: Int) -> Text { (F64(tenths) / 10.0).without_exponent() }
+
+pub fn tower_labels(camera: Camera, course: Course, fits: [Fit]) -> List<Label> {
   var labels = List<Label>()
-  for tower in course.towers {
+  for index, tower in course.towers {
+    widths = fit_text(fits[index])
     if camera.is_cramped() {
-      labels.push(Label(camera, fit_of(tower), "#fdf3e3", tower.x, -2.5))
+      labels.push(Label(camera, widths, "#fdf3e3", tower.x, -2.5))
     } else {
       second_line = -1.6 - 15.0 / camera.scale
-      labels.push(Label(camera, "fits {fit_of(tower)}", "#fdf3e3", tower.x, -1.6))
+      labels.push(Label(camera, "fits {widths}", "#fdf3e3", tower.x, -1.6))
       labels.push(Label(camera, "at {tower.x.to_fixed(0)} m", "#b5b0d6", tower.x, second_line))
     }
   }

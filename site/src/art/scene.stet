@@ -1,6 +1,7 @@
 // Puts the whole picture together, from back to front.
 import browser
 import ../rules/course { Course }
+import ../rules/fit { Fit }
 import ../rules/replay { Replay }
 import ../rules/verdict { ringed_towers, winning_stars }
 import ./brush { Pen }
@@ -15,6 +16,8 @@ import ./stonework
 
 pub data Scene {
   course: read Course,
+  // There's one for each tower.
+  fits: [Fit],
   // The volley that the controls are set to, and how much of it to show.
   forecast: read Replay,
   foreseen_ticks: Int,
@@ -55,7 +58,10 @@ pub fn draw_scene(pen: Pen, camera: Camera, scene: Scene) {
 
 fn lettering_of(camera: Camera, scene: Scene) -> Lettering {
   var lettering = Lettering()
-  for label in guides.tower_labels(camera, scene.course) { lettering.add(label, :right) }
+  for label in guides.tower_labels(camera, scene.course, scene.fits) {
+    lettering.add(label, :right)
+  }
+
   if scene.is_aiming {
     crosses = cross_patches(scene.forecast, scene.foreseen_ticks)
     for label in width_labels(camera, scene.forecast, scene.foreseen_ticks) {

@@ -1,3 +1,4 @@
+import ../rules/fit { fit_of }
 import ../rules/levels { Level, course_of, hint_for }
 import ../rules/verdict { place_of_loss, width_of }
 import ../rules/volley { Puff, Volley }
@@ -13,8 +14,10 @@ const cameras = [
 
 // What's printed once the dragon foresees the whole flight.
 fn labels_for(camera: Camera, forecast: Replay) -> List<Label> {
+  fits = forecast.course.towers.map(tower => fit_of(tower, forecast.course))
   scene = Scene {
     course: forecast.course,
+    fits,
     forecast,
     foreseen_ticks: Int.max_value(),
     is_aiming: true,
@@ -93,5 +96,26 @@ test "so are those of each level's hint, wherever it's aimed" {
   for direction in -15..=20 {
     forecast = Replay(course_of(level), Volley { ..hint_for(level), direction })
     for camera in cameras { expect_readable_widths(forecast, camera) }
+  }
+}
+
+test "a tower's label gives the widths that can score" {
+  (level, expected) = each(
+    (Level.first_hiccup, "fits 5.1–9 m"),
+    (Level.fat_keep, "fits 12.1–16 m"),
+    (Level.needle, "fits 2.6–5.6 m"),
+  )
+  expect labels_for(cameras[0], flown(level, 0, [(60, 1)]))[0].text == expected
+}
+
+test "the last level's three labels are side by side under their towers, on a phone too" {
+  for camera in cameras[1..] {
+    labels = labels_for(camera, flown(:three_crowns, 0, [(60, 1)]))[..3]
+    expect labels.map(label => label.text) == ["5.1–9 m", "5.1–9 m", "4.1–8 m"]
+    for i, x in [41.0, 61.0, 78.0] {
+      patch = labels[i].patch
+      expect (patch.left + patch.width / 2.0 - x).abs() < 2.0 and patch.top() < 0.0
+      expect i == 0 or patch.left >= labels[i - 1].patch.right()
+    }
   }
 }

@@ -4,7 +4,7 @@ import ./shapes { Hoop, Point, Stone, smoke_radius }
 pub const spire_height = 9.0
 
 // A ring that has scored comes to rest this far above the foot of its spire.
-const resting_gap = 1.0
+pub const resting_gap = 1.0
 
 // A round shaft, `height` tall, under a spire of the same radius.
 pub data Tower { x: F64, height: F64, radius: F64 }

@@ -11,14 +11,14 @@ pub type Stars = Int where 0 <= it <= max_stars
 const snug_margin = 5.0
 
 // A ring has to be wider than this to pass over the spire.
-pub fn narrowest_fit(tower: Tower) -> F64 { 2.0 * (tower.radius + smoke_radius) }
+fn narrowest_fit(tower: Tower) -> F64 { 2.0 * (tower.radius + smoke_radius) }
 
-pub fn widest_snug_fit(tower: Tower) -> F64 { 2.0 * tower.radius + snug_margin }
+fn widest_snug_fit(tower: Tower) -> F64 { 2.0 * tower.radius + snug_margin }
 
 // A width is judged as it's shown, to a tenth of a meter.
 pub fn width_of(hoop: Hoop) -> F64 { (hoop.radius * 20.0).round() / 10.0 }
 
-fn is_snug(hoop: Hoop, tower: Tower) -> Bool {
+pub fn is_snug(hoop: Hoop, tower: Tower) -> Bool {
   // Snug is at most 5 m wider than the spire, give or take the rounding of the width.
   spec is_ordinary = 0.0 <= hoop.radius <= 1000.0 and 0.0 <= tower.radius <= 1000.0
   spec excess = 2.0 * (hoop.radius - tower.radius)
