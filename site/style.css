@@ -111,6 +111,12 @@ body { background: var(--night); }
 .panel h3 { display: flex; align-items: center; gap: 0.5rem; font: 600 1.125rem var(--storybook); color: var(--smoke, var(--ink)); }
 .panel .icon { width: 1.75rem; min-width: 0; height: 1.75rem; min-height: 0; margin: 0; padding: 0; touch-action: manipulation; }
 
+.aim { container-type: inline-size; }
+.aim h3 { flex: 1; }
+.aim header { gap: 0; }
+.aim header button { padding-inline: 0.375rem; }
+@container (max-width: 11rem) { .aim header svg { display: none; } }
+
 .foresight { margin-top: 0.125rem; color: var(--faint-ink); font-size: 0.8125rem; line-height: 1.25; }
 
 .dial { display: grid; grid-template-columns: auto minmax(0, 1fr) auto; align-items: center; }

@@ -10,6 +10,15 @@ pub view Desk() {
     <section class="panel aim" aria-label="Aim">
       <header>
         <h3>"Aim"</h3>
+        <button
+          class="ghost small"
+          data-tip="Sets the dials to your best volley"
+          disabled={game.best is none}
+          on.click={game.take_best()}
+        >
+          <Icon name={icons.trophy}/>
+          "Best"
+        </button>
         <button class="ghost small" data-tip="Sets every dial but one" on.click={game.take_hint()}>
           <Icon name={icons.lightbulb}/>
           "Hint"

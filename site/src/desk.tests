@@ -1,5 +1,5 @@
 import test_tabs { BoundingBox, css, open_tab, role, wait }
-import ./helpers { open_game, puff_and_skip }
+import ./helpers { open_game, puff_and_skip, saved_progress, saved_record, set_volley }
 
 with test_tabs
 
@@ -46,6 +46,68 @@ test "a hint leaves one strength to find, and stops speaking if another dial is 
   expect tab.is_visible("A perfect fit!")
   tab.click("Lower puff 1 size")
   expect not tab.is_visible(css(".hint"))
+}
+
+test "Best sets the dials to the latest volley with the level's best stars, even after a reload" {
+  set_time_limit(120s)
+  tab = open_game()
+  set_volley(tab, 0, [(80, 25)])
+  puff_and_skip(tab)
+  expect tab.is_disabled("Best")
+  for puff in [(80, 82), (93, 100)] {
+    set_volley(tab, 0, [puff])
+    puff_and_skip(tab)
+  }
+
+  tab.reload()
+  expect tab.texts(css(".dial b")) == ["0°", "9.3 m", "100"]
+  tab.click("Best")
+  expect tab.texts(css(".dial b")) == ["0°", "8.0 m", "82"]
+
+  set_volley(tab, 5, [(86, 92)])
+  puff_and_skip(tab)
+  tab.click("Hint")
+  tab.click("Best")
+  expect tab.texts(css(".dial b")) == ["5°", "8.6 m", "92"]
+  tab.click("Level 2")
+  expect tab.is_disabled("Best")
+}
+
+test "Best waits for a landing, and neither fires nor counts as a try" {
+  tab = open_game()
+  tab.click("Level 5")
+  set_volley(tab, 0, [(100, 60), (100, 65)])
+  tab.click("Hiccup!")
+  expect tab.is_disabled("Best")
+  tab.click("Skip")
+  saved = tab.stored(:local, "smoke-rings.progress")
+  tab.click("Remove puff 1")
+  tab.click("Best")
+  expect tab.texts(css(".dial b")) == ["0°", "10.0 m", "60", "10.0 m", "65"]
+  expect tab.is_disabled("Skip") and tab.stored(:local, "smoke-rings.progress") == saved
+}
+
+test "an older save keeps what it had, and has no best volley until its stars are matched" {
+  tab = open_game()
+  tab.store(:local, "smoke-rings.progress", saved_progress([saved_record(:first_hiccup, 3)]))
+  tab.reload()
+  expect tab.count(css("#stars-1 .earned")) == 3
+    and tab.has_text(css(".foresight"), "1 more volley")
+  expect tab.texts(css(".dial b")) == ["3°", "7.0 m", "10"] and tab.is_disabled("Best")
+  for (puff, is_matched) in [((93, 100), false), ((80, 82), true)] {
+    set_volley(tab, 0, [puff])
+    puff_and_skip(tab)
+    expect tab.is_enabled("Best") == is_matched
+  }
+}
+
+test "Best and Hint fit in their panel on any screen" {
+  set_time_limit(120s)
+  tab = open_game()
+  for (width, height) in [(320, 568), (430, 900), (568, 320), (961, 600), (1150, 700)] {
+    tab.resize(width, height)
+    expect not tab.overflows_horizontally(css(".aim header"))
+  }
 }
 
 test "the buttons show whether a volley is in the air, and whether it's slowed" {

@@ -12,7 +12,9 @@ import ./sounds
 
 const slow_motion_rate = 0.3
 
-live saved_progress = storage.slot("smoke-rings.progress", Progress(), from_text: Progress.from_saved)
+live saved_progress =
+  storage.slot("smoke-rings.progress", Progress(), from_text: Progress.from_saved)
+
 pub live progress = @saved_progress.value
 
 // This is read only as the page opens, so that two tabs can be on different levels.
@@ -26,6 +28,7 @@ pub live fits = @course.towers.map(tower => fit_of(tower, @course))
 pub var volley = @progress.record_of(@level).volley
 pub live forecast = Replay(@course, @volley)
 pub live tries = @progress.record_of(@level).tries
+pub live best = @progress.best_of(@level)
 
 // How the controls were left on each level that has been open since the page loaded.
 var drafts = Map<Level, Volley>()
@@ -68,6 +71,11 @@ pub fn set_strength(puff: Int, strength: Strength) { @volley.puffs[puff].strengt
 pub fn add_puff() { @volley.add_puff() }
 pub fn remove_puff(puff: Int) { @volley.remove_puff(puff) }
 pub fn take_hint() { @volley = hint_for(@level) }
+
+pub fn take_best() {
+  if @best is some(best) { @volley = best }
+}
+
 pub fn toggle_slow_motion() { @is_slow = not @is_slow }
 
 pub fn launch() {

@@ -14,7 +14,10 @@ pub fn Patch.right(self) -> F64 { @left + @width }
 pub fn Patch.top(self) -> F64 { @bottom + @height }
 
 pub fn Patch.overlaps(self, other: Patch) -> Bool {
-  @left < other.right() and other.left < @right() and @bottom < other.top() and other.bottom < @top()
+  @left < other.right()
+    and other.left < @right()
+    and @bottom < other.top()
+    and other.bottom < @top()
 }
 
 pub data Label { text: Text, color: Text, patch: Patch }
@@ -24,7 +27,9 @@ pub data Label { text: Text, color: Text, patch: Patch }
 const character_width = 0.58
 const margin_pixels = 4.0
 
-fn font_pixels(camera: Camera) -> F64 { if camera.is_cramped() { 10.0 } else { 13.0 } }
+fn font_pixels(camera: Camera) -> F64 {
+  if camera.is_cramped() { 10.0 } else { 13.0 }
+}
 
 // A label that's centered on a place.
 pub fn Label.new(camera: Camera, text: Str, color: Str, x: F64, y: F64) -> Label {

@@ -5,6 +5,8 @@ import ./volley { Volley }
 
 pub type Attempt { pub readonly level: Level, pub readonly replay: Replay }
   claim identical(@replay.course, course_of(@level))
+  // The same volley flies the same way again.
+  claim if Replay(course_of(@level), @replay.volley) returns again { identical(again, @replay) }
 
 pub fn Attempt.new(level: Level, volley: Volley) -> Attempt {
   claim result.level == level and identical(result.replay.volley, volley)

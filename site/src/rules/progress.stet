@@ -1,12 +1,14 @@
 // What is remembered between visits.
 import json { Json }
 import ./attempt { Attempt }
-import ./levels { Level, opening_for }
+import ./levels { Level, course_of, opening_for }
+import ./replay { Replay }
 import ./verdict { Stars, winning_stars }
 import ./volley { Volley }
 
-// `volley` is the last one that landed, and `tries` counts all that have.
-pub data Record { stars: Stars, tries: u32, volley: Volley }
+// `volley` is the last one that landed, and `tries` counts all that have. `best` is the latest to
+// land with these stars, if there are any. Older saves don't have it.
+pub data Record { stars: Stars, tries: u32, volley: Volley, best: Volley? = none }
 Record is Json
 
 // The keys are the levels' names.
@@ -53,6 +55,23 @@ pub fn Progress.record_of(self, level: Level) -> Record {
   @records.get(level.name) else Record { stars: 0, tries: 0, volley: opening_for(level) }
 }
 
+// A save can be damaged and still be readable, so the volley is flown again before it's offered.
+pub fn Progress.best_of(self, level: Level) -> Volley? {
+  spec kept = @record_of(level)
+  claim result is none or (kept.stars >= 1 and result == kept.best)
+  claim if result is some(best) {
+    if Replay(course_of(level), best) returns again { again.stars() == kept.stars }
+  }
+
+  record = @record_of(level)
+  best = try record.best
+  if record.stars > 0 and Replay(course_of(level), best).stars() == record.stars {
+    best
+  } else {
+    none
+  }
+}
+
 pub fn Progress.is_cured(self) -> Bool {
   claim result == every level: Level { @record_of(level).stars >= 2 }
 
@@ -71,11 +90,21 @@ pub fn Progress.add_try(edit self, attempt: Attempt) {
     other == attempt.level or @record_of(other) == (old self).record_of(other)
   }
 
+  // A volley that matches or beats the level's stars becomes its best, and no other does.
+  spec is_best = attempt.replay.stars() >= max(was.stars, 1)
+  claim @record_of(attempt.level).best
+    == if is_best { some(attempt.replay.volley) } else { was.best }
+  claim if @best_of(attempt.level) returns offered {
+    if is_best { offered == some(attempt.replay.volley) }
+  }
+
   before = @record_of(attempt.level)
+  stars = attempt.replay.stars()
   @records[attempt.level.name] = Record {
-    stars: max(attempt.replay.stars(), before.stars),
+    stars: max(stars, before.stars),
     tries: before.tries.checked_add(1) else before.tries,
     volley: attempt.replay.volley,
+    best: if stars > 0 and stars >= before.stars { attempt.replay.volley } else { before.best },
   }
 }
 
