@@ -136,3 +136,8 @@ test "a ring that skims a rock's rim has its cross there, even if that's out of 
     }
   }
 }
+
+test "a ring stops at the first stone that it meets" {
+  ring = Replay(course_of(:over_the_crag), volley_of(0, [(76, 85)])).final_rings()[0]
+  expect ring.stage == :broken and ring.hoop.x.to_fixed(1) == "28.4"
+}
