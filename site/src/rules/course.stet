@@ -83,6 +83,7 @@ pub fn Course.contact_with(self, hoop: Hoop) -> Point? {
 // Where a ring that's moving to `end` gets to. The first stone that it meets stops it.
 pub fn Course.stop_between(self, start: Hoop, end: Hoop) -> Hoop {
   claim if @is_clear_between(start, end) { identical(result, end) } else { @is_touched_by(result) }
+  claim result.is_headed(start, end)
   spec way = start.way_to(end)
   claim any stop, place in way {
     identical(place, result) and every earlier in 0..stop { not @is_touched_by(way[earlier]) }

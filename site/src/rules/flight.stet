@@ -1,6 +1,6 @@
 // A volley in the air. The claims here are the rules of the game.
 import ./course { Course }
-import ./ring { Ring }
+import ./ring { Ring, Stage }
 import ./volley { Volley }
 import ./vortex
 
@@ -18,6 +18,10 @@ pub type Flight {
   claim @rings.size <= 3
   // A ring has spin, and so pulls on the others, for just as long as it flies.
   claim every ring in @rings { (ring.vortex.spin > 0) == (ring.stage == :flying) }
+  // While it flies, it's the same size in the sky as in the flow.
+  claim every ring in @rings {
+    if ring.stage == :flying { identical(ring.hoop.radius, ring.vortex.radius) }
+  }
   // A ring that has scored surrounds its spire, and touches no stone.
   claim every ring in @rings {
     if ring.stage is :scored(tower) {
@@ -68,16 +72,23 @@ pub fn Flight.step(edit self) {
     }
   }
 
+  // Even as it breaks, the leader doesn't narrow, and the last ring doesn't widen.
+  claim every i, was in old @rings {
+    if was.stage == :flying {
+      vortex.yields_to_the_others(vortices, i, @rings[i].hoop.radius)
+    }
+  }
+
   // Every live ring weakens.
   claim every i, was in old @rings {
     if was.stage == :flying { @rings[i].vortex.spin < was.vortex.spin }
   }
 
-  // A spent ring never flies again, and keeps the size that it stalled at.
+  // A spent ring never flies again, and keeps the size that it stalled at, even as it breaks.
   claim every i, was in old @rings {
     if was.stage != :flying {
       @rings[i].stage != :flying
-        and (@rings[i].stage == :broken or identical(@rings[i].hoop.radius, was.hoop.radius))
+        and is_kept(was.hoop.radius, @rings[i].hoop.radius, @rings[i].stage)
     }
   }
 
@@ -103,10 +114,11 @@ pub fn Flight.step(edit self) {
     }
   }
 
-  // A ring that has sunk to a spire's foot, with the spire inside it, doesn't slip past.
+  // A ring that has sunk to a spire's foot, with the spire inside it, doesn't slip past, or sink as
+  // it breaks.
   claim every i, was in old @rings {
     if was.stage is :sinking(_) and any tower in @course.towers { tower.has_caught(was.hoop) } {
-      @rings[i].stage == :broken or identical(@rings[i].hoop.y, was.hoop.y)
+      is_kept(was.hoop.y, @rings[i].hoop.y, @rings[i].stage)
     }
   }
 
@@ -118,12 +130,23 @@ pub fn Flight.step(edit self) {
   angle = @volley.angle()
   next = vortex.advanced(@rings.map(ring => ring.vortex))
   var rings = List.filled_by(@rings.size, i => @rings[i].stepped(next[i], angle, @course))
+  prove every i, was in @rings {
+    if was.stage == :flying {
+      vortex.yields_to_the_others(vortices, i, rings[i].hoop.radius)
+    }
+  }
+
   @tick += 1
   if @tick == rings.size * ticks_between_hiccups and @volley.puffs.get(rings.size) is some(puff) {
     rings.push(Ring(puff, angle))
   }
 
   @rings = rings
+}
+
+// A ring breaks partway through a tick, and no sum can go partway from an infinite length.
+spec fn is_kept(was: F64, now: F64, stage: Stage) -> Bool {
+  if stage != :broken { identical(now, was) } else if was.is_finite() { now == was } else { true }
 }
 
 // Whether `after` is `before`, one tick later. This carries the rules over to a recorded flight.
@@ -150,6 +173,7 @@ pub spec fn follows(before: [Ring], after: [Ring], course: Course, volley: Volle
       if was.stage == :flying {
         after[i].vortex.spin < was.vortex.spin
           and after[i].has_flown(was.hoop, vortex.advanced(vortices)[i], volley.angle(), course)
+          and vortex.yields_to_the_others(vortices, i, after[i].hoop.radius)
           and (after[i].stage == :broken
             or vortex.feels_the_others(vortices, i, after[i].hoop.radius))
       }

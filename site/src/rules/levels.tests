@@ -141,3 +141,8 @@ test "a ring stops at the first stone that it meets" {
   ring = Replay(course_of(:over_the_crag), volley_of(0, [(76, 85)])).final_rings()[0]
   expect ring.stage == :broken and ring.hoop.x.to_fixed(1) == "28.4"
 }
+
+test "a spent ring that breaks between two ticks is still exactly as wide as it was" {
+  ring = Replay(course_of(:first_hiccup), volley_of(-5, [(103, 100)])).final_rings()[0]
+  expect ring.stage == :broken and 2.0 * ring.hoop.radius == 10.3
+}

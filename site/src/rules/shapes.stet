@@ -43,6 +43,7 @@ pub fn Hoop.is_on_ground(self) -> Bool { @lower_edge().y <= smoke_radius }
 // The places that a ring goes through, a stride apart, as it moves evenly to `end`.
 pub fn Hoop.way_to(self, end: Hoop) -> List<Hoop> {
   claim result.size >= 1 and identical(result[result.size - 1], end)
+  claim every place in result { place.is_headed(self, end) }
 
   // No part of the ring moves farther than this.
   travel = (end.x - @x).hypot(end.y - @y)
@@ -55,11 +56,24 @@ pub fn Hoop.way_to(self, end: Hoop) -> List<Hoop> {
 }
 
 fn Hoop.partway_to(self, end: Hoop, share: F64) -> Hoop {
+  claim if 0.0 < share <= 1.0 { result.is_headed(self, end) }
+
   Hoop {
     x: @x + (end.x - @x) * share,
     y: @y + (end.y - @y) * share,
     radius: @radius + (end.radius - @radius) * share,
     tilt: @tilt + (end.tilt - @tilt) * share,
+  }
+}
+
+// Whether a ring's size and height have changed only in the ways that lead from `start` to `end`.
+pub spec fn Hoop.is_headed(self, start: Hoop, end: Hoop) -> Bool {
+  is_toward(@radius, start.radius, end.radius) and is_toward(@y, start.y, end.y)
+}
+
+spec fn is_toward(length: F64, from: F64, to: F64) -> Bool {
+  if from.is_finite() {
+    (if to >= from { length >= from }) and (if to <= from { length <= from })
   }
 }
 

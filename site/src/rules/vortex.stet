@@ -217,6 +217,19 @@ pub spec fn feels_the_others(vortices: [Vortex], index: Int, radius: F64) -> Boo
     and (if leads_by(vortices, index, -256.0, -1.0) { radius < was or radius == 1.2 })
 }
 
+// What's left of that if stone stops a ring partway through the tick. The ring in the lead hasn't
+// narrowed, and the one at the back hasn't widened.
+pub spec fn yields_to_the_others(vortices: [Vortex], index: Int, radius: F64) -> Bool {
+  opaque
+
+  require 0 <= index < vortices.size
+
+  if not are_in_range(vortices) { return true }
+  was = vortices[index].radius
+  (if leads_by(vortices, index, 1.0, 256.0) { radius >= was })
+    and (if leads_by(vortices, index, -256.0, -1.0) { radius <= was })
+}
+
 // Whether a ring is live and has live company, all of which it leads by `least` to `most` meters.
 pub spec fn leads_by(vortices: [Vortex], index: Int, least: F64, most: F64) -> Bool {
   require 0 <= index < vortices.size
