@@ -210,6 +210,27 @@ test "the landing is foreseen after three volleys, and follows the dials" {
   expect tab.has_text(css(".foresight"), "3 more volleys")
 }
 
+// The colors along a line of text that starts at `x`, and is 3 m long.
+fn ink_at(tab: BrowserTab, x: F64, y: F64) -> List<TestColor> {
+  (column, row) = pixel_of(tab, x, y)
+  List.filled_by(25, step => tab.color_at(css("canvas"), column + F64(step), row))
+}
+
+test "the widths of two rings on one spire are painted one above the other" {
+  set_time_limit(120s)
+  tab = open_game()
+  tab.click("Level 8")
+  for _ in 0..3 { puff_and_skip(tab) }
+  tab.click("Hint")
+  tab.type("puff 3 strength", "80")
+  wait(2s)
+  (lower, upper) = (ink_at(tab, 59.0, 10.1), ink_at(tab, 59.0, 11.8))
+  expect not lower.any(is_minty) and upper.any(is_minty)
+
+  // The sky is golden here too, so the lower one is known by its dark edge.
+  expect lower.any(color => color.r < 90) and lower.any(is_golden)
+}
+
 test "a phone's picture follows the rings, and then goes back to the dragon" {
   tab = open_game()
   tab.resize(390, 800)

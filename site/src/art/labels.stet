@@ -13,7 +13,16 @@ pub fn Patch.around(x: F64, y: F64, width: F64, height: F64) -> Patch {
 pub fn Patch.right(self) -> F64 { @left + @width }
 pub fn Patch.top(self) -> F64 { @bottom + @height }
 
+spec fn Patch.holds(self, x: F64, y: F64) -> Bool {
+  @left < x < @left + @width and @bottom < y < @bottom + @height
+}
+
 pub fn Patch.overlaps(self, other: Patch) -> Bool {
+  // The claim that labels keep apart rests on this.
+  claim every x: F64 {
+    every y: F64 { if @holds(x, y) and other.holds(x, y) { result } }
+  }
+
   @left < other.right()
     and other.left < @right()
     and @bottom < other.top()
