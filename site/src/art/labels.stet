@@ -20,7 +20,9 @@ spec fn Patch.holds(self, x: F64, y: F64) -> Bool {
 pub fn Patch.overlaps(self, other: Patch) -> Bool {
   // The claim that labels keep apart rests on this.
   claim every x: F64 {
-    every y: F64 { if @holds(x, y) and other.holds(x, y) { result } }
+    every y: F64 {
+      if @holds(x, y) and other.holds(x, y) { result }
+    }
   }
 
   @left < other.right()
