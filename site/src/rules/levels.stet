@@ -1,6 +1,6 @@
 // The levels, in the order that they teach the game.
-import ./course { Course, Tower }
-import ./shapes { Stone }
+import ./course { Course }
+import ./layout { Layout, RockKind, RockPiece, TowerPiece }
 import ./volley { Direction, Puff, Volley }
 
 pub table Level | title: Str {
@@ -33,39 +33,31 @@ pub table advice_for(level: Level) -> Str {
   :three_crowns  => "Three spires, three hiccups, and not a ring to spare."
 }
 
-fn tower(x: F64, height: F64, radius: F64) -> Tower { Tower { x, height, radius } }
-
-fn crag(x: F64, height: F64, radius: F64) -> Stone {
-  Stone { x, bottom: 0.0, top: height, bottom_radius: radius, top_radius: radius / 6.0 }
+fn halves(meters: F64) -> Int {
+  (2.0 * meters).to_int() else panic("a level's lengths are finite")
 }
 
-fn gorge_wall(x: F64) -> Stone {
-  Stone { x, bottom: 0.0, top: 18.0, bottom_radius: 6.5, top_radius: 5.0 }
+fn tower(distance: F64, height: F64, width: F64) -> TowerPiece {
+  TowerPiece { distance: halves(distance), height: halves(height), width: halves(width) }
 }
 
-const isle = Stone { x: 52.0, bottom: 33.0, top: 50.0, bottom_radius: 1.5, top_radius: 13.0 }
-
-// The dragon sits on this, and a headwind can blow a ring back onto it.
-const perch = Stone { x: -16.0, bottom: 0.0, top: 15.0, bottom_radius: 12.0, top_radius: 7.5 }
-
-pub fn course_of(level: Level) -> Course {
-  var course = valley_of(level)
-  course.rocks.push(perch)
-  course
+fn rock(kind: RockKind, distance: F64, top: F64) -> RockPiece {
+  RockPiece { kind, distance: halves(distance), top: halves(top) }
 }
 
-// What lies in front of the dragon.
-table valley_of(level: Level) -> Course {
-  :first_hiccup  => Course { towers: [tower(48.0, 14.0, 2.0)] }
-  :over_the_crag => Course { towers: [tower(56.0, 18.0, 1.5)], rocks: [crag(32.0, 34.0, 10.0)] }
-  :out_of_reach  => Course { towers: [tower(81.0, 15.0, 1.5)] }
-  :fat_keep      => Course { towers: [tower(48.0, 13.0, 5.5)] }
-  :two_sisters   => Course { towers: [tower(45.0, 12.0, 2.5), tower(64.0, 17.0, 2.0)] }
-  :needle        => Course { towers: [tower(55.0, 15.0, 0.75)], rocks: [gorge_wall(46.5), gorge_wall(63.5)] }
-  :headwind      => Course { towers: [tower(34.0, 10.0, 2.0), tower(58.0, 26.0, 2.0)], wind: -5.0 }
-  :floating_isle => Course { towers: [tower(52.0, 8.0, 2.0), tower(75.0, 9.0, 1.5)], rocks: [isle] }
-  :last_light    => Course { towers: [tower(96.0, 22.0, 1.0)] }
-  :three_crowns  => Course { towers: [tower(41.0, 11.0, 2.0), tower(61.0, 16.0, 2.0), tower(78.0, 21.0, 1.5)] }
+pub fn course_of(level: Level) -> Course { layout_of(level).course() }
+
+pub table layout_of(level: Level) -> Layout {
+  :first_hiccup  => Layout { towers: [tower(48.0, 14.0, 4.0)] }
+  :over_the_crag => Layout { towers: [tower(56.0, 18.0, 3.0)], rocks: [rock(:crag, 32.0, 34.0)] }
+  :out_of_reach  => Layout { towers: [tower(81.0, 15.0, 3.0)] }
+  :fat_keep      => Layout { towers: [tower(48.0, 13.0, 11.0)] }
+  :two_sisters   => Layout { towers: [tower(45.0, 12.0, 5.0), tower(64.0, 17.0, 4.0)] }
+  :needle        => Layout { towers: [tower(55.0, 15.0, 1.5)], rocks: [rock(:wall, 46.5, 18.0), rock(:wall, 63.5, 18.0)] }
+  :headwind      => Layout { towers: [tower(34.0, 10.0, 4.0), tower(58.0, 26.0, 4.0)], wind: -5 }
+  :floating_isle => Layout { towers: [tower(52.0, 8.0, 4.0), tower(75.0, 9.0, 3.0)], rocks: [rock(:isle, 52.0, 50.0)] }
+  :last_light    => Layout { towers: [tower(96.0, 22.0, 2.0)] }
+  :three_crowns  => Layout { towers: [tower(41.0, 11.0, 4.0), tower(61.0, 16.0, 4.0), tower(78.0, 21.0, 3.0)] }
 }
 
 // Each puff is written as its size and its strength.

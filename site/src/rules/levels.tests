@@ -1,7 +1,7 @@
 import math { tau }
 import ./models { may_touch, meet_at, surely_touches }
 import ./replay { Replay }
-import ./shapes { Hoop }
+import ./shapes { Hoop, Stone }
 import ./verdict { outcome_of, place_of_loss }
 
 fn stars(level: Level, volley: Volley) -> Int { Replay(course_of(level), volley).stars() }
