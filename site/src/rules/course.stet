@@ -57,6 +57,11 @@ pub fn Tower.has_caught(self, hoop: Hoop) -> Bool {
     and hoop.x + hoop.radius - smoke_radius > @x + @radius
 }
 
+// Whether this is the tower that scores a ring that's around both spires.
+fn Tower.comes_before(self, other: Tower) -> Bool {
+  @x < other.x or (@x == other.x and @radius < other.radius)
+}
+
 // `wind` is in meters a second, and is positive when it blows away from the dragon.
 pub data Course { towers: List<Tower>, rocks: List<Stone> = [], wind: F64 = 0.0 }
 
@@ -67,6 +72,31 @@ pub fn Course.is_touched_by(self, hoop: Hoop) -> Bool {
       or (any tower in @towers { hoop.touches(tower.shaft()) or hoop.touches(tower.spire()) }))
 
   @towers.any(tower => tower.is_touched_by(hoop)) or @rocks.any(rock => hoop.touches(rock))
+}
+
+// The tower that a ring here scores on, if it touches no stone.
+pub fn Course.tower_ringed_by(self, hoop: Hoop) -> Int? {
+  claim (result is none) == every tower in @towers { not tower.is_ringed_by(hoop) }
+  claim if result is some(index) { @is_first_ringed(index, hoop) }
+
+  var found: Int? = none
+  for index, tower in @towers {
+    if not tower.is_ringed_by(hoop) { continue }
+    if found is some(earlier) and not tower.comes_before(@towers[earlier]) { continue }
+    found = index
+  }
+
+  found
+}
+
+// The ring is around this spire, and around none that's nearer the dragon, or as near and thinner.
+pub spec fn Course.is_first_ringed(self, index: Int, hoop: Hoop) -> Bool {
+  0 <= index < @towers.size and @towers[index].is_ringed_by(hoop) and every other in @towers {
+    if other.is_ringed_by(hoop) {
+      not (other.x < @towers[index].x)
+        and not (other.x == @towers[index].x and other.radius < @towers[index].radius)
+    }
+  }
 }
 
 // Where a ring touches stone. If it touches a tower and a rock at once, it's the tower that counts.

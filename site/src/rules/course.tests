@@ -19,3 +19,14 @@ test "shafts, spires and rocks are all stone" {
   expect course.is_touched_by(Hoop { x: 38.0, y: 10.0, radius: 4.0 })
   expect not course.is_touched_by(Hoop { x: 46.0, y: 10.0, radius: 4.0 })
 }
+
+test "a ring around two spires scores on the nearer, or else the thinner, in either order" {
+  hoop = Hoop { x: 60.0, y: 15.5, radius: 6.0 }
+  (winner, loser) = each(
+    (Tower { ..tower, x: 59.0, radius: 3.0 }, tower),
+    (tower, Tower { ..tower, radius: 3.0 }),
+    (tower, Tower { ..tower, x: 50.0 }),
+  )
+  expect Course { towers: [winner, loser] }.tower_ringed_by(hoop) == 0
+  expect Course { towers: [loser, winner] }.tower_ringed_by(hoop) == 1
+}

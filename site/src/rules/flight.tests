@@ -1,5 +1,6 @@
 import random
 import ./course { Tower }
+import ./layout { Layout }
 import ./levels { Level, course_of }
 import ./replay { Replay }
 import ./ring { Stage }
@@ -144,6 +145,10 @@ fn expect_in_range(course: Course, volley: Volley) {
 test "every volley keeps to the limits that the proofs assume" (level: Level, volley: Volley) {
   expect_in_range(course_of(level), volley)
   expect_in_range(open_country, volley)
+}
+
+test "so does every volley on any layout" (layout: Layout, volley: Volley) {
+  expect_in_range(layout.course(), volley)
 }
 
 test "a volley with every dial at one of its ends keeps to those limits too" {

@@ -1,5 +1,8 @@
 import random
 import ./levels { Level, layout_of }
+import ./replay { Replay }
+import ./verdict { outcome_of }
+import ./volley { Puff, Volley }
 
 // These are the levels as they were written before there were layouts.
 fn tower(x: F64, height: F64, radius: F64) -> Tower { Tower { x, height, radius } }
@@ -63,4 +66,15 @@ test "a layout is different if its wind is, or any piece, or how many there are 
 test "an isle floats at any height, and the other rocks stand on the ground" (piece: RockPiece) {
   stone = piece.stone()
   expect stone.top == F64(piece.top) / 2.0 and (stone.bottom > 0.0) == (piece.kind == :isle)
+}
+
+test "a ring that surrounds two spires scores only on the nearer, whichever was added first" {
+  near = TowerPiece { distance: 93, height: 28, width: 3 }
+  far = TowerPiece { ..near, distance: 99 }
+  course = Layout { towers: if each(true, false) { [near, far] } else { [far, near] } }.course()
+  replay = Replay(course, Volley { direction: 0, puffs: [Puff { size: 80, strength: 82 }] })
+  ring = replay.final_rings()[0]
+  expect course.towers.all(tower => tower.is_ringed_by(ring.hoop))
+  expect ring.stage is :scored(index) and course.towers[index].x == 46.5
+  expect outcome_of(ring, course) == :loose(1.5) and replay.stars() == 1
 }

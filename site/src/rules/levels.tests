@@ -1,4 +1,5 @@
 import math { tau }
+import ./layout { Layout }
 import ./models { may_touch, meet_at, surely_touches }
 import ./replay { Replay }
 import ./shapes { Hoop, Stone }
@@ -63,8 +64,8 @@ test "no part of a ring that scores ever meets stone" (level: Level, nudge: u8) 
 }
 
 // Follows every ring through every tick, whether it scores or not.
-fn expect_breaks_on_contact(level: Level, volley: Volley) {
-  replay = Replay(course_of(level), volley)
+fn expect_breaks_on_contact(course: Course, volley: Volley) {
+  replay = Replay(course, volley)
   stones = stones_of(replay.course)
   for tick in 0..=replay.last_tick() {
     for ring in replay.rings_at(tick) {
@@ -78,20 +79,24 @@ fn expect_breaks_on_contact(level: Level, volley: Volley) {
 }
 
 test "on any level, a ring breaks just when it meets stone" (level: Level, volley: Volley) {
-  expect_breaks_on_contact(level, volley)
+  expect_breaks_on_contact(course_of(level), volley)
+}
+
+test "so it does on any layout, whose pieces may overlap" (layout: Layout, volley: Volley) {
+  expect_breaks_on_contact(layout.course(), volley)
 }
 
 test "rings that skim a rock's rim break just when they meet it" {
   level = each(Level.over_the_crag, :needle, :floating_isle)
   for direction in -15..=20 {
     for size in 60..=120 by 10 {
-      expect_breaks_on_contact(level, volley_of(direction, [(size, 100)]))
+      expect_breaks_on_contact(course_of(level), volley_of(direction, [(size, 100)]))
     }
   }
 }
 
 test "a ring breaks as soon as its sides meet the isle's overhang" {
-  expect_breaks_on_contact(:floating_isle, volley_of(20, [(100, 100)]))
+  expect_breaks_on_contact(course_of(:floating_isle), volley_of(20, [(100, 100)]))
 }
 
 test "a ring that grazes the crag between two ticks doesn't go on to score" {

@@ -93,9 +93,7 @@ pub spec fn Ring.is_judged_rightly(self, course: Course) -> Bool {
   is_on_stone = course.is_touched_by(@hoop)
   is_clear = not is_on_stone and every tower in course.towers { not tower.is_ringed_by(@hoop) }
   match @stage {
-    :scored(tower) => 0 <= tower < course.towers.size
-      and course.towers[tower].is_ringed_by(@hoop)
-      and not is_on_stone
+    :scored(tower) => course.is_first_ringed(tower, @hoop) and not is_on_stone
     :broken => is_on_stone
     :grounded => is_clear and @hoop.is_on_ground()
     :flying | :sinking(_) => is_clear and not @hoop.is_on_ground()
@@ -105,10 +103,7 @@ pub spec fn Ring.is_judged_rightly(self, course: Course) -> Bool {
 // Stone is checked first, so a ring that surrounds one spire and touches another doesn't score.
 fn ending_at(hoop: Hoop, course: Course) -> Stage? {
   if course.is_touched_by(hoop) { return :broken }
-  if course.towers.find_where(tower => tower.is_ringed_by(hoop)) is some(tower) {
-    return :scored(tower)
-  }
-
+  if course.tower_ringed_by(hoop) is some(tower) { return :scored(tower) }
   if hoop.is_on_ground() { :grounded } else { none }
 }
 
