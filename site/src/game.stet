@@ -1,7 +1,7 @@
 // The state of play, and everything that changes it.
 import storage
 import ./rules/attempt { Attempt }
-import ./rules/fit { fit_of }
+import ./rules/fit { fits_of }
 import ./rules/levels { Level, course_of, hint_for }
 import ./rules/progress { Progress }
 import ./rules/replay { Replay }
@@ -22,7 +22,7 @@ live last_level = storage.slot("smoke-rings.level", "")
 
 pub var level = Level.from_name(@last_level.value) else Level.first_hiccup
 pub live course = course_of(@level)
-pub live fits = @course.towers.map(tower => fit_of(tower, @course))
+pub live fits = fits_of(@course)
 
 // What the controls are set to.
 pub var volley = @progress.record_of(@level).volley

@@ -39,10 +39,11 @@ pub view Sky() {
 }
 
 fn describe(course: Course, fits: [Fit]) -> Text {
-  towers = List.filled_by(
-    fits.size,
-    i => "a spire at {course.towers[i].x.to_fixed(0)} m that fits {fit_text(fits[i])}",
-  )
+  towers = List.filled_by(fits.size, i => {
+    verb = if fits[i].runs.is_empty() { "has " } else { "" }
+    "a spire at {course.towers[i].x.without_exponent()} m that {verb}{fit_text(fits[i])}"
+  })
+
   "A dragon faces {towers.join(", and ")}"
 }
 
@@ -90,6 +91,7 @@ fn paint(canvas: HTMLCanvasElement, pen: Pen, seconds: F64) {
   scene = Scene {
     course: game.course,
     fits: game.fits,
+    is_terse: true,
     forecast: game.forecast,
     foreseen_ticks: foreseen_ticks(game.tries),
     is_aiming: not game.is_flying and game.victory is none,

@@ -18,6 +18,8 @@ pub data Scene {
   course: read Course,
   // There's one for each tower.
   fits: [Fit],
+  // Whether a cramped picture's labels leave out their words.
+  is_terse: Bool,
   // The volley that the controls are set to, and how much of it to show.
   forecast: read Replay,
   foreseen_ticks: Int,
@@ -58,7 +60,7 @@ pub fn draw_scene(pen: Pen, camera: Camera, scene: Scene) {
 
 fn lettering_of(camera: Camera, scene: Scene) -> Lettering {
   var lettering = Lettering()
-  for label in guides.tower_labels(camera, scene.course, scene.fits) {
+  for label in guides.tower_labels(camera, scene.course, scene.fits, scene.is_terse) {
     lettering.add(label, :right)
   }
 

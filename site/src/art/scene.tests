@@ -1,5 +1,6 @@
-import ../rules/fit { fit_of }
-import ../rules/levels { Level, course_of, hint_for }
+import ../rules/fit { Fit, Run, fits_of }
+import ../rules/layout { Layout, TowerPiece }
+import ../rules/levels { Level, course_of, hint_for, layout_of }
 import ../rules/verdict { place_of_loss, width_of }
 import ../rules/volley { Puff, Volley }
 import ./labels { Label, Patch }
@@ -13,11 +14,12 @@ const cameras = [
 ]
 
 // What's printed once the dragon foresees the whole flight.
-fn labels_for(camera: Camera, forecast: Replay) -> List<Label> {
-  fits = forecast.course.towers.map(tower => fit_of(tower, forecast.course))
+fn labels_for(camera: Camera, forecast: Replay, is_terse: Bool = true) -> List<Label> {
+  fits = fits_of(forecast.course)
   scene = Scene {
     course: forecast.course,
     fits,
+    is_terse,
     forecast,
     foreseen_ticks: Int.max_value(),
     is_aiming: true,
@@ -118,4 +120,49 @@ test "the last level's three labels are side by side under their towers, on a ph
       expect i == 0 or patch.left >= labels[i - 1].patch.right()
     }
   }
+}
+
+fn course_labels(camera: Camera, layout: Layout) -> List<Label> {
+  labels_for(camera, Replay(layout.course(), hint_for(:first_hiccup)), is_terse: false)
+}
+
+test "a course's labels say what fits on any screen, and give distances to the half meter" {
+  towers = [
+    TowerPiece { distance: 135, height: 24, width: 8 },
+    TowerPiece { distance: 96, height: 40, width: 10 },
+  ]
+  for camera in cameras {
+    texts = course_labels(camera, Layout { towers }).map(label => label.text)
+    expect texts[..2] == ["fits 6.1–10 m", "fits 5.1–9 m"]
+    expect camera.is_cramped() or texts[2..4] == ["at 48 m", "at 67.5 m"]
+  }
+}
+
+test "a tower with no snug width says so, and one with a gap gives each run" {
+  var layout = layout_of(:needle)
+  layout.towers[0].width = 22
+  for camera in cameras {
+    expect course_labels(camera, layout)[0].text == "no snug fit"
+  }
+
+  split = Fit { runs: [Run { narrowest: 26, widest: 26 }, Run { narrowest: 52, widest: 65 }] }
+  expect guides.fit_text(split) == "fits 2.6, 5.2–6.5 m"
+}
+
+fn expect_readable_labels(layout: Layout) {
+  for camera in cameras {
+    labels = course_labels(camera, layout)
+    for label in labels {
+      expect is_in_view(label, camera) and labels.count(it => it.patch.overlaps(label.patch)) == 1
+    }
+  }
+}
+
+test "any layout's labels are in view, and clear of each other" (layout: Layout) {
+  expect_readable_labels(layout)
+}
+
+test "so are those of three towers at either end of the valley" {
+  tower = TowerPiece { distance: each(40, 200), height: 28, width: 22 }
+  expect_readable_labels(Layout { towers: [tower, tower, tower] })
 }

@@ -1,34 +1,54 @@
 // The widths of ring that a tower's label offers.
-import ./course { Course, Tower, resting_gap, spire_height }
+import ./course { Course, resting_gap, spire_height }
 import ./shapes { Hoop, smoke_radius }
 import ./verdict { is_snug }
 
 // In tenths of a meter.
-pub data Fit { narrowest: Int, widest: Int }
+pub data Run { narrowest: Int, widest: Int }
+
+// Stone beside a tower can leave it no widths. The tip of another spire can split them in two.
+pub data Fit { runs: List<Run> }
 
 // This is wider than any ring gets.
 const widest_tried = 300
 
-pub fn fit_of(tower: Tower, course: Course) -> Fit {
-  // The label leaves out no width that would do, and offers none at either end that wouldn't.
-  claim drops_snugly(result.narrowest, tower, course) and drops_snugly(result.widest, tower, course)
+pub fn fits_of(course: Course) -> List<Fit> {
+  List.filled_by(course.towers.size, index => fit_of(index, course))
+}
+
+fn fit_of(index: Int, course: Course) -> Fit {
+  // The label leaves out no width that would do, and offers none that wouldn't.
   claim every tenths in 0..=widest_tried {
-    if drops_snugly(tenths, tower, course) { result.narrowest <= tenths <= result.widest }
+    drops_snugly(tenths, index, course)
+      == any run in result.runs { run.narrowest <= tenths <= run.widest }
   }
 
-  widths = List.filled_by(widest_tried + 1, tenths => tenths)
-  Fit {
-    narrowest: widths.first_where(it => drops_snugly(it, tower, course)) else panic("no ring fits"),
-    widest: widths.last_where(it => drops_snugly(it, tower, course)) else panic("no ring fits"),
+  claim every run in result.runs { 0 <= run.narrowest <= run.widest <= widest_tried }
+
+  var runs = List<Run>()
+  for tenths in 0..=widest_tried {
+    if not drops_snugly(tenths, index, course) { continue }
+    if runs.last()?.widest == tenths - 1 {
+      runs[runs.size - 1].widest = tenths
+    } else {
+      runs.push(Run { narrowest: tenths, widest: tenths })
+    }
   }
+
+  Fit { runs }
 }
 
 // Whether a flat ring scores snugly when it's dropped dead center. It starts just over the spire's
-// tip, so rocks beside the tower count, and one that hangs above it doesn't.
-fn drops_snugly(tenths: Int, tower: Tower, course: Course) -> Bool {
+// tip, so rocks beside the tower count, and one that hangs above it doesn't. A taller tower that's
+// inside the ring would have caught it first.
+fn drops_snugly(tenths: Int, index: Int, course: Course) -> Bool {
+  tower = course.towers[index]
   resting = Hoop { x: tower.x, y: tower.height + resting_gap, radius: F64(tenths) / 20.0 }
   dropped = Hoop { ..resting, y: tower.height + spire_height + smoke_radius }
-  tower.is_ringed_by(resting)
-    and is_snug(resting, tower)
+  is_snug(resting, tower)
+    and course.tower_ringed_by(resting) == index
+    and not course.towers.any(
+      other => other.height > tower.height and other.has_caught(Hoop { ..resting, y: other.height })
+    )
     and not course.is_touched_by(course.stop_between(dropped, resting))
 }
