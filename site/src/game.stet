@@ -39,7 +39,7 @@ var attempt: Attempt? = none
 pub live shot: Replay? = @attempt?.replay
 
 // The rings are drawn among the towers that they were flown at.
-tested claim if @attempt is some(latest) { latest.level == @level }
+tested claim if @attempt is some(latest) { latest.place == :level(@level) }
 
 // This counts the shot's ticks, and runs on after it ends so that the smoke can clear.
 var playhead = 0.0
@@ -112,4 +112,6 @@ fn play_to(position: F64) {
   if was_flying and not @is_flying and @attempt is some(landed) { save_try(landed) }
 }
 
-fn save_try(landed: Attempt) { @saved_progress.change(it => it.add_try(landed)) }
+fn save_try(landed: Attempt) {
+  if landed.place is :level(level) { @saved_progress.change(it => it.add_try(level, landed)) }
+}

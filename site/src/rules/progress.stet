@@ -1,6 +1,7 @@
 // What is remembered between visits.
 import json { Json }
 import ./attempt { Attempt }
+import ./course { Course }
 import ./levels { Level, course_of, opening_for }
 import ./replay { Replay }
 import ./verdict { Stars, winning_stars }
@@ -10,6 +11,28 @@ import ./volley { Volley }
 // land with these stars, if there are any. Older saves don't have it.
 pub data Record { stars: Stars, tries: u32, volley: Volley, best: Volley? = none }
 Record is Json
+
+pub fn Record.unplayed(volley: Volley) -> Record { Record { stars: 0, tries: 0, volley } }
+
+// A save can be damaged and still be readable, so the volley is flown again before it's offered.
+pub fn Record.best_on(self, course: Course) -> Volley? {
+  best = try @best
+  if @stars > 0 and Replay(course, best).stars() == @stars { best } else { none }
+}
+
+pub fn Record.after(self, landed: Replay) -> Record {
+  claim result.stars == max(landed.stars(), @stars) and result.volley == landed.volley
+  claim result.tries == min(@tries + 1, u32.max_value())
+  claim result.best == if landed.stars() >= max(@stars, 1) { some(landed.volley) } else { @best }
+
+  stars = landed.stars()
+  Record {
+    stars: max(stars, @stars),
+    tries: @tries.checked_add(1) else @tries,
+    volley: landed.volley,
+    best: if stars > 0 and stars >= @stars { landed.volley } else { @best },
+  }
+}
 
 // The keys are the levels' names.
 pub type Progress { records: Map<Text, Record> }
@@ -52,10 +75,9 @@ fn leading_record(after_name: Str) -> Record? {
 }
 
 pub fn Progress.record_of(self, level: Level) -> Record {
-  @records.get(level.name) else Record { stars: 0, tries: 0, volley: opening_for(level) }
+  @records.get(level.name) else Record.unplayed(opening_for(level))
 }
 
-// A save can be damaged and still be readable, so the volley is flown again before it's offered.
 pub fn Progress.best_of(self, level: Level) -> Volley? {
   spec kept = @record_of(level)
   claim result is none or (kept.stars >= 1 and result == kept.best)
@@ -63,13 +85,7 @@ pub fn Progress.best_of(self, level: Level) -> Volley? {
     if Replay(course_of(level), best) returns again { again.stars() == kept.stars }
   }
 
-  record = @record_of(level)
-  best = try record.best
-  if record.stars > 0 and Replay(course_of(level), best).stars() == record.stars {
-    best
-  } else {
-    none
-  }
+  @record_of(level).best_on(course_of(level))
 }
 
 pub fn Progress.is_cured(self) -> Bool {
@@ -78,34 +94,28 @@ pub fn Progress.is_cured(self) -> Bool {
   Level.all.all(level => @record_of(level).stars >= winning_stars)
 }
 
-// This is the only way to gain a star, and it takes them from the replay that was played.
-pub fn Progress.add_try(edit self, attempt: Attempt) {
-  spec was = (old self).record_of(attempt.level)
+// This is the only way for a level to gain a star, and it takes them from the replay that was
+// played.
+pub fn Progress.add_try(edit self, level: Level, attempt: Attempt) {
+  proved require attempt.place == :level(level)
+  spec was = (old self).record_of(level)
 
   // A level keeps its best result. Stars are never lost, and never add up over several tries.
-  claim @record_of(attempt.level).stars == max(attempt.replay.stars(), was.stars)
-  claim @record_of(attempt.level).volley == attempt.replay.volley
-  claim @record_of(attempt.level).tries == min(was.tries + 1, u32.max_value())
+  claim @record_of(level).stars == max(attempt.replay.stars(), was.stars)
+  claim @record_of(level).volley == attempt.replay.volley
+  claim @record_of(level).tries == min(was.tries + 1, u32.max_value())
   claim every other: Level {
-    other == attempt.level or @record_of(other) == (old self).record_of(other)
+    other == level or @record_of(other) == (old self).record_of(other)
   }
 
   // A volley that matches or beats the level's stars becomes its best, and no other does.
   spec is_best = attempt.replay.stars() >= max(was.stars, 1)
-  claim @record_of(attempt.level).best
-    == if is_best { some(attempt.replay.volley) } else { was.best }
-  claim if @best_of(attempt.level) returns offered {
+  claim @record_of(level).best == if is_best { some(attempt.replay.volley) } else { was.best }
+  claim if @best_of(level) returns offered {
     if is_best { offered == some(attempt.replay.volley) }
   }
 
-  before = @record_of(attempt.level)
-  stars = attempt.replay.stars()
-  @records[attempt.level.name] = Record {
-    stars: max(stars, before.stars),
-    tries: before.tries.checked_add(1) else before.tries,
-    volley: attempt.replay.volley,
-    best: if stars > 0 and stars >= before.stars { attempt.replay.volley } else { before.best },
-  }
+  @records[level.name] = @record_of(level).after(attempt.replay)
 }
 
 // The dragon foresees more of a flight with each try at a level, and at last sees the landings.

@@ -87,7 +87,7 @@ test "the best volley is the latest with the most stars, through every save" (
   var progress =
     reread(`{"records":{"first_hiccup":` + old_record.replace("?", "{old_stars}") + "}}")
   for count, shot in shots {
-    progress.add_try(Attempt(:first_hiccup, shot.volley()))
+    progress.add_try(:first_hiccup, Attempt(:first_hiccup, shot.volley()))
     progress = reread(json.encode(progress))
     fired = shots[..count + 1]
     most = max(old_stars, fired.map(it => it.stars).max() else 0)

@@ -1,0 +1,136 @@
+// The player's own courses, and how they're saved.
+import json { Json }
+import ./attempt { Attempt }
+import ./layout { Layout }
+import ./levels { opening_for }
+import ./progress { Record }
+import ./replay { Replay }
+import ./volley { Volley }
+
+pub const longest_name = 30
+pub type Name = Text where 1 <= it.char_count() <= longest_name, "a name has 1 to 30 characters"
+
+// A course, with how it has gone for the player. Only one that came by link has a hint.
+pub type Design {
+  pub readonly id: Text,
+  pub readonly name: Name,
+  pub readonly layout: Layout,
+  pub readonly hint: Volley? = none,
+  kept: Record,
+}
+
+pub Design is Json
+
+// What any course's dials start at.
+pub const opening = opening_for(:first_hiccup)
+
+// A save can be damaged and still be readable, so the best volley has to earn its stars again.
+pub fn Design.record(self) -> Record {
+  claim result == @kept or result == Record.unplayed(@kept.volley)
+  claim (result.stars >= 1) == (result.best is not none)
+  claim if result.best is some(best) {
+    if Replay(@layout.course(), best) returns again { again.stars() == result.stars }
+  }
+
+  is_sound = if @kept.best is none {
+    @kept.stars == 0
+  } else {
+    @kept.best_on(@layout.course()) is not none
+  }
+
+  if is_sound { @kept } else { Record.unplayed(@kept.volley) }
+}
+
+pub const max_courses = 20
+pub data Full {}
+
+// The oldest course is first.
+pub type Workshop { pub readonly designs: List<Design> }
+pub Workshop is Json
+
+pub fn Workshop.new() -> Workshop { Workshop { designs: [] } }
+
+pub fn Workshop.find(self, id: Str) -> read Design? { @designs.first_where(it => it.id == id) }
+
+pub fn Workshop.is_full(self) -> Bool { @designs.size >= max_courses }
+
+// Changes the course that has this id, or adds it if there's none.
+pub fn Workshop.keep(edit self, id: Str, name: Name, layout: Layout) {
+  claim fails == ((old self).find(id) is none and old @designs.size >= 20)
+  claim if fails { identical(self, old self) }
+  claim if succeeds and (old self).find(id) is none {
+    @designs == old @designs + [Design { id, name, layout, kept: Record.unplayed(opening) }]
+  }
+
+  // The same layout loses nothing. Another loses all but its dials.
+  claim if (old self).find(id) is some(was) {
+    @differs_only_in(id, old self)
+      and @find(id)
+        == if was.layout.is_same_as(layout) {
+          Design { ..was, name }
+        } else {
+          Design { id, name, layout, hint: none, kept: Record.unplayed(was.kept.volley) }
+        }
+  }
+
+  if @designs.find_where(it => it.id == id) is some(at) {
+    if not @designs[at].layout.is_same_as(layout) {
+      @designs[at] = Design { id, name, layout, kept: Record.unplayed(@designs[at].kept.volley) }
+    }
+
+    @designs[at].name = name
+  } else {
+    if @is_full() { fail Full {} }
+    @designs.push(Design { id, name, layout, kept: Record.unplayed(opening) })
+  }
+}
+
+// The courses are in the same order, and only this one may have changed.
+spec fn Workshop.differs_only_in(self, id: Str, before: Workshop) -> Bool {
+  @designs.size == before.designs.size and every i, was in before.designs {
+    @designs[i].id == was.id and (was.id == id or identical(@designs[i], was))
+  }
+}
+
+pub fn Workshop.remove(edit self, id: Str) {
+  claim identical(@designs, (old @designs).filter(it => it.id != id))
+
+  @designs.retain(it => it.id != id)
+}
+
+// This is the only way for a course to gain a star. Another tab may have changed or deleted it
+// while the volley flew, and then the volley doesn't count.
+pub fn Workshop.add_try(edit self, id: Str, attempt: Attempt) {
+  proved require attempt.place == :course(id)
+  claim @differs_only_in(id, old self)
+  claim if (old self).find(id) is some(was) and was.layout.is_same_as(attempt.layout) {
+    if was.record() returns before {
+      @find(id) == Design { ..was, kept: before.after(attempt.replay) }
+    }
+  } else {
+    identical(self, old self)
+  }
+
+  at = @designs.find_where(it => it.id == id) else return
+  if not @designs[at].layout.is_same_as(attempt.layout) { return }
+  @designs[at].kept = @designs[at].record().after(attempt.replay)
+}
+
+// Each course is saved on a line of its own, with its own line breaks on both sides, and is read
+// alone. So damage to one can't spread.
+pub fn Workshop.to_saved(workshop: Workshop) -> Text {
+  workshop.designs.map(design => "\n{json.encode(design)}\n").join("")
+}
+
+pub fn Workshop.from_saved(text: Str) -> Workshop? {
+  var workshop = Workshop()
+  for line in text.split('\n') {
+    var design = json.try_decode<Design>(line) else continue
+
+    // Two have the same id only if one is damaged, and there's no telling which.
+    while workshop.find(design.id) is not none { design.id += "+" }
+    workshop.designs.push(design)
+  }
+
+  workshop
+}

@@ -1,0 +1,110 @@
+import random
+import ./levels { layout_of }
+import ./volley { Puff }
+
+const plain = layout_of(:first_hiccup)
+const windy = Layout { ..plain, wind: 1 }
+
+fn puff(size: Int, strength: Int) -> Volley {
+  Volley { direction: 0, puffs: [Puff { size, strength }] }
+}
+
+// On the plain layout, these earn three stars, two and none.
+const snug = puff(80, 82)
+const loose = puff(93, 100)
+const short = puff(80, 25)
+
+fn reread(text: Str) -> Workshop { Workshop.from_saved(text) else Workshop() }
+
+fn record_in(workshop: Workshop, id: Str) -> Record {
+  (workshop.find(id) else panic("it's there")).record()
+}
+
+// Each of its three courses has been won with three stars.
+fn three_courses(name: Name) -> Workshop {
+  var workshop = Workshop()
+  for id in ["a", "b", "c"] {
+    _ = workshop.keep(id, name, plain) catch _ { panic("there's room") }
+    workshop.add_try(id, Attempt.on_course(id, plain, snug))
+  }
+
+  workshop
+}
+
+test "a course keeps its best stars and volley, and counts its own tries" {
+  var workshop = three_courses("Three")
+  for volley in [loose, short] { workshop.add_try("b", Attempt.on_course("b", plain, volley)) }
+  expect record_in(workshop, "b") == Record { stars: 3, tries: 3, volley: short, best: snug }
+  expect record_in(workshop, "a") == Record { stars: 3, tries: 1, volley: snug, best: snug }
+}
+
+test "a new name loses nothing, and a new layout loses all but the dials" {
+  var workshop = three_courses("Three")
+  workshop.keep("a", "Renamed", plain)
+  workshop.keep("b", "Windy", windy)
+  expect workshop.designs.map(it => it.name) == ["Renamed", "Windy", "Three"]
+  expect workshop.designs.map(it => it.record().stars) == [3, 0, 3]
+  expect record_in(workshop, "b") == Record { stars: 0, tries: 0, volley: snug }
+}
+
+test "a volley doesn't count if its course was changed or deleted while it flew" {
+  var workshop = three_courses("Three")
+  workshop.keep("a", "Windy", windy)
+  workshop.remove("b")
+  before = workshop
+  for id in ["a", "b"] { workshop.add_try(id, Attempt.on_course(id, plain, snug)) }
+  expect workshop == before
+}
+
+test "a 21st course is refused, but any of 20 can still be edited" {
+  var workshop = Workshop()
+  for number in 1..=20 { workshop.keep("{number}", "Mine", plain) }
+  expect workshop.keep("21", "Mine", plain) fails Full {}
+  workshop.keep("20", "Mine", windy)
+  workshop.remove("3")
+  workshop.keep("21", "Mine", plain)
+  expect workshop.designs.size == 20 and workshop.designs[19].id == "21"
+}
+
+test "a save reads back as it was" (name: Name, layout: Layout) {
+  var workshop = three_courses("\n}\"\u{2028}\r")
+  workshop.keep("d", name, layout)
+  expect reread(Workshop.to_saved(workshop)) == workshop
+}
+
+const debris: List<Text> = ["", "0", "-", "null", `{`, `}`, `[`, `"`, `\`, ",", "\n", "é"]
+
+test "whatever happens to one course in the save, the others read back as they were" (
+  name: Name,
+  noise: Text,
+  seed: u64,
+) {
+  var dice = random.new(seed)
+  workshop = three_courses(name)
+  victim = workshop.designs[dice.below(3)]
+  others = workshop.designs.filter(it => it.id != victim.id)
+  entry = Workshop.to_saved(Workshop { designs: [victim] })
+  for patch in debris + [noise] {
+    from = dice.below(entry.size)
+    for to in [from, from + 1, from + dice.below(entry.size - from), entry.size] {
+      damaged = concat([entry.bytes[..from], patch, entry.bytes[to..]]).utf8_lossy()
+      after = reread(Workshop.to_saved(workshop).replace(entry, damaged))
+      expect after.designs.filter(it => others.has(it)) == others
+    }
+  }
+}
+
+test "a course that takes another's id doesn't hide it" {
+  var workshop = reread(Workshop.to_saved(three_courses("Three")).replace(`"a"`, `"b"`))
+  workshop.remove(workshop.designs[0].id)
+  expect workshop.designs.map(it => it.record().stars) == [3, 3]
+}
+
+test "stars that a damaged save gives to another layout, or makes up, are gone for good" {
+  (was, now) =
+    each((`"distance":96`, `"distance":66`), (`"stars":3`, `"stars":2`), (`"best"`, `"bet"`))
+  var workshop = reread(Workshop.to_saved(three_courses("Three")).replace(was, now))
+  expect record_in(workshop, "a") == Record { stars: 0, tries: 0, volley: snug }
+  workshop.add_try("a", Attempt.on_course("a", workshop.designs[0].layout, puff(120, 1)))
+  expect workshop.designs[0].kept.stars == 0
+}
