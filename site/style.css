@@ -22,8 +22,8 @@ body { background: var(--night); }
   color: var(--ink);
 }
 .game :where(p, h1, h2, h3) { margin: 0; }
-.game button:not(.plain, .ghost, .primary) { background: #322e60; }
-.game button:not(.plain, .ghost, .primary):enabled:hover { background: #453f80; }
+.game button:not(.plain, .ghost, .primary, .danger) { background: #322e60; }
+.game button:not(.plain, .ghost, .primary, .danger):enabled:hover { background: #453f80; }
 
 /* The stage */
 
@@ -45,7 +45,7 @@ body { background: var(--night); }
 .top button { pointer-events: auto; }
 .top hgroup { flex: 1; display: grid; gap: 0.125rem; }
 .top h1 { font: 600 0.75rem var(--font-sans); letter-spacing: 0.14em; text-transform: uppercase; color: var(--gold); }
-.top h2 { font: 600 2rem/1.15 var(--storybook); }
+.top h2 { font: 600 2rem/1.15 var(--storybook); overflow-wrap: anywhere; }
 .top p { font-size: 0.9375rem; color: var(--faint-ink); }
 .top .hint { color: var(--gold); font-weight: 600; }
 
@@ -66,6 +66,7 @@ body { background: var(--night); }
   line-height: 1.15;
   text-align: center;
 }
+.levels .workshop { display: flex; align-items: center; gap: 0.375rem; width: auto; padding-inline: 0.625rem; }
 .levels .stars { display: block; font-size: 0.625rem; }
 .levels button:hover { background: #3d3672; }
 .levels button[aria-current="true"] { border-color: var(--gold); background: #3d3672; }
@@ -187,13 +188,22 @@ body { background: var(--night); }
 }
 @keyframes arrive { from { opacity: 0; scale: 0.8; } }
 
-/* The help */
+/* The dialogs */
 
-.help { width: min(34rem, 100vw - 2rem); background: var(--panel); color: var(--ink); font-size: 0.9375rem; }
-.help[open] { display: grid; gap: 0.875rem; }
-.help > * { margin: 0; }
-.help p, .help kbd { color: inherit; }
-.help h2 { font: 600 1.75rem var(--storybook); outline: none; }
+.game dialog { background: var(--panel); color: var(--ink); overflow-wrap: anywhere; }
+.sheet { width: min(34rem, 100vw - 2rem); font-size: 0.9375rem; }
+.sheet[open] { display: grid; grid-template-columns: minmax(0, 1fr); gap: 0.875rem; }
+.sheet > * { margin: 0; outline: none; }
+.sheet p, .sheet kbd { color: inherit; }
+.sheet h2 { font: 600 1.75rem var(--storybook); outline: none; }
+.sheet header { display: flex; align-items: center; justify-content: space-between; }
+
+.courses ul { margin: 0; padding: 0; }
+.courses li { display: flex; flex-wrap: wrap; align-items: center; gap: 0.25rem 0.75rem; margin: 0; padding-block: 0.5rem; border-top: 1px solid var(--edge); }
+.courses li b { flex: 1 1 9rem; }
+.courses li[aria-current="true"] b { color: var(--gold); }
+.courses li div { display: flex; gap: 0.25rem; }
+
 .help b { color: var(--gold); }
 .help ul { padding: 0; }
 .help li { display: grid; grid-template-columns: 3.25rem 1fr; }
@@ -210,8 +220,9 @@ body { background: var(--night); }
   .top { flex-wrap: wrap; padding: 0.75rem 0.75rem 0.5rem; }
   .top h2 { font-size: 1.5rem; }
   .top p { min-height: 2lh; font-size: 0.875rem; }
-  .levels { order: 1; width: 100%; gap: 0.125rem; }
+  .levels { order: 1; flex-wrap: wrap; width: 100%; gap: 0.125rem; }
   .levels button { flex: 1; width: auto; min-width: 0; }
+  .levels .workshop { flex: 0 0 100%; grid-column: 1 / -1; height: 2rem; }
 
   .victory { inset: 0.5rem 0.75rem auto; gap: 0.625rem; padding: 0.5rem 0.75rem; }
   .victory div { flex: 1; }

@@ -1,9 +1,11 @@
 // The Dragon's Smoke Rings, a ring toss that's played with leapfrogging vortex rings.
 import icons { Icon }
+import widgets/dialog
 import widgets/shortcuts
 import widgets/tooltips
 import ./art/scene
 import ./art/stonework
+import ./course_list { CourseList }
 import ./desk { Desk }
 import ./game
 import ./help { Help, Shortcut, commands }
@@ -14,13 +16,21 @@ import ./sounds { BrowserSpeaker, Speaker }
 
 with Speaker = BrowserSpeaker {}
 
-// Nothing is saved but a try, the open level and the sound setting.
-claim never uses Storage.set except [game.save_try, game.save_level, sounds.toggle]
+// Nothing is saved but a try, a course, the open level and the sound setting.
+claim never uses Storage.set except [
+  game.save_try,
+  game.delete_course,
+  game.save_level,
+  sounds.toggle,
+]
+
+claim before game.delete_course(_) { dialog.confirm returned true }
 
 // The only stone in the picture is the course's, so there's none that a ring can pass through.
 claim never uses stonework.draw_stone except [scene.draw_course]
 
 var shows_help = false
+var shows_courses = false
 var keyboard = shortcuts.Listener()
 
 fn obey(shortcut: Shortcut) {
@@ -53,6 +63,8 @@ view Page() {
     </div>
     <Desk/>
     if @shows_help { <Help on.close={@shows_help = false}/> }
+    if @shows_courses { <CourseList on.close={@shows_courses = false}/> }
+    <dialog.ConfirmDialog/>
     <tooltips.Tooltips/>
   </main>
 }
@@ -63,10 +75,10 @@ view LevelPicker() {
       <button
         class="plain"
         aria-label="Level {level.number()}"
-        aria-current={level == game.level}
+        aria-current={game.level == level}
         aria-describedby="stars-{level.number()}"
         data-tip={level.title}
-        on.click={game.open_level(level)}
+        on.click={game.open(:level(level))}
       >
         "{level.number()}"
         <span id="stars-{level.number()}">
@@ -74,19 +86,31 @@ view LevelPicker() {
         </span>
       </button>
     }
+    <button
+      class="plain workshop"
+      aria-current={game.level is none}
+      on.click={@shows_courses = true}
+    >
+      <Icon name={icons.hammer}/>"Workshop"
+    </button>
   </nav>
 }
 
 view Heading() {
   <hgroup aria-live="polite">
     <h1>"The Dragon's Smoke Rings"</h1>
-    <h2>"{game.level.number()}. {game.level.title}"</h2>
-    if follows_hint(game.level, game.volley) and game.victory is none {
+    <h2>
+      if game.level is some(level) { "{level.number()}. " }
+      <bdi>{game.venue.name}</bdi>
+    </h2>
+    if follows_hint(game.hint, game.volley) and game.victory is none {
       <p class="hint">
         "Now find the strength for puff {game.volley.puffs.size}. The other dials are right."
       </p>
+    } else if game.level is some(level) {
+      <p>{advice_for(level)}</p>
     } else {
-      <p>{advice_for(game.level)}</p>
+      <p><StarRow stars={game.venue.record.stars}/></p>
     }
   </hgroup>
 }

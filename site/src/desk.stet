@@ -19,7 +19,12 @@ pub view Desk() {
           <Icon name={icons.trophy}/>
           "Best"
         </button>
-        <button class="ghost small" data-tip="Sets every dial but one" on.click={game.take_hint()}>
+        <button
+          class="ghost small"
+          data-tip="Sets every dial but one"
+          disabled={game.hint is none}
+          on.click={game.take_hint()}
+        >
           <Icon name={icons.lightbulb}/>
           "Hint"
         </button>

@@ -1,13 +1,15 @@
 // The state of play, and everything that changes it.
 import storage
-import ./rules/attempt { Attempt }
+import ./rules/attempt { Attempt, Place }
 import ./rules/fit { fits_of }
-import ./rules/levels { Level, course_of, hint_for }
+import ./rules/levels { Level }
 import ./rules/progress { Progress }
 import ./rules/replay { Replay }
+import ./rules/venue { Venue, venue_at }
 import ./rules/verdict { Stars, winning_stars }
 import ./rules/volley { Direction, PuffSize, Strength, Volley }
 import ./rules/vortex { tick_seconds }
+import ./rules/workshop { Workshop }
 import ./sounds
 
 const slow_motion_rate = 0.3
@@ -17,29 +19,54 @@ live saved_progress =
 
 pub live progress = @saved_progress.value
 
-// This is read only as the page opens, so that two tabs can be on different levels.
+live saved_workshop = storage.slot(
+  "smoke-rings.workshop",
+  Workshop(),
+  from_text: Workshop.from_saved,
+  to_text: Workshop.to_saved,
+)
+
+pub live workshop = @saved_workshop.value
+
+// This is read only as the page opens, so that two tabs can be on different levels. It's a level's
+// name or a course's id.
 live last_level = storage.slot("smoke-rings.level", "")
 
-pub var level = Level.from_name(@last_level.value) else Level.first_hiccup
-pub live course = course_of(@level)
+var chosen: Place = if Level.from_name(@last_level.value) is some(level) {
+  :level(level)
+} else {
+  :course(@last_level.value)
+}
+
+pub live venue = venue_at(@chosen, @progress, @workshop)
+pub live place = @venue.place
+pub live level: Level? = if @place is :level(level) { level } else { none }
+pub live course = @venue.layout.course()
 pub live fits = fits_of(@course)
 
 // What the controls are set to.
-pub var volley = @progress.record_of(@level).volley
+pub var volley = @venue.record.volley
 pub live forecast = Replay(@course, @volley)
-pub live tries = @progress.record_of(@level).tries
-pub live best = @progress.best_of(@level)
+pub live tries = @venue.record.tries
+pub live best = @venue.best
+pub live hint = @venue.hint
 
-// How the controls were left on each level that has been open since the page loaded.
-var drafts = Map<Level, Volley>()
+// How the controls were left on each level or course that has been open since the page loaded.
+var drafts = Map<Place, Volley>()
 
 // The latest volley to be let go. It has its own copy of the settings, so the controls can be moved
 // while it flies.
 var attempt: Attempt? = none
-pub live shot: Replay? = @attempt?.replay
+
+// Another tab can change or delete the open course at any moment.
+pub live shot: Replay? = if @attempt is some(latest) and @venue.is_scene_of(latest) {
+  latest.replay
+} else {
+  none
+}
 
 // The rings are drawn among the towers that they were flown at.
-tested claim if @attempt is some(latest) { latest.place == :level(@level) }
+tested claim if @shot is some(shown) { shown.course == @course and @attempt?.place == @place }
 
 // This counts the shot's ticks, and runs on after it ends so that the smoke can clear.
 var playhead = 0.0
@@ -47,30 +74,50 @@ pub live tick = @playhead.to_int_clamped(0, 1_000_000_000)
 pub live is_flying = @shot is some(shot) and @tick < shot.last_tick()
 pub var is_slow = false
 
-// The stars of a volley that has just won the level, until the player changes it.
+// The stars of a volley that has just won, until the player changes it.
 pub live victory: Stars? = match @shot {
   some(shot) if not @is_flying and shot.stars() >= winning_stars and shot.volley == @volley =>
     shot.stars()
   else => none
 }
 
-pub fn open_level(chosen: Level) {
-  if chosen == @level { return }
-  @drafts[@level] = @volley
-  @level = chosen
-  @volley = @drafts.get(chosen) else @progress.record_of(chosen).volley
-  @attempt = none
+pub fn open(next: Place) {
+  if next == @chosen { return }
+  move_to(next)
   save_level()
 }
 
-fn save_level() { @last_level.set(@level.name) }
+fn move_to(next: Place) {
+  @drafts[@chosen] = @volley
+  @chosen = next
+  @volley = @drafts.get(next) else @venue.record.volley
+  @attempt = none
+}
+
+task leave_a_deleted_course {
+  run while @chosen != @place
+
+  move_to(@place)
+}
+
+fn save_level() {
+  @last_level.set(match @place {
+    :level(level) => level.name
+    :course(id) => id
+  })
+}
+
+pub fn delete_course(id: Text) { @saved_workshop.change(it => it.remove(id)) }
 
 pub fn set_direction(direction: Direction) { @volley.direction = direction }
 pub fn set_size(puff: Int, size: PuffSize) { @volley.puffs[puff].size = size }
 pub fn set_strength(puff: Int, strength: Strength) { @volley.puffs[puff].strength = strength }
 pub fn add_puff() { @volley.add_puff() }
 pub fn remove_puff(puff: Int) { @volley.remove_puff(puff) }
-pub fn take_hint() { @volley = hint_for(@level) }
+
+pub fn take_hint() {
+  if @hint is some(hint) { @volley = hint }
+}
 
 pub fn take_best() {
   if @best is some(best) { @volley = best }
@@ -80,7 +127,7 @@ pub fn toggle_slow_motion() { @is_slow = not @is_slow }
 
 pub fn launch() {
   if @is_flying { return }
-  @attempt = Attempt(@level, @volley)
+  @attempt = @venue.attempt(@volley)
   @playhead = 0.0
   sounds.wake()
 }
@@ -113,5 +160,8 @@ fn play_to(position: F64) {
 }
 
 fn save_try(landed: Attempt) {
-  if landed.place is :level(level) { @saved_progress.change(it => it.add_try(level, landed)) }
+  match landed.place {
+    :level(level) => @saved_progress.change(it => it.add_try(level, landed))
+    :course(id) => @saved_workshop.change(it => it.add_try(id, landed))
+  }
 }

@@ -44,3 +44,45 @@ pub fn saved_record(level: Level, stars: Int) -> Text {
 }
 
 pub fn saved_progress(records: [Text]) -> Text { `{"records":{` + records.join(",") + "}}" }
+
+pub const workshop_key = "smoke-rings.workshop"
+
+// A course that hasn't been played, with level 1's tower and the given wind.
+pub fn saved_course(name: Str, wind: Int = 0) -> Text {
+  layout = `{"towers":[{"distance":96,"height":28,"width":8}],"wind":` + "{wind}}"
+  kept = `{"stars":0,"tries":0,"volley":{"direction":5,"puffs":[{"size":84,"strength":60}]}}`
+  "\n\{\"id\":\"id of {name}\",\"name\":\"{name}\",\"layout\":{layout},\"kept\":{kept}}\n"
+}
+
+pub fn open_with_courses(names: [Text]) -> BrowserTab {
+  tab = open_game()
+  tab.store(:local, workshop_key, names.map(name => saved_course(name)).join(""))
+  tab
+}
+
+pub fn in_workshop(tab: BrowserTab, button: Str) {
+  tab.click("Workshop")
+  tab.click(button)
+}
+
+// Each course's name and stars, as the workshop lists them.
+pub fn listed(tab: BrowserTab) -> List<(Text, Int)> {
+  tab.click("Workshop")
+  names = tab.texts(css(".courses li b"))
+  rows = List.filled_by(
+    names.size,
+    i => (names[i], tab.count(css(".courses li:nth-child({i + 1}) .earned"))),
+  )
+  tab.click("Close")
+  rows
+}
+
+pub fn delete_course(tab: BrowserTab, name: Str) {
+  in_workshop(tab, "Delete {name}")
+  tab.click(css(".confirm .danger"))
+  tab.click("Close")
+}
+
+pub fn heading(tab: BrowserTab) -> Text { tab.texts(css("hgroup h2")).join("") }
+
+pub fn dials(tab: BrowserTab) -> List<Text> { tab.texts(css(".dial b")) }

@@ -67,7 +67,7 @@ pub view StarRow(stars: Stars) {
 
 // This isn't a dialog, so that the player can go straight back to the dials for the third star.
 pub view Victory(stars: Stars) {
-  <section class="victory" aria-label="Level won">
+  <section class="victory" aria-label={if game.level is none { "Course won" } else { "Level won" }}>
     <StarRow stars={stars}/>
     <div>
       if stars == max_stars {
@@ -76,11 +76,13 @@ pub view Victory(stars: Stars) {
         <h3>"Ringed!"</h3>
         <p>"A snugger fit earns the third star."</p>
       }
-      if game.level.next() is none { <p>"That was the last level."</p> }
-      if game.progress.is_cured() { <p>"The hiccups are cured!"</p> }
+      if game.level is some(level) {
+        if level.next() is none { <p>"That was the last level."</p> }
+        if game.progress.is_cured() { <p>"The hiccups are cured!"</p> }
+      }
     </div>
-    if game.level.next() is some(next) {
-      <button class="primary" on.click={game.open_level(next)}>"Next level"</button>
+    if game.level is some(level) and level.next() is some(next) {
+      <button class="primary" on.click={game.open(:level(next))}>"Next level"</button>
     }
   </section>
 }

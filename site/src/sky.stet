@@ -91,7 +91,7 @@ fn paint(canvas: HTMLCanvasElement, pen: Pen, seconds: F64) {
   scene = Scene {
     course: game.course,
     fits: game.fits,
-    is_terse: true,
+    is_terse: game.level is not none,
     forecast: game.forecast,
     foreseen_ticks: foreseen_ticks(game.tries),
     is_aiming: not game.is_flying and game.victory is none,

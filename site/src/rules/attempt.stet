@@ -23,7 +23,11 @@ pub fn Attempt.new(level: Level, volley: Volley) -> Attempt {
   claim result.place == :level(level) and identical(result.replay.volley, volley)
   claim identical(result.replay.course, course_of(level))
 
-  Attempt { place: :level(level), layout: layout_of(level), replay: Replay(course_of(level), volley) }
+  Attempt {
+    place: :level(level),
+    layout: layout_of(level),
+    replay: Replay(course_of(level), volley),
+  }
 }
 
 pub fn Attempt.on_course(id: Str, layout: Layout, volley: Volley) -> Attempt {

@@ -93,9 +93,7 @@ table solution_for(level: Level) -> Volley {
 // The solution, with the last puff's strength left for the player to find.
 pub fn hint_for(level: Level) -> Volley { with_middling_finish(solution_for(level)) }
 
-pub fn follows_hint(level: Level, volley: Volley) -> Bool {
-  with_middling_finish(volley) == hint_for(level)
-}
+pub fn follows_hint(hint: Volley?, volley: Volley) -> Bool { hint == with_middling_finish(volley) }
 
 fn with_middling_finish(take volley: Volley) -> Volley {
   volley.puffs[volley.puffs.size - 1].strength = 50

@@ -1,0 +1,69 @@
+// The workshop's list of courses.
+import icons { Icon }
+import widgets/dialog
+import ./game
+import ./report { StarRow }
+import ./rules/workshop { Design }
+
+action ask_to_delete(id: Text, name: Text) {
+  skip if running
+
+  detail = "Its stars and best volley go with it."
+  if await dialog.confirm(
+    "Delete “{name}”?",
+    detail: detail,
+    accept: "Delete",
+    is_destructive: true,
+  ) {
+    game.delete_course(id)
+  }
+}
+
+pub view CourseList(on.close) {
+  <dialog.Dialog class="sheet courses" aria-label="Your courses" on.close={on.close()}>
+    <header>
+      <h2 tabindex="-1" autofocus>"Workshop"</h2>
+      <button class="ghost icon" aria-label="Close" on.click={on.close()}>
+        <Icon name={icons.x}/>
+      </button>
+    </header>
+    // The tabindex keeps the focus here when a course is deleted.
+    <div tabindex="-1">
+      if game.workshop.designs.is_empty() {
+        <p>"You have no courses yet. Make one, win it, and dare a friend."</p>
+      } else {
+        <ul>
+          for design in game.workshop.designs key design.id {
+            <CourseRow design={design} on.leave={on.close()}/>
+          }
+        </ul>
+      }
+    </div>
+  </dialog.Dialog>
+}
+
+view CourseRow(design: Design, on.leave) {
+  <li aria-current={game.place == :course(design.id)}>
+    <b><bdi>{design.name}</bdi></b>
+    <StarRow stars={design.record().stars}/>
+    <div>
+      <button
+        class="small"
+        aria-label="Play {design.name}"
+        on.click={
+          game.open(:course(design.id))
+          on.leave()
+        }
+      >
+        "Play"
+      </button>
+      <button
+        class="ghost small"
+        aria-label="Delete {design.name}"
+        on.click={ask_to_delete(design.id, design.name)}
+      >
+        "Delete"
+      </button>
+    </div>
+  </li>
+}

@@ -1,0 +1,120 @@
+import test_tabs { css, wait }
+import ./helpers {
+  delete_course, dials, heading, in_workshop, listed, open_game, open_with_courses, puff_and_skip,
+  saved_course, saved_progress, saved_record, set_volley, workshop_key,
+}
+import ./rules/levels { Level }
+
+with test_tabs
+
+test "an empty workshop says so" {
+  tab = open_game()
+  tab.click("Workshop")
+  expect tab.has_text(css(".courses"), "You have no courses yet.")
+}
+
+test "a course has its own stars, tries, last volley and Best, and a reload reopens it" {
+  set_time_limit(120s)
+  tab = open_with_courses(["Old", "New"])
+  in_workshop(tab, "Play New")
+  expect tab.is_disabled("Hint") and tab.is_disabled("Best")
+  for puff in [(93, 100), (80, 25)] {
+    set_volley(tab, 0, [puff])
+    puff_and_skip(tab)
+  }
+
+  tab.reload()
+  expect heading(tab) == "New" and dials(tab) == ["0°", "8.0 m", "25"]
+  expect listed(tab) == [("Old", 0), ("New", 2)] and tab.count(css("hgroup .earned")) == 2
+  expect tab.has_text(css(".foresight"), "1 more volley")
+  tab.click("Best")
+  expect dials(tab) == ["0°", "9.3 m", "100"]
+  for other in ["Play Old", "Level 1"] {
+    if other == "Level 1" { tab.click(other) } else { in_workshop(tab, other) }
+    expect dials(tab) == ["5°", "8.4 m", "60"] and tab.count(css(".earned")) == 0
+    expect tab.has_text(css(".foresight"), "3 more volleys")
+  }
+}
+
+test "a course's banner never announces the cure, or a next level" {
+  tab = open_with_courses(["Mine"])
+  tab.store(
+    :local,
+    "smoke-rings.progress",
+    saved_progress(Level.all.map(it => saved_record(it, 3))),
+  )
+  in_workshop(tab, "Play Mine")
+  set_volley(tab, 0, [(80, 82)])
+  puff_and_skip(tab)
+  expect tab.is_visible("A perfect fit!") and tab.count(css(".victory p")) == 0
+  expect not tab.is_visible("Next level")
+}
+
+test "deleting asks first, and deleting the open course opens level 1" {
+  set_time_limit(120s)
+  tab = open_with_courses(["First", "Second", "Third"])
+  in_workshop(tab, "Play Second")
+  set_volley(tab, 0, [(80, 82)])
+  in_workshop(tab, "Delete Second")
+  tab.click("Cancel")
+  tab.click("Close")
+  delete_course(tab, "First")
+  expect listed(tab) == [("Second", 0), ("Third", 0)] and heading(tab) == "Second"
+  delete_course(tab, "Second")
+  expect heading(tab) == "1. First Hiccup" and dials(tab) == ["5°", "8.4 m", "60"]
+  tab.reload()
+  expect heading(tab) == "1. First Hiccup" and listed(tab) == [("Third", 0)]
+}
+
+test "a volley earns nothing if another tab changes or deletes its course while it flies" {
+  set_time_limit(120s)
+  tab = open_with_courses(["Mine"])
+  in_workshop(tab, "Play Mine")
+  set_volley(tab, 0, [(80, 82)])
+  tab.click("Hiccup!")
+  (saved, is_heard) =
+    (each(saved_course("Mine", wind: 8), saved_course("Other")), each(true, false))
+  tab.store(:local, workshop_key, saved, is_heard: is_heard)
+  wait(9s)
+  expect tab.count(css(".earned")) == 0 and tab.count(css(".outcome")) == 0
+  expect listed(tab).map(row => row.1) == [0]
+}
+
+test "two tabs that play courses at once keep each other's stars" {
+  set_time_limit(120s)
+  (first, second) = (open_with_courses(["One", "Two"]), open_game())
+  in_workshop(first, "Play One")
+  in_workshop(second, "Play Two")
+  set_volley(first, 0, [(93, 100)])
+  set_volley(second, 0, [(80, 82)])
+  first.click("Hiccup!")
+  second.click("Hiccup!")
+  wait(9s)
+  for tab in [first, second] { expect listed(tab) == [("One", 2), ("Two", 3)] }
+}
+
+test "a damaged course costs neither another course nor a level its stars or best volley" {
+  set_time_limit(120s)
+  tab = open_with_courses(["One", "Two"])
+  for (place, puff) in [("", (80, 82)), ("Play One", (80, 83)), ("Play Two", (93, 100))] {
+    if place != "" { in_workshop(tab, place) }
+    set_volley(tab, 0, [puff])
+    puff_and_skip(tab)
+  }
+
+  saved = tab.stored(:local, workshop_key) else panic("the wins were saved")
+  tab.store(:local, workshop_key, saved.replace(`"name":"One"`, `"name":{"One`))
+  for _ in 0..2 {
+    tab.reload()
+    expect listed(tab) == [("Two", 2)] and tab.count(css("#stars-1 .earned")) == 3
+    tab.click("Level 1")
+    tab.click("Hint")
+    tab.click("Best")
+    expect dials(tab) == ["0°", "8.0 m", "82"]
+    in_workshop(tab, "Play Two")
+    tab.click("Best")
+    expect dials(tab) == ["0°", "9.3 m", "100"]
+    set_volley(tab, 0, [(80, 25)])
+    puff_and_skip(tab)
+  }
+}
