@@ -16,7 +16,7 @@ body { background: var(--night); }
 
 .game {
   display: grid;
-  grid-template: "stage" minmax(20rem, 1fr) "report" auto "desk" auto / minmax(0, 1fr);
+  grid-template: "stage" minmax(var(--least-stage, 20rem), 1fr) "report" auto "desk" auto / minmax(0, 1fr);
   min-height: 100dvh;
   background: var(--night);
   color: var(--ink);
@@ -139,7 +139,7 @@ body { background: var(--night); }
 .trigger { display: grid; grid-template: 1fr auto / 1fr 1fr; gap: 0.5rem; }
 .trigger button { padding-inline: 0.5rem; }
 .trigger [aria-pressed="true"] { border-color: var(--gold); color: var(--gold); }
-.trigger .hiccup {
+.trigger :is(.hiccup, .done) {
   grid-column: 1 / -1;
   display: grid;
   place-content: center;
@@ -150,8 +150,21 @@ body { background: var(--night); }
   font: 700 1.875rem var(--storybook);
   transition: filter 0.15s;
 }
-.trigger .hiccup:hover { filter: brightness(1.08); }
-.trigger .hiccup[aria-disabled="true"] { background: var(--panel); color: var(--faint-ink); }
+.trigger :is(.hiccup, .done):hover { filter: brightness(1.08); }
+.trigger .hiccup[aria-disabled="true"], .trigger .done:disabled { background: var(--panel); color: var(--faint-ink); }
+
+/* The editor. Its panels are a row above the volley's, and take the report's place. */
+
+.editing { --least-stage: 11rem; }
+.editing .desk { padding-top: 0.5rem; }
+.course > input { min-width: 0; width: 100%; }
+.course > p { color: var(--gold); font-size: 0.8125rem; }
+.pieces, .piece { grid-column: span 2; outline: none; }
+.pieces div { display: flex; flex-wrap: wrap; gap: 0.25rem; }
+.pieces button { padding-inline: 0.5rem; }
+.pieces [aria-pressed="true"] { border-color: var(--gold); color: var(--gold); }
+.piece > div { display: grid; grid-template-columns: repeat(3, minmax(0, 1fr)); gap: 0.25rem 0.75rem; }
+.finish button { grid-column: 1 / -1; }
 
 /* The results. The report keeps its height, so that the picture doesn't jump as it fills in. */
 
@@ -188,8 +201,9 @@ body { background: var(--night); }
 }
 @keyframes arrive { from { opacity: 0; scale: 0.8; } }
 
-/* The dialogs */
+/* The dialogs and messages */
 
+.toasts { --toasts-inset: auto 1rem 4.5rem auto; }
 .game dialog { background: var(--panel); color: var(--ink); overflow-wrap: anywhere; }
 .sheet { width: min(34rem, 100vw - 2rem); font-size: 0.9375rem; }
 .sheet[open] { display: grid; grid-template-columns: minmax(0, 1fr); gap: 0.875rem; }
@@ -198,6 +212,7 @@ body { background: var(--night); }
 .sheet h2 { font: 600 1.75rem var(--storybook); outline: none; }
 .sheet header { display: flex; align-items: center; justify-content: space-between; }
 
+.courses .row button { height: auto; white-space: normal; }
 .courses ul { margin: 0; padding: 0; }
 .courses li { display: flex; flex-wrap: wrap; align-items: center; gap: 0.25rem 0.75rem; margin: 0; padding-block: 0.5rem; border-top: 1px solid var(--edge); }
 .courses li b { flex: 1 1 9rem; }
@@ -209,9 +224,16 @@ body { background: var(--night); }
 .help li { display: grid; grid-template-columns: 3.25rem 1fr; }
 
 @media (max-width: 78rem) {
+  .levels { flex-wrap: wrap; justify-content: end; width: 27.25rem; }
+  .levels .workshop { height: 2rem; }
   .report { font-size: 0.75rem; }
   .report p { padding-inline: 0.25rem 0; }
   .report small { font-size: 0.75rem; }
+}
+
+@media (max-width: 78rem), (max-height: 34rem) {
+  .piece > div { grid-template-columns: repeat(2, minmax(0, 1fr)); }
+  .piece .dial:first-child { grid-column: 1 / -1; }
 }
 
 /* On a small screen the dials scroll, while the picture and the trigger both stay in view. */
@@ -245,7 +267,11 @@ body { background: var(--night); }
     background: var(--night);
   }
   .trigger button { height: auto; }
-  .trigger .hiccup { grid-column: auto; font-size: 1.5rem; }
+  .trigger :is(.hiccup, .done) { grid-column: auto; font-size: 1.5rem; }
+
+  .course, .pieces, .piece { grid-column: 1 / -1; }
+  .finish { grid-template-columns: 2fr 1fr; }
+  .finish button { grid-column: auto; }
 }
 
 /* Upright, the picture is above the dials. */
@@ -270,7 +296,7 @@ body { background: var(--night); }
   .top { grid-area: top; padding: 0.5rem 0.5rem 0; column-gap: 0; }
   .top h2 { font-size: 1.25rem; }
   .levels { display: grid; grid-template-columns: repeat(5, 1fr); }
-  .desk { grid-template-columns: minmax(0, 1fr); align-content: start; }
+  .desk, .piece > div { grid-template-columns: minmax(0, 1fr); align-content: start; }
   .trigger { gap: 0.25rem; }
   .trigger button { padding-inline: 0.25rem; }
   .trigger .hiccup { font-size: 1.25rem; }

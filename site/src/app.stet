@@ -2,9 +2,11 @@
 import icons { Icon }
 import widgets/dialog
 import widgets/shortcuts
+import widgets/toasts
 import widgets/tooltips
 import ./art/scene
 import ./art/stonework
+import ./bench
 import ./course_list { CourseList }
 import ./desk { Desk }
 import ./game
@@ -19,6 +21,7 @@ with Speaker = BrowserSpeaker {}
 // Nothing is saved but a try, a course, the open level and the sound setting.
 claim never uses Storage.set except [
   game.save_try,
+  game.save_course,
   game.delete_course,
   game.save_level,
   sounds.toggle,
@@ -45,13 +48,14 @@ fn obey(shortcut: Shortcut) {
 view Page() {
   <main
     class="game dark"
+    class.editing={bench.is_editing}
     on.keydown={
       if @keyboard.press(event, commands) is some(shortcut) and not event.repeat { obey(shortcut) }
     }
   >
     <header class="top">
       <Heading/>
-      <LevelPicker/>
+      if not bench.is_editing { <LevelPicker/> }
       <Tools/>
     </header>
     <div class="theater">
@@ -59,12 +63,13 @@ view Page() {
         <Sky/>
         if game.victory is some(stars) { <Victory stars={stars}/> }
       </div>
-      <Report/>
+      if not bench.is_editing { <Report/> }
     </div>
     <Desk/>
     if @shows_help { <Help on.close={@shows_help = false}/> }
     if @shows_courses { <CourseList on.close={@shows_courses = false}/> }
     <dialog.ConfirmDialog/>
+    <toasts.ToastList/>
     <tooltips.Tooltips/>
   </main>
 }
@@ -100,10 +105,16 @@ view Heading() {
   <hgroup aria-live="polite">
     <h1>"The Dragon's Smoke Rings"</h1>
     <h2>
-      if game.level is some(level) { "{level.number()}. " }
-      <bdi>{game.venue.name}</bdi>
+      if bench.is_editing {
+        "Editing a course"
+      } else {
+        if game.level is some(level) { "{level.number()}. " }
+        <bdi>{game.venue.name}</bdi>
+      }
     </h2>
-    if follows_hint(game.hint, game.volley) and game.victory is none {
+    if bench.is_editing {
+      <p>"Drag a piece, or use its dials. Drag the empty sky to aim."</p>
+    } else if follows_hint(game.hint, game.volley) and game.victory is none {
       <p class="hint">
         "Now find the strength for puff {game.volley.puffs.size}. The other dials are right."
       </p>

@@ -27,6 +27,14 @@ pub view CourseList(on.close) {
         <Icon name={icons.x}/>
       </button>
     </header>
+    <div class="row">
+      <button class="primary" on.click={if game.new_course() { on.close() }}>
+        <Icon name={icons.plus}/>"New course"
+      </button>
+      <button on.click={if game.copy_course() { on.close() }}>
+        <Icon name={icons.copy_plus}/><span>"Copy “"<bdi>{game.venue.name}</bdi>"”"</span>
+      </button>
+    </div>
     // The tabindex keeps the focus here when a course is deleted.
     <div tabindex="-1">
       if game.workshop.designs.is_empty() {
@@ -56,6 +64,16 @@ view CourseRow(design: Design, on.leave) {
         }
       >
         "Play"
+      </button>
+      <button
+        class="ghost small"
+        aria-label="Edit {design.name}"
+        on.click={
+          game.edit_course(design.id)
+          on.leave()
+        }
+      >
+        "Edit"
       </button>
       <button
         class="ghost small"

@@ -1,5 +1,7 @@
 // The controls below the picture.
 import icons { Icon }
+import ./bench
+import ./editor { DoneOrCancel, Editor }
 import ./game
 import ./rules/progress { tries_for_full_foresight }
 import ./rules/volley { Puff }
@@ -7,6 +9,7 @@ import ./rules/volley { Puff }
 pub view Desk() {
   // The tabindex keeps the focus here when a puff's button is removed.
   <div class="desk" tabindex="-1">
+    if bench.draft is some(draft) { <Editor draft={draft}/> }
     <section class="panel aim" aria-label="Aim">
       <header>
         <h3>"Aim"</h3>
@@ -51,7 +54,7 @@ pub view Desk() {
         <div class="vacancy"></div>
       }
     }
-    <Trigger/>
+    if bench.draft is some(draft) { <DoneOrCancel draft={draft}/> } else { <Trigger/> }
   </div>
 }
 
@@ -59,7 +62,9 @@ view Foresight() {
   live tries_left = tries_for_full_foresight - Int(game.tries)
 
   <p class="foresight">
-    if @tries_left > 0 {
+    if bench.is_editing {
+      "The whole flight shows while you edit."
+    } else if @tries_left > 0 {
       "After {@tries_left.with_noun("more volley", "more volleys")}, the dragon will foresee the whole flight."
     } else {
       "The dragon now foresees where each ring will land."
@@ -120,7 +125,7 @@ view PuffPanel(index: Int, puff: Puff) {
 }
 
 // A slider, with a button at each end for the single steps that are hard to drag.
-view Dial(name: Str, label: Str, shown: Str, setting: Int, low: Int, high: Int, on.set: Int) {
+pub view Dial(name: Str, label: Str, shown: Str, setting: Int, low: Int, high: Int, on.set: Int) {
   <div class="dial">
     <p>{name}" "<b>{shown}</b></p>
     <button

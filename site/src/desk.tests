@@ -1,5 +1,5 @@
-import test_tabs { BoundingBox, css, open_tab, role, wait }
-import ./helpers { open_game, puff_and_skip, saved_progress, saved_record, set_volley }
+import test_tabs { css, open_tab, role, wait }
+import ./helpers { is_in_window, open_game, puff_and_skip, saved_progress, saved_record, set_volley }
 
 with test_tabs
 
@@ -155,13 +155,6 @@ test "the keyboard can find out what Hint does before pressing it" {
   tab.press_in("direction", "shift+tab")
   wait(1s)
   expect tab.is_focused("Hint") and tab.texts(role(:tooltip)) == ["Sets every dial but one"]
-}
-
-fn is_in_window(box: BoundingBox, width: Int, height: Int) -> Bool {
-  box.x >= 0.0
-    and box.y >= 0.0
-    and box.x + box.width <= F64(width)
-    and box.y + box.height <= F64(height)
 }
 
 test "on a phone held sideways, the picture stays in view from the last dial to the landing" {

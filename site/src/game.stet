@@ -1,15 +1,20 @@
 // The state of play, and everything that changes it.
+import page
 import storage
+import widgets/toasts
+import ./bench
 import ./rules/attempt { Attempt, Place }
+import ./rules/draft { Draft }
 import ./rules/fit { fits_of }
-import ./rules/levels { Level }
+import ./rules/layout { Layout }
+import ./rules/levels { Level, layout_of }
 import ./rules/progress { Progress }
 import ./rules/replay { Replay }
 import ./rules/venue { Venue, venue_at }
 import ./rules/verdict { Stars, winning_stars }
 import ./rules/volley { Direction, PuffSize, Strength, Volley }
 import ./rules/vortex { tick_seconds }
-import ./rules/workshop { Workshop }
+import ./rules/workshop { Name, Workshop, max_courses, opening }
 import ./sounds
 
 const slow_motion_rate = 0.3
@@ -41,15 +46,18 @@ var chosen: Place = if Level.from_name(@last_level.value) is some(level) {
 pub live venue = venue_at(@chosen, @progress, @workshop)
 pub live place = @venue.place
 pub live level: Level? = if @place is :level(level) { level } else { none }
-pub live course = @venue.layout.course()
+
+// A course that's being edited is shown in place of the open one, which stays as it was left.
+live layout: Layout = bench.draft?.layout else @venue.layout
+pub live course = @layout.course()
 pub live fits = fits_of(@course)
 
 // What the controls are set to.
 pub var volley = @venue.record.volley
 pub live forecast = Replay(@course, @volley)
 pub live tries = @venue.record.tries
-pub live best = @venue.best
-pub live hint = @venue.hint
+pub live best: Volley? = if bench.is_editing { none } else { @venue.best }
+pub live hint: Volley? = if bench.is_editing { none } else { @venue.hint }
 
 // How the controls were left on each level or course that has been open since the page loaded.
 var drafts = Map<Place, Volley>()
@@ -67,6 +75,9 @@ pub live shot: Replay? = if @attempt is some(latest) and @venue.is_scene_of(late
 
 // The rings are drawn among the towers that they were flown at.
 tested claim if @shot is some(shown) { shown.course == @course and @attempt?.place == @place }
+
+// Nothing is fired at a course that's being edited.
+tested claim if bench.is_editing { @attempt is none }
 
 // This counts the shot's ticks, and runs on after it ends so that the smoke can clear.
 var playhead = 0.0
@@ -90,12 +101,16 @@ pub fn open(next: Place) {
 fn move_to(next: Place) {
   @drafts[@chosen] = @volley
   @chosen = next
-  @volley = @drafts.get(next) else @venue.record.volley
+  @volley = dials_at(next)
   @attempt = none
 }
 
+fn dials_at(at: Place) -> Volley {
+  @drafts.get(at) else venue_at(at, @progress, @workshop).record.volley
+}
+
 task leave_a_deleted_course {
-  run while @chosen != @place
+  run while @chosen != @place and not bench.is_editing
 
   move_to(@place)
 }
@@ -105,6 +120,57 @@ fn save_level() {
     :level(level) => level.name
     :course(id) => id
   })
+}
+
+// These two return false if there's no room for another course.
+pub fn new_course() -> Bool { begin_course("My course", layout_of(:first_hiccup)) }
+pub fn copy_course() -> Bool { begin_course(@venue.name, @venue.layout) }
+
+fn begin_course(name: Str, start: Layout) -> Bool {
+  if @workshop.is_full() {
+    say_full()
+    return false
+  }
+
+  begin_editing(Draft(page.uuid(), name, start))
+  @volley = opening
+  true
+}
+
+fn say_full() {
+  toasts.show("The workshop is full, with {max_courses} courses. Delete one first.", kind: :error)
+}
+
+pub fn edit_course(id: Text) {
+  design = @workshop.find(id) else return
+  begin_editing(Draft(id, design.name, design.layout))
+  @volley = dials_at(:course(id))
+}
+
+fn begin_editing(draft: Draft) {
+  @drafts[@chosen] = @volley
+  @attempt = none
+  bench.open(draft)
+}
+
+pub fn cancel_editing() {
+  if not bench.is_editing { return }
+  bench.close()
+  @volley = dials_at(@chosen)
+}
+
+pub fn finish_editing() {
+  draft = copy bench.draft else return
+  name = draft.name() else return
+  save_course(draft.id, name, draft.layout) catch _ { return say_full() }
+  dials = @volley
+  cancel_editing()
+  open(:course(draft.id))
+  @volley = dials
+}
+
+fn save_course(id: Text, name: Name, kept: Layout) {
+  @saved_workshop.change(it => it.keep(id, name, kept))
 }
 
 pub fn delete_course(id: Text) { @saved_workshop.change(it => it.remove(id)) }
@@ -126,7 +192,7 @@ pub fn take_best() {
 pub fn toggle_slow_motion() { @is_slow = not @is_slow }
 
 pub fn launch() {
-  if @is_flying { return }
+  if @is_flying or bench.is_editing { return }
   @attempt = @venue.attempt(@volley)
   @playhead = 0.0
   sounds.wake()

@@ -1,4 +1,4 @@
-import test_tabs { BrowserTab, TestColor, css, open_tab, wait }
+import test_tabs { BoundingBox, BrowserTab, TestColor, css, open_tab, wait }
 import ./rules/levels { Level }
 
 // The canvas's pixel for a place in the world. The picture is at least 134 m by 70 m, with x = 39
@@ -85,4 +85,35 @@ pub fn delete_course(tab: BrowserTab, name: Str) {
 
 pub fn heading(tab: BrowserTab) -> Text { tab.texts(css("hgroup h2")).join("") }
 
-pub fn dials(tab: BrowserTab) -> List<Text> { tab.texts(css(".dial b")) }
+pub fn dials(tab: BrowserTab) -> List<Text> { tab.texts(css(".panel:not(.course, .piece) .dial b")) }
+
+// Sets the dials of the chosen piece, such as "tower 1", to these lengths in meters.
+pub fn set_piece(tab: BrowserTab, piece: Str, lengths: [F64]) {
+  names: List<Text> = if lengths.size == 3 { ["distance", "height", "width"] } else { ["distance", "top"] }
+  for i, length in lengths { tab.type("{piece} {names[i]}", (2.0 * length).to_fixed(0)) }
+}
+
+// Makes the ticket's course, and wins it with three stars.
+pub fn win_twin_teeth(tab: BrowserTab) {
+  in_workshop(tab, "New course")
+  tab.type("Name", "Twin Teeth")
+  set_piece(tab, "tower 1", [48.0, 20.0, 5.0])
+  tab.click("Add a tower")
+  set_piece(tab, "tower 2", [67.5, 12.0, 4.0])
+  tab.click("Add a crag")
+  set_piece(tab, "crag 1", [28.0, 30.0])
+  tab.type("wind", "3")
+  tab.click("Done")
+  set_volley(tab, 12, [(67, 65), (100, 99)])
+  puff_and_skip(tab)
+}
+
+pub const twin_teeth_picture =
+  "A dragon faces a spire at 48 m that fits 6.1–10 m, and a spire at 67.5 m that fits 5.1–9 m"
+
+pub fn is_in_window(box: BoundingBox, width: Int, height: Int) -> Bool {
+  box.x >= 0.0
+    and box.y >= 0.0
+    and box.x + box.width <= F64(width)
+    and box.y + box.height <= F64(height)
+}

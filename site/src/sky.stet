@@ -4,6 +4,7 @@ import ./art/brush { Pen, look_through }
 import ./art/camera { Camera }
 import ./art/guides { fit_text }
 import ./art/scene { Scene, draw_scene }
+import ./bench
 import ./game
 import ./rules/course { Course }
 import ./rules/fit { Fit }
@@ -91,9 +92,9 @@ fn paint(canvas: HTMLCanvasElement, pen: Pen, seconds: F64) {
   scene = Scene {
     course: game.course,
     fits: game.fits,
-    is_terse: game.level is not none,
+    is_terse: game.level is not none and not bench.is_editing,
     forecast: game.forecast,
-    foreseen_ticks: foreseen_ticks(game.tries),
+    foreseen_ticks: if bench.is_editing { Int.max_value() } else { foreseen_ticks(game.tries) },
     is_aiming: not game.is_flying and game.victory is none,
     shot: game.shot,
     tick: game.tick,

@@ -1,0 +1,22 @@
+// The course that's being edited. Nothing here is saved until game.stet is told that it's done.
+import ./rules/draft { Draft, Piece, Spot }
+import ./rules/layout { RockKind, TowerWidth, Wind }
+
+pub var draft: Draft? = none
+pub live is_editing = @draft is not none
+
+pub fn open(opened: Draft) { @draft = opened }
+pub fn close() { @draft = none }
+
+fn change(make_change: fn(edit Draft)) {
+  if edit @draft is some(open) { make_change(edit open) }
+}
+
+pub fn set_name(name: Str) { change(it => it.typed_name = name) }
+pub fn set_wind(wind: Wind) { change(it => it.set_wind(wind)) }
+pub fn choose(piece: Piece) { change(it => it.choose(piece)) }
+pub fn move_to(spot: Spot) { change(it => it.move_to(spot)) }
+pub fn set_width(width: TowerWidth) { change(it => it.set_width(width)) }
+pub fn add_tower() { change(it => it.add_tower()) }
+pub fn add_rock(kind: RockKind) { change(it => it.add_rock(kind)) }
+pub fn remove_chosen() { change(it => it.remove_chosen()) }

@@ -1,0 +1,115 @@
+// A course that's being edited.
+import unicode
+import ./layout { Layout, RockKind, RockPiece, TowerPiece, TowerWidth, max_rocks, max_towers }
+import ./workshop { Name }
+
+// A piece is known by its place in the layout.
+pub type Piece = tower(index: Size) | rock(index: Size)
+
+// In half meters. The height is that of a spire's foot, or of a rock's top.
+pub data Spot { distance: Int, height: Int }
+
+pub data Bounds { low: Spot, high: Spot }
+
+pub fn Piece.bounds(self) -> Bounds {
+  match self {
+    :tower(_) => Bounds {
+      low: Spot { distance: layout.nearest, height: layout.lowest_tower },
+      high: Spot { distance: layout.farthest_tower, height: layout.highest_tower },
+    }
+    :rock(_) => Bounds {
+      low: Spot { distance: layout.nearest, height: layout.lowest_rock },
+      high: Spot { distance: layout.farthest_rock, height: layout.highest_rock },
+    }
+  }
+}
+
+// `chosen` is the piece that the dials show.
+pub type Draft {
+  pub readonly id: Text,
+  pub typed_name: Text,
+  pub readonly layout: Layout,
+  pub readonly chosen: Piece,
+}
+  claim has_piece(@layout, @chosen)
+
+fn has_piece(pieces: Layout, piece: Piece) -> Bool {
+  match piece {
+    :tower(index) => index < pieces.towers.size
+    :rock(index) => index < pieces.rocks.size
+  }
+}
+
+pub fn Draft.new(id: Str, name: Str, start: Layout) -> Draft {
+  Draft { id, typed_name: name, layout: start, chosen: :tower(0) }
+}
+
+pub fn Draft.name(self) -> Name? { Name.of(Text(unicode.trim(@typed_name))) }
+
+pub fn Draft.pieces(self) -> List<Piece> {
+  List.filled_by(@layout.towers.size, i => Piece.tower(i))
+    + List.filled_by(@layout.rocks.size, i => Piece.rock(i))
+}
+
+pub fn Draft.spot_of(self, piece: Piece) -> Spot {
+  match piece {
+    :tower(i) => Spot { distance: @layout.towers[i].distance, height: @layout.towers[i].height }
+    :rock(i) => Spot { distance: @layout.rocks[i].distance, height: @layout.rocks[i].top }
+  }
+}
+
+pub fn Draft.choose(edit self, piece: Piece) {
+  if has_piece(@layout, piece) { @chosen = piece }
+}
+
+// The chosen piece goes as near to the spot as its limits allow.
+pub fn Draft.move_to(edit self, spot: Spot) {
+  Bounds { low, high } = @chosen.bounds()
+  distance = spot.distance.clamp(low.distance, high.distance)
+  height = spot.height.clamp(low.height, high.height)
+  match @chosen {
+    :tower(i) => @layout.towers[i] = TowerPiece { ..@layout.towers[i], distance, height }
+    :rock(i) => @layout.rocks[i] = RockPiece { ..@layout.rocks[i], distance, top: height }
+  }
+}
+
+pub fn Draft.set_width(edit self, width: TowerWidth) {
+  if @chosen is :tower(i) { @layout.towers[i].width = width }
+}
+
+pub fn Draft.set_wind(edit self, wind: layout.Wind) { @layout.wind = wind }
+
+pub fn Draft.can_add_tower(self) -> Bool { @layout.towers.size < max_towers }
+pub fn Draft.can_add_rock(self) -> Bool { @layout.rocks.size < max_rocks }
+pub fn Draft.can_remove(self) -> Bool { @chosen is :rock(_) or @layout.towers.size > 1 }
+
+pub fn Draft.add_tower(edit self) {
+  if not @can_add_tower() { return }
+  @layout.towers.push(TowerPiece { distance: @open_ground(), height: 28, width: 8 })
+  @chosen = :tower(@layout.towers.size - 1)
+}
+
+pub fn Draft.add_rock(edit self, kind: RockKind) {
+  if not @can_add_rock() { return }
+  top = if kind == :isle { 100 } else { 44 }
+  @layout.rocks.push(RockPiece { kind, distance: @open_ground(), top })
+  @chosen = :rock(@layout.rocks.size - 1)
+}
+
+// A new piece goes where it won't hide behind another.
+fn Draft.open_ground(self) -> Int {
+  taken = @pieces().map(piece => @spot_of(piece).distance)
+  [130, 60, 160, 80, 110, 40, 180, 96].max_by(
+    distance => taken.map(other => min((other - distance).abs(), 30)).sum()
+  ) else panic("there are places to try")
+}
+
+pub fn Draft.remove_chosen(edit self) {
+  if not @can_remove() { return }
+  match @chosen {
+    :tower(i) => _ = @layout.towers.remove(i)
+    :rock(i) => _ = @layout.rocks.remove(i)
+  }
+
+  @chosen = :tower(0)
+}
