@@ -1,5 +1,6 @@
 // The canvas, and the loop that paints it.
 import browser
+import extra/gestures
 import ./art/brush { Pen, look_through }
 import ./art/camera { Camera }
 import ./art/guides { fit_text }
@@ -7,9 +8,11 @@ import ./art/scene { Scene, draw_scene }
 import ./bench
 import ./game
 import ./rules/course { Course }
+import ./rules/draft { Spot }
 import ./rules/fit { Fit }
 import ./rules/progress { foreseen_ticks }
 import ./rules/ring { mouth }
+import ./rules/shapes { Stone }
 import ./rules/volley { direction_toward }
 
 // A denser canvas than this costs a phone its frame rate, and soft smoke gains nothing from it.
@@ -22,6 +25,18 @@ var camera = Camera(1.0, 1.0)
 var focus_x = 0.0
 var closeness = 0.0
 
+// How far a press may miss a piece by, in pixels.
+const finger_reach = 12.0
+const mouse_reach = 4.0
+
+// The pointer that's dragging the chosen piece, and where both were when it took hold.
+data Grip { pointer: Int, client_x: F64, client_y: F64, spot: Spot }
+
+var grip: Grip? = none
+
+// This tells a drag from a tap, so that choosing a piece doesn't nudge it.
+var pointers = gestures.Pointers.new()
+
 pub view Sky() {
   var is_aiming = false
 
@@ -29,12 +44,19 @@ pub view Sky() {
     role="img"
     aria-label={describe(game.course, game.fits)}
     on.pointerdown={
-      @is_aiming = event.button == 0
+      if @grip is some(held) and held.pointer != event.id { return }
+      @is_aiming = event.button == 0 and not take_hold(event)
       if @is_aiming { aim_at(event) }
     }
-    on.pointermove={if @is_aiming { aim_at(event) }}
-    on.pointerup={@is_aiming = false}
-    on.pointercancel={@is_aiming = false}
+    on.pointermove={if @is_aiming { aim_at(event) } else { drag(event) }}
+    on.pointerup={
+      @is_aiming = false
+      let_go(event)
+    }
+    on.pointercancel={
+      @is_aiming = false
+      let_go(event)
+    }
     on.mount={await animate(element)}
   ></canvas>
 }
@@ -51,6 +73,36 @@ fn describe(course: Course, fits: [Fit]) -> Text {
 fn aim_at(event: PointerEvent) {
   target = @camera.point_at(event.x, event.y)
   game.set_direction(direction_toward(target.x - mouth.x, target.y - mouth.y))
+}
+
+// Returns false if the press is on empty sky, as any is unless a course is being edited.
+fn take_hold(event: PointerEvent) -> Bool {
+  draft = copy bench.draft else return false
+  reach = (if event.touch { finger_reach } else { mouse_reach }) / @camera.scale
+  piece = draft.piece_at(@camera.point_at(event.x, event.y), reach) else return false
+  bench.choose(piece)
+  @pointers.press(event)
+  @grip = Grip {
+    pointer: event.id,
+    client_x: event.client_x,
+    client_y: event.client_y,
+    spot: draft.spot_of(piece),
+  }
+
+  true
+}
+
+fn drag(event: PointerEvent) {
+  held = @grip else return
+  if event.id != held.pointer or @pointers.move(event) is none { return }
+  (across, up) = (event.client_x - held.client_x, held.client_y - event.client_y)
+  bench.move_to(held.spot.moved_by(across / @camera.scale, up / @camera.scale))
+}
+
+fn let_go(event: PointerEvent) {
+  if @grip?.pointer != event.id { return }
+  @pointers.cancel(event)
+  @grip = none
 }
 
 fn animate(canvas: HTMLCanvasElement) {
@@ -89,10 +141,12 @@ fn paint(canvas: HTMLCanvasElement, pen: Pen, seconds: F64) {
   pixel_ratio = min(window.device_pixel_ratio, max_pixel_ratio)
   resize(canvas, @camera.width * pixel_ratio, @camera.height * pixel_ratio)
   look_through(pen, @camera, pixel_ratio)
+  chosen: List<Stone> = if bench.draft is some(draft) { draft.stones_of(draft.chosen) } else { [] }
   scene = Scene {
     course: game.course,
     fits: game.fits,
     is_terse: game.level is not none and not bench.is_editing,
+    chosen,
     forecast: game.forecast,
     foreseen_ticks: if bench.is_editing { Int.max_value() } else { foreseen_ticks(game.tries) },
     is_aiming: not game.is_flying and game.victory is none,

@@ -1,5 +1,5 @@
-import test_tabs { BrowserTab, TestColor, css, open_tab, wait }
-import ./helpers { color_of, open_game, pixel_of, puff_and_skip, set_volley }
+import test_tabs { BrowserTab, TestColor, css, open_blank_tab, open_tab, wait }
+import ./helpers { color_of, in_workshop, open_game, pixel_of, puff_and_skip, set_volley }
 
 with test_tabs
 
@@ -270,4 +270,74 @@ test "a sideways picture keeps the farthest tower in view, however short the fli
   tab.click("Hiccup!")
   wait(2s)
   expect towers_in_view(tab) == 1
+}
+
+fn drag_across(tab: BrowserTab, from: (F64, F64), to: (F64, F64)) {
+  point_at(tab, from.0, from.1)
+  tab.pointer_down()
+  point_at(tab, to.0, to.1)
+  tab.pointer_up()
+}
+
+test "while editing, a drag moves the piece that it starts on, or else aims" {
+  set_time_limit(120s)
+  tab = open_game()
+  tab.click("Level 8")
+  wait(250ms)
+  drag_across(tab, (52.0, 45.0), (50.0, 40.8))
+  expect tab.value("direction") == "10"
+  in_workshop(tab, "Copy “The Floating Isle”")
+  wait(250ms)
+  drag_across(tab, (75.5, 4.0), (80.0, 10.1))
+  expect tab.texts(css(".piece :is(h3, b)")) == ["Tower 2", "79.5 m", "15 m", "3 m"]
+  drag_across(tab, (55.0, 45.0), (104.0, 2.0))
+  expect tab.texts(css(".piece :is(h3, b)")) == ["Isle 1", "90 m", "18 m"]
+  expect tab.value("direction") == "5"
+  drag_across(tab, (55.0, 45.0), (52.0, 3.0))
+  expect tab.value("direction") == "-15" and tab.texts(css(".piece b")) == ["90 m", "18 m"]
+}
+
+test "a finger can drag a tower that it just misses, and neither a tap nor a second finger moves it" {
+  set_time_limit(120s)
+  (width, height) = each((360, 740), (844, 390))
+  tab = open_blank_tab()
+  tab.add_touch_screen()
+  tab.resize(width, height)
+  tab.visit("/")
+  tab.set_frame_rate(4)
+  for button in ["Workshop", "New course"] { tab.tap(button) }
+  wait(500ms)
+  (from, to, sky) = (pixel_of(tab, 51.5, 8.0), pixel_of(tab, 71.5, 18.0), pixel_of(tab, 20.0, 55.0))
+  tab.finger_down(css("canvas"), from.0, from.1)
+  tab.finger_move(css("canvas"), from.0 + 3.0, from.1)
+  tab.finger_up()
+  expect tab.texts(css(".piece b")) == ["48 m", "14 m", "4 m"]
+
+  tab.finger_down(css("canvas"), from.0, from.1)
+  tab.finger_down(css("canvas"), sky.0, sky.1, finger: 2)
+  tab.finger_move(css("canvas"), sky.0 + 30.0, sky.1, finger: 2)
+  tab.finger_up(finger: 2)
+  tab.finger_move(css("canvas"), to.0, to.1)
+  tab.finger_up()
+  expect tab.texts(css(".piece b")) == ["68 m", "24 m", "4 m"] and tab.value("direction") == "5"
+  tab.tap("Done")
+  expect tab.name_of(css("canvas")) == "A dragon faces a spire at 68 m that fits 5.1–9 m"
+}
+
+test "while editing, the landing is foreseen at once, and follows the pieces" {
+  set_time_limit(120s)
+  tab = open_game()
+  in_workshop(tab, "New course")
+  set_volley(tab, 0, [(80, 75)])
+
+  // The ring's far edge breaks on the spire. The cross is told from the tower's outline by its arm.
+  for (distance, is_broken) in [("120", false), ("96", true)] {
+    tab.type("tower 1 distance", distance)
+    wait(250ms)
+    expect is_golden(color_of(tab, 49.6, 19.6)) == is_broken
+  }
+
+  tab.click("Done")
+  wait(250ms)
+  expect not is_golden(color_of(tab, 49.6, 19.6))
 }

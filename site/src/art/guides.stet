@@ -4,7 +4,7 @@ import ../rules/course { Course }
 import ../rules/fit { Fit, Run }
 import ../rules/replay { Replay, lone_reach }
 import ../rules/ring { mouth, point_on_line }
-import ../rules/shapes { Point }
+import ../rules/shapes { Point, Stone }
 import ../rules/verdict { place_of_loss }
 import ./brush { Pen, cross, line, scatter }
 import ./camera { Camera, right_edge }
@@ -56,6 +56,16 @@ fn in_a_row(take labels: List<Label>, camera: Camera) -> List<Label> {
   }
 
   labels
+}
+
+// This shows even where another piece hides the stone.
+pub fn draw_outline(pen: Pen, camera: Camera, stone: Stone) {
+  pen.stroke_style = "#ffd27a"
+  pen.line_width = 2.0 / camera.scale
+  pen.begin_path()
+  for (x, y) in stone.corners() { pen.line_to(x, y) }
+  pen.close_path()
+  pen.stroke()
 }
 
 pub fn draw_aim(pen: Pen, camera: Camera, angle: F64) {

@@ -3,6 +3,7 @@ import browser
 import ../rules/course { Course }
 import ../rules/fit { Fit }
 import ../rules/replay { Replay }
+import ../rules/shapes { Stone }
 import ../rules/verdict { ringed_towers, winning_stars }
 import ./brush { Pen }
 import ./camera { Camera }
@@ -20,6 +21,8 @@ pub data Scene {
   fits: [Fit],
   // Whether a cramped picture's labels leave out their words.
   is_terse: Bool,
+  // The stones of the piece that's being edited, if one is.
+  chosen: [Stone],
   // The volley that the controls are set to, and how much of it to show.
   forecast: read Replay,
   foreseen_ticks: Int,
@@ -46,6 +49,7 @@ pub fn draw_scene(pen: Pen, camera: Camera, scene: Scene) {
   draw_course(pen, scene)
   draw_dragon(pen, dragon_pose(scene), scene.seconds)
   landscape.draw_meadow(pen, camera)
+  for stone in scene.chosen { guides.draw_outline(pen, camera, stone) }
   if scene.shot is some(shot) {
     smoke.draw_rings(pen, shot, scene.tick, :near)
     guides.draw_misses(pen, camera, shot, scene.tick)

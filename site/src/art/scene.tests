@@ -20,6 +20,7 @@ fn labels_for(camera: Camera, forecast: Replay, is_terse: Bool = true) -> List<L
     course: forecast.course,
     fits,
     is_terse,
+    chosen: [],
     forecast,
     foreseen_ticks: Int.max_value(),
     is_aiming: true,

@@ -11,12 +11,7 @@ fn draw_stone(pen: Pen, stone: Stone, lit: Str, shaded: Str, details: fn()) {
   shading.add_color_stop(0.15, lit)
   shading.add_color_stop(0.9, shaded)
   pen.fill_style = shading
-  polygon(pen, [
-    (stone.x - stone.bottom_radius, stone.bottom),
-    (stone.x + stone.bottom_radius, stone.bottom),
-    (stone.x + stone.top_radius, stone.top),
-    (stone.x - stone.top_radius, stone.top),
-  ])
+  polygon(pen, stone.corners())
   pen.save()
   pen.clip()
   details()

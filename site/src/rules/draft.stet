@@ -1,6 +1,9 @@
 // A course that's being edited.
 import unicode
-import ./layout { Layout, RockKind, RockPiece, TowerPiece, TowerWidth, max_rocks, max_towers }
+import ./layout {
+  Layout, RockKind, RockPiece, TowerPiece, TowerWidth, halves, max_rocks, max_towers,
+}
+import ./shapes { Point, Stone }
 import ./workshop { Name }
 
 // A piece is known by its place in the layout.
@@ -8,6 +11,11 @@ pub type Piece = tower(index: Size) | rock(index: Size)
 
 // In half meters. The height is that of a spire's foot, or of a rock's top.
 pub data Spot { distance: Int, height: Int }
+
+// `across` and `up` are in meters.
+pub fn Spot.moved_by(self, across: F64, up: F64) -> Spot {
+  Spot { distance: @distance + halves(across), height: @height + halves(up) }
+}
 
 pub data Bounds { low: Spot, high: Spot }
 
@@ -56,6 +64,26 @@ pub fn Draft.spot_of(self, piece: Piece) -> Spot {
     :tower(i) => Spot { distance: @layout.towers[i].distance, height: @layout.towers[i].height }
     :rock(i) => Spot { distance: @layout.rocks[i].distance, height: @layout.rocks[i].top }
   }
+}
+
+pub fn Draft.stones_of(self, piece: Piece) -> List<Stone> {
+  match piece {
+    :tower(i) => [@layout.towers[i].tower().shaft(), @layout.towers[i].tower().spire()]
+    :rock(i) => [@layout.rocks[i].stone()]
+  }
+}
+
+fn Draft.distance_to(self, piece: Piece, point: Point) -> F64 {
+  @stones_of(piece).map(stone => stone.distance_to(point)).min() else panic("a piece has stone")
+}
+
+// The piece that a press takes hold of, if one is within `reach` meters. Towers are thin, and are
+// drawn in front, so they get a head start. Of two that overlap, the chosen one is kept.
+pub fn Draft.piece_at(self, point: Point, reach: F64) -> Piece? {
+  @pieces().filter(piece => @distance_to(piece, point) <= reach).min_by(piece => {
+    gap = @distance_to(piece, point)
+    (if piece is :tower(_) { gap - reach / 2.0 } else { gap }, piece != @chosen)
+  })
 }
 
 pub fn Draft.choose(edit self, piece: Piece) {

@@ -61,3 +61,19 @@ test "a name has 1 to 30 characters, however many bytes they take" {
     expect (draft.name() is not none) == is_name
   }
 }
+
+test "a press takes the piece that's in front, or the nearest within reach, or none" {
+  var draft = new_draft()
+  for kind in [RockKind.wall, :crag] {
+    draft.add_rock(kind)
+    draft.move_to(Spot { distance: 96, height: 60 })
+  }
+
+  // The tower's side is at 50 m. A meter up, the wall's is at 54.45 m and the crag's at 57.7 m.
+  cases: List<(F64, Piece?)> = [
+    (48.0, :tower(0)), (50.4, :tower(0)), (53.0, :rock(1)), (58.5, :rock(1)), (59.0, none),
+  ]
+  for (x, expected) in cases { expect draft.piece_at(Point { x, y: 1.0 }, 1.0) == expected }
+  draft.choose(:rock(0))
+  expect draft.piece_at(Point { x: 53.0, y: 1.0 }, 1.0) == :rock(0)
+}

@@ -27,7 +27,10 @@ pub type RockTop = Int where lowest_rock <= it <= highest_rock, "a rock's top is
 pub const strongest_wind = 8
 pub type Wind = Int where -strongest_wind <= it <= strongest_wind, "the wind is from -8 to 8"
 
-pub fn meters(halves: Int) -> F64 { F64(halves) / 2.0 }
+pub fn meters(length: Int) -> F64 { F64(length) / 2.0 }
+
+// The nearest number of half meters.
+pub fn halves(length: F64) -> Int { (2.0 * length).round().to_int() else panic("a length is finite") }
 
 pub data TowerPiece { distance: TowerDistance, height: TowerHeight, width: TowerWidth }
 TowerPiece is Json

@@ -1,6 +1,6 @@
 // The levels, in the order that they teach the game.
 import ./course { Course }
-import ./layout { Layout, RockKind, RockPiece, TowerPiece }
+import ./layout { Layout, RockKind, RockPiece, TowerPiece, halves }
 import ./volley { Direction, Puff, Volley }
 
 pub table Level | title: Str {
@@ -31,10 +31,6 @@ pub table advice_for(level: Level) -> Str {
   :floating_isle => "Aim low. One ring has to stop beneath the isle, and another carry on past it."
   :last_light    => "Even two rings can't reach this one. It will take all three."
   :three_crowns  => "Three spires, three hiccups, and not a ring to spare."
-}
-
-fn halves(meters: F64) -> Int {
-  (2.0 * meters).to_int() else panic("a level's lengths are finite")
 }
 
 fn tower(distance: F64, height: F64, width: F64) -> TowerPiece {

@@ -132,6 +132,17 @@ fn Hoop.contact_with_end(self, stone: Stone, height: F64, rim_radius: F64) -> Po
 // A cylinder, a cone, or a cone with its tip cut off.
 pub data Stone { x: F64, bottom: F64, top: F64, bottom_radius: F64, top_radius: F64 }
 
+pub fn Stone.corners(self) -> List<(F64, F64)> {
+  [
+    (@x - @bottom_radius, @bottom),
+    (@x + @bottom_radius, @bottom),
+    (@x + @top_radius, @top),
+    (@x - @top_radius, @top),
+  ]
+}
+
+pub fn Stone.distance_to(self, point: Point) -> F64 { @gap_to(point).length() }
+
 // There's no gap to a point inside the stone.
 fn Stone.gap_to(self, point: Point) -> Gap {
   // A stone is the same on both sides, so the point is mirrored onto its right.

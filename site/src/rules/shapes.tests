@@ -4,8 +4,6 @@ import ./models { may_touch, meet_at, surely_touches }
 
 const cone = Stone { x: 50.0, bottom: 10.0, top: 14.0, bottom_radius: 3.0, top_radius: 0.0 }
 
-fn Stone.distance_to(self, point: Point) -> F64 { @gap_to(point).length() }
-
 test "the distance to a cone is measured from its nearest part" {
   expect cone.distance_to(Point { x: 49.0, y: 11.0 }) == 0.0
   expect cone.distance_to(Point { x: 50.0, y: 16.0 }) == 2.0
