@@ -91,7 +91,7 @@ pub fn hint_for(level: Level) -> Volley { with_middling_finish(solution_for(leve
 
 pub fn follows_hint(hint: Volley?, volley: Volley) -> Bool { hint == with_middling_finish(volley) }
 
-fn with_middling_finish(take volley: Volley) -> Volley {
+pub fn with_middling_finish(take volley: Volley) -> Volley {
   volley.puffs[volley.puffs.size - 1].strength = 50
   volley
 }

@@ -1,8 +1,9 @@
 // The player's own courses, and how they're saved.
 import json { Json }
 import ./attempt { Attempt }
+import ./dare { Contents, Dare }
 import ./layout { Layout }
-import ./levels { opening_for }
+import ./levels { opening_for, with_middling_finish }
 import ./progress { Record }
 import ./replay { Replay }
 import ./volley { Volley }
@@ -39,6 +40,18 @@ pub fn Design.record(self) -> Record {
   }
 
   if is_sound { @kept } else { Record.unplayed(@kept.volley) }
+}
+
+// What the course's link holds.
+pub fn Design.dare(self) -> Dare? {
+  claim if @record() returns record { (result is not none) == (record.stars >= 2) }
+  claim if result is some(dare) {
+    dare.contents.name == @name
+      and dare.contents.layout == @layout
+      and @kept.best == dare.contents.volley
+  }
+
+  Dare.of(Contents { name: @name, layout: @layout, volley: try @record().best })
 }
 
 pub const max_courses = 20
@@ -83,6 +96,35 @@ pub fn Workshop.keep(edit self, id: Str, name: Name, layout: Layout) {
     if @is_full() { fail Full {} }
     @designs.push(Design { id, name, layout, kept: Record.unplayed(opening) })
   }
+}
+
+// Returns the id of the course to open, which is `new_id` unless the layout is here already.
+pub fn Workshop.receive(edit self, dare: Dare, new_id: Str) -> Text {
+  spec sent = dare.contents
+  spec oldest = (old @designs).first_where(it => it.layout.is_same_as(sent.layout))
+  claim fails == (oldest is none and old @designs.size >= 20)
+  claim if fails or oldest is not none { identical(self, old self) }
+  claim if oldest is some(known) { succeeds and result == known.id }
+  claim if succeeds and oldest is none {
+    result == new_id
+      and @designs
+        == old @designs + [
+          Design {
+            id: new_id,
+            name: sent.name,
+            layout: sent.layout,
+            hint: with_middling_finish(sent.volley),
+            kept: Record.unplayed(opening),
+          },
+        ]
+  }
+
+  Contents { name, layout, volley } = dare.contents
+  if @designs.first_where(it => it.layout.is_same_as(layout)) is some(known) { return known.id }
+  if @is_full() { fail Full {} }
+  hint = with_middling_finish(volley)
+  @designs.push(Design { id: new_id, name, layout, hint, kept: Record.unplayed(opening) })
+  new_id
 }
 
 // The courses are in the same order, and only this one may have changed.

@@ -108,3 +108,39 @@ test "stars that a damaged save gives to another layout, or makes up, are gone f
   workshop.add_try("a", Attempt.on_course("a", workshop.designs[0].layout, puff(120, 1)))
   expect workshop.designs[0].kept.stars == 0
 }
+
+fn dare_on(layout: Layout, volley: Volley) -> Dare {
+  Dare.of(Contents { name: "Dared", layout, volley }) else panic("it wins")
+}
+
+test "only a course with two stars or more can be shared, and with its best volley" {
+  var workshop = Workshop()
+  workshop.keep("a", "Mine", plain)
+  workshop.keep("b", "Mine", layout_of(:two_sisters))
+  workshop.add_try("b", Attempt.on_course("b", layout_of(:two_sisters), puff(80, 75)))
+  expect workshop.designs.map(it => (it.record().stars, it.dare() is none))
+    == [(0, true), (1, true)]
+  for volley in [loose, short] { workshop.add_try("a", Attempt.on_course("a", plain, volley)) }
+  expect workshop.designs[0].dare()?.contents
+    == Contents { name: "Mine", layout: plain, volley: loose }
+}
+
+test "a link adds an unplayed course, whose hint lasts until its layout changes" {
+  var workshop = Workshop()
+  expect workshop.receive(dare_on(plain, snug), "new") == "new"
+  expect record_in(workshop, "new") == Record { stars: 0, tries: 0, volley: opening }
+  workshop.keep("new", "Renamed", plain)
+  expect workshop.designs[0].hint == puff(80, 50)
+  workshop.keep("new", "Renamed", windy)
+  expect workshop.designs[0].hint is none
+}
+
+test "a link to a layout that's here opens the oldest such course, even in a full workshop" {
+  var workshop = three_courses("Three")
+  workshop.keep("a", "Windy", windy)
+  for number in 4..=20 { workshop.keep("{number}", "Mine", plain) }
+  before = workshop
+  expect workshop.receive(dare_on(plain, loose), "new") == "b"
+  expect workshop.receive(dare_on(Layout { ..plain, wind: -1 }, snug), "new") fails Full {}
+  expect workshop == before
+}

@@ -1,0 +1,60 @@
+// What a link holds: a course, and a volley that wins it.
+import codec
+import json { Json }
+import ./layout { Layout }
+import ./replay { Replay }
+import ./verdict { winning_stars }
+import ./volley { Volley }
+import ./workshop { Name }
+
+// Links that have been sent have to go on working, so this counts as saved.
+pub data Contents { name: Name, layout: Layout, volley: Volley }
+Contents is Json { is_saved = true }
+
+// No Dare is ever made of a course that can't be won.
+pub type Dare { pub readonly contents: Contents }
+  claim wins(@contents)
+
+pub spec fn wins(contents: Contents) -> Bool {
+  if Replay(contents.layout.course(), contents.volley) returns flown { flown.stars() >= 2 }
+}
+
+pub fn Dare.of(contents: Contents) -> Dare? {
+  claim (result is not none) == wins(contents)
+  claim if result is some(dare) { dare.contents == contents }
+
+  flown = Replay(contents.layout.course(), contents.volley)
+  if flown.stars() >= winning_stars { Dare { contents } } else { none }
+}
+
+// This is safe anywhere in an address.
+pub fn Dare.code(self) -> Text {
+  claim contents_in(result) == some(@contents)
+
+  codec.base64_url(json.encode(@contents))
+}
+
+fn contents_in(code: Str) -> Contents? {
+  bytes = try codec.from_base64(code)
+  json.try_decode<Contents>(try bytes.utf8())
+}
+
+pub type Refusal = unreadable | over_limit(limit: Text) | no_win
+
+pub fn Dare.from_code(code: Str) -> Dare {
+  claim succeeds == (contents_in(code) is some(contents) and wins(contents))
+  claim if succeeds { contents_in(code) == some(result.contents) }
+
+  contents = contents_in(code) else fail fault_in(code)
+  Dare.of(contents) else fail Refusal.no_win
+}
+
+// Each limit is a `where` that has a message of its own.
+fn fault_in(code: Str) -> Refusal {
+  bytes = codec.from_base64(code) else return :unreadable
+  _ = json.decode<Contents>(bytes) catch e {
+    if e.has_own_message() { return :over_limit("{e.reason}") }
+  }
+
+  :unreadable
+}

@@ -1,0 +1,78 @@
+import ./layout { RockPiece, TowerPiece }
+import ./levels { layout_of }
+import ./volley { Puff }
+
+// This is written out, so that a change to the format is noticed.
+const twin_teeth =
+  `{"name":"Twin Teeth","layout":{"towers":[{"distance":96,"height":40,"width":10},`
+    + `{"distance":135,"height":24,"width":8}],"rocks":[{"kind":"crag","distance":56,"top":60}],`
+    + `"wind":3},"volley":{"direction":12,"puffs":[{"size":67,"strength":65},{"size":100,"strength":99}]}}`
+
+fn altered(was: Str, now: Str) -> Text { codec.base64_url(twin_teeth.replace(was, now)) }
+
+test "a link holds the name, the layout and the volley" {
+  dare = Dare.from_code(codec.base64_url(twin_teeth))
+  expect dare.contents.name == "Twin Teeth" and dare.contents.volley.direction == 12
+  expect dare.contents.layout == Layout {
+    towers: [
+      TowerPiece { distance: 96, height: 40, width: 10 },
+      TowerPiece { distance: 135, height: 24, width: 8 },
+    ],
+    rocks: [RockPiece { kind: :crag, distance: 56, top: 60 }],
+    wind: 3,
+  }
+
+  expect dare.code() == codec.base64_url(twin_teeth)
+}
+
+test "any name comes through a link as it was" (name: Name) {
+  volley = Volley { direction: 0, puffs: [Puff { size: 93, strength: 100 }] }
+  dare = Dare.of(Contents { name, layout: layout_of(:first_hiccup), volley }) else panic("it wins")
+  expect Dare.from_code(dare.code()).contents == dare.contents
+}
+
+test "a link that's cut off anywhere can't be read" {
+  code = codec.base64_url(twin_teeth)
+  for size in 0..code.size { expect Dare.from_code(code[..size]) fails Refusal.unreadable }
+}
+
+test "nor can noise, or a link with a piece of the wrong form" (noise: Text) {
+  for code in [noise, codec.base64_url(noise), altered("crag", "moat"), altered(":96", ":96.5")] {
+    expect Dare.from_code(code) fails Refusal.unreadable
+  }
+}
+
+test "a volley that earns no star, or only one, doesn't win" {
+  code = each(altered(`"wind":3`, `"wind":0`), altered(":135", ":200"))
+  expect Dare.from_code(code) fails Refusal.no_win
+}
+
+test "a link that breaks a limit is told which" {
+  tower = `{"distance":200,"height":10,"width":3},`
+  rock = `{"kind":"wall","distance":180,"top":36},`
+  cases: List<(List<Text>, Text)> = [
+    (
+      [altered("Twin Teeth", ""), altered("Twin Teeth", "é".repeat(31))],
+      "a name has 1 to 30 characters",
+    ),
+    ([altered(":96", ":39"), altered(":135", ":201")], "a tower is 20 to 100 m out"),
+    ([altered(":40", ":9"), altered(":40", ":81")], "a tower is 5 to 40 m high"),
+    ([altered(":8}", ":2}"), altered(":8}", ":23}")], "a tower is 1.5 to 11 m wide"),
+    ([altered(":56", ":39"), altered(":56", ":181")], "a rock is 20 to 90 m out"),
+    ([altered(":60", ":35"), altered(":60", ":121")], "a rock's top is 18 to 60 m up"),
+    ([altered(":3}", ":-9}"), altered(":3}", ":9}")], "the wind is from -8 to 8"),
+    ([altered(`"rocks":[`, `"rocks":[` + rock.repeat(4))], "there are at most four rocks"),
+    (
+      [
+        altered(`"towers":[`, `"towers":[` + tower.repeat(2)),
+        altered(`"towers":`, `"towers":[],"x":`),
+      ],
+      "there are one to three towers",
+    ),
+  ]
+  for (codes, limit) in cases {
+    for code in codes {
+      expect contents_in(code) is none and fault_in(code) == :over_limit(limit)
+    }
+  }
+}
