@@ -47,6 +47,7 @@ body { background: var(--night); }
 .top h1 { font: 600 0.75rem var(--font-sans); letter-spacing: 0.14em; text-transform: uppercase; color: var(--gold); }
 .top h2 { font: 600 2rem/1.15 var(--storybook); overflow-wrap: anywhere; }
 .top p { font-size: 0.9375rem; color: var(--faint-ink); }
+.top .standing { display: flex; align-items: center; gap: 0.75rem; font-size: 1.125rem; }
 .top .hint { color: var(--gold); font-weight: 600; }
 
 .tools { display: flex; align-items: center; height: 2.5rem; }
@@ -179,9 +180,10 @@ body { background: var(--night); }
 .stars { color: #ffffff38; white-space: nowrap; }
 .stars .earned { color: var(--gold); }
 
+.game:has(.standing) { --heading-room: 9rem; }
 .victory {
   position: absolute;
-  inset: 7rem auto auto 1.25rem;
+  inset: var(--heading-room, 7rem) auto auto 1.25rem;
   z-index: 2;
   display: flex;
   align-items: center;
@@ -218,6 +220,8 @@ body { background: var(--night); }
 .courses li b { flex: 1 1 9rem; }
 .courses li[aria-current="true"] b { color: var(--gold); }
 .courses li div { display: flex; gap: 0.25rem; }
+
+.share textarea { max-height: 6rem; font-size: 0.8125rem; word-break: break-all; }
 
 .help b { color: var(--gold); }
 .help ul { padding: 0; }

@@ -13,6 +13,7 @@ import ./game
 import ./help { Help, Shortcut, commands }
 import ./report { Report, StarRow, Victory }
 import ./rules/levels { Level, advice_for, follows_hint }
+import ./sharing { ShareButton, ShareDialog }
 import ./sky { Sky }
 import ./sounds { BrowserSpeaker, Speaker }
 
@@ -22,6 +23,7 @@ with Speaker = BrowserSpeaker {}
 claim never uses Storage.set except [
   game.save_try,
   game.save_course,
+  game.save_dare,
   game.delete_course,
   game.save_level,
   sounds.toggle,
@@ -68,6 +70,7 @@ view Page() {
     <Desk/>
     if @shows_help { <Help on.close={@shows_help = false}/> }
     if @shows_courses { <CourseList on.close={@shows_courses = false}/> }
+    <ShareDialog/>
     <dialog.ConfirmDialog/>
     <toasts.ToastList/>
     <tooltips.Tooltips/>
@@ -112,6 +115,9 @@ view Heading() {
         <bdi>{game.venue.name}</bdi>
       }
     </h2>
+    if game.level is none and not bench.is_editing {
+      <p class="standing"><StarRow stars={game.venue.record.stars}/><ShareButton class="small"/></p>
+    }
     if bench.is_editing {
       <p>"Drag a piece, or use its dials. Drag the empty sky to aim."</p>
     } else if follows_hint(game.hint, game.volley) and game.victory is none {
@@ -121,7 +127,7 @@ view Heading() {
     } else if game.level is some(level) {
       <p>{advice_for(level)}</p>
     } else {
-      <p><StarRow stars={game.venue.record.stars}/></p>
+      <p>"Ring every spire, and you can dare a friend to do the same."</p>
     }
   </hgroup>
 }

@@ -1,5 +1,7 @@
 import test_tabs { css, open_tab, role, wait }
-import ./helpers { is_in_window, open_game, puff_and_skip, saved_progress, saved_record, set_volley }
+import ./helpers {
+  is_in_window, open_game, puff_and_skip, saved_progress, saved_record, set_volley,
+}
 
 with test_tabs
 

@@ -15,8 +15,10 @@ test "a new course has level 1's tower and dials, and stars of its own" {
   in_workshop(tab, "New course")
   tab.click("Done")
   expect dials(tab) == ["5°", "8.4 m", "60"] and tab.is_disabled("Hint") and tab.is_disabled("Best")
+  expect tab.is_disabled("Share")
   set_volley(tab, 0, [(93, 100)])
   puff_and_skip(tab)
+  expect tab.is_enabled(css(".standing button"))
   expect tab.count(css(".victory .earned")) == 2
   tab.reload()
   expect heading(tab) == "My course" and listed(tab) == [("My course", 2)]
@@ -59,7 +61,7 @@ test "only a Done that leaves a different layout costs a course its record" {
   tab.type("wind", "0")
   tab.click("Done")
   for _ in 0..2 {
-    expect listed(tab) == [("Fangs", 0)] and tab.is_disabled("Best")
+    expect listed(tab) == [("Fangs", 0)] and tab.is_disabled("Best") and tab.is_disabled("Share")
     expect dials(tab) == ["12°", "6.7 m", "65", "10.0 m", "99"]
     expect tab.has_text(css(".foresight"), "3 more volleys")
     tab.reload()
@@ -144,7 +146,7 @@ test "a ring around two spires earns one star, whichever tower was added first" 
   set_volley(tab, 0, [(80, 82)])
   puff_and_skip(tab)
   expect tab.texts(css(".outcome b")) == ["On the spire, but 1.5 m loose"]
-  expect listed(tab) == [("My course", 1)]
+  expect listed(tab) == [("My course", 1)] and tab.is_disabled("Share")
 }
 
 test "Done waits for a name of 1 to 30 characters" {

@@ -4,6 +4,7 @@ import storage
 import widgets/toasts
 import ./bench
 import ./rules/attempt { Attempt, Place }
+import ./rules/dare { Dare }
 import ./rules/draft { Draft }
 import ./rules/fit { fits_of }
 import ./rules/layout { Layout }
@@ -93,8 +94,7 @@ pub live victory: Stars? = match @shot {
 }
 
 pub fn open(next: Place) {
-  if next == @chosen { return }
-  move_to(next)
+  if next != @chosen { move_to(next) }
   save_level()
 }
 
@@ -171,6 +171,16 @@ pub fn finish_editing() {
 
 fn save_course(id: Text, name: Name, kept: Layout) {
   @saved_workshop.change(it => it.keep(id, name, kept))
+}
+
+pub fn receive(dare: Dare) {
+  id = save_dare(dare, page.uuid())
+  cancel_editing()
+  open(:course(id))
+}
+
+fn save_dare(dare: Dare, new_id: Text) -> Text {
+  @saved_workshop.change(it => it.receive(dare, new_id))
 }
 
 pub fn delete_course(id: Text) { @saved_workshop.change(it => it.remove(id)) }

@@ -33,6 +33,17 @@ pub view Help(on.close) {
       <li><b>"★★"</b>" Ring every spire in one volley."</li>
       <li><b>"★★★"</b>" Make each fit snug, within the widths under its tower."</li>
     </ul>
+    <p>
+      <b>"Make your own in the Workshop. "</b>
+      "Start a new course or copy the open one, and then drag its towers and rocks, or use their "
+      "dials. Changing its pieces or its wind clears its stars. A ring around two spires scores on "
+      "the nearer, or else the thinner."
+    </p>
+    <p>
+      <b>"Dare a friend. "</b>
+      "Once your course has two stars, Share gives you a link. It adds the course to your friend's "
+      "workshop, with your best volley as its hint."
+    </p>
     <shortcuts.Sheet class="wide-only" commands={commands}/>
     <button class="primary" on.click={on.close()}>"Back to the game"</button>
   </dialog.Dialog>

@@ -85,11 +85,18 @@ pub fn delete_course(tab: BrowserTab, name: Str) {
 
 pub fn heading(tab: BrowserTab) -> Text { tab.texts(css("hgroup h2")).join("") }
 
-pub fn dials(tab: BrowserTab) -> List<Text> { tab.texts(css(".panel:not(.course, .piece) .dial b")) }
+pub fn dials(tab: BrowserTab) -> List<Text> {
+  tab.texts(css(".panel:not(.course, .piece) .dial b"))
+}
 
 // Sets the dials of the chosen piece, such as "tower 1", to these lengths in meters.
 pub fn set_piece(tab: BrowserTab, piece: Str, lengths: [F64]) {
-  names: List<Text> = if lengths.size == 3 { ["distance", "height", "width"] } else { ["distance", "top"] }
+  names: List<Text> = if lengths.size == 3 {
+    ["distance", "height", "width"]
+  } else {
+    ["distance", "top"]
+  }
+
   for i, length in lengths { tab.type("{piece} {names[i]}", (2.0 * length).to_fixed(0)) }
 }
 

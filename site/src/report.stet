@@ -4,6 +4,7 @@ import ./rules/course { Course }
 import ./rules/replay { Replay }
 import ./rules/ring { Ring }
 import ./rules/verdict { Outcome, Stars, max_stars, outcome_of, ringed_towers, width_of }
+import ./sharing { ShareButton }
 
 pub view Report() {
   <div class="report" role="status">
@@ -84,5 +85,6 @@ pub view Victory(stars: Stars) {
     if game.level is some(level) and level.next() is some(next) {
       <button class="primary" on.click={game.open(:level(next))}>"Next level"</button>
     }
+    if game.level is none { <ShareButton class="primary"/> }
   </section>
 }

@@ -30,7 +30,9 @@ pub type Wind = Int where -strongest_wind <= it <= strongest_wind, "the wind is 
 pub fn meters(length: Int) -> F64 { F64(length) / 2.0 }
 
 // The nearest number of half meters.
-pub fn halves(length: F64) -> Int { (2.0 * length).round().to_int() else panic("a length is finite") }
+pub fn halves(length: F64) -> Int {
+  (2.0 * length).round().to_int() else panic("a length is finite")
+}
 
 pub data TowerPiece { distance: TowerDistance, height: TowerHeight, width: TowerWidth }
 TowerPiece is Json
