@@ -49,6 +49,13 @@ pub fn Dare.from_code(code: Str) -> Dare {
   Dare.of(contents) else fail Refusal.no_win
 }
 
+// A friend gets just the course that was shared.
+pub proof fn a_link_reads_back(dare: Dare) {
+  claim if dare.code() returns code {
+    if Dare.from_code(code) returns opened { opened.contents == dare.contents }
+  }
+}
+
 // Each limit is a `where` that has a message of its own.
 fn fault_in(code: Str) -> Refusal {
   bytes = codec.from_base64(code) else return :unreadable

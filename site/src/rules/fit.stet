@@ -27,6 +27,11 @@ fn fit_of(index: Int, course: Course) -> Fit {
 
   var runs = List<Run>()
   for tenths in 0..=widest_tried {
+    invariant every run in runs { 0 <= run.narrowest <= run.widest < tenths }
+    invariant every tried in 0..tenths {
+      drops_snugly(tried, index, course) == any run in runs { run.narrowest <= tried <= run.widest }
+    }
+
     if not drops_snugly(tenths, index, course) { continue }
     if runs.last()?.widest == tenths - 1 {
       runs[runs.size - 1].widest = tenths

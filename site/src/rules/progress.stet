@@ -12,7 +12,11 @@ import ./volley { Volley }
 pub data Record { stars: Stars, tries: u32, volley: Volley, best: Volley? = none }
 Record is Json
 
-pub fn Record.unplayed(volley: Volley) -> Record { Record { stars: 0, tries: 0, volley } }
+pub fn Record.unplayed(volley: Volley) -> Record {
+  claim result.stars == 0 and result.tries == 0 and result.best is none and result.volley == volley
+
+  Record { stars: 0, tries: 0, volley }
+}
 
 // A save can be damaged and still be readable, so the volley is flown again before it's offered.
 pub fn Record.best_on(self, course: Course) -> Volley? {

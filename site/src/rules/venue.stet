@@ -17,6 +17,19 @@ pub data Venue {
 
 // The first level stands in for a course that's gone.
 pub fn venue_at(place: Place, progress: Progress, workshop: Workshop) -> Venue {
+  // A course shows its own layout and record, and never a level's or another course's.
+  claim if place is :course(id) and workshop.find(id) is some(design) {
+    result.place == place
+      and result.layout == design.layout
+      and if design.record() returns record {
+        result.record == record and result.best == record.best
+      }
+  }
+
+  claim if result.place is :level(level) {
+    result.layout == layout_of(level) and result.record == progress.record_of(level)
+  }
+
   match place {
     :level(level) => level_venue(level, progress)
     :course(id) => {

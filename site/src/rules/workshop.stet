@@ -153,6 +153,16 @@ pub fn Workshop.add_try(edit self, id: Str, attempt: Attempt) {
     identical(self, old self)
   }
 
+  // The stars that were just earned are the ones that it then shows.
+  claim if (old self).find(id) is some(was) and was.layout.is_same_as(attempt.layout) {
+    if was.record() returns before {
+      @find(id) is some(now)
+        and if now.record() returns shown {
+          shown.stars == max(before.stars, attempt.replay.stars())
+        }
+    }
+  }
+
   at = @designs.find_where(it => it.id == id) else return
   if not @designs[at].layout.is_same_as(attempt.layout) { return }
   @designs[at].kept = @designs[at].record().after(attempt.replay)
