@@ -100,6 +100,7 @@ body { background: var(--night); }
 .panel *, .vacancy {
   scroll-margin-block: calc(var(--covered-above, 0px) + 2rem) calc(var(--covered-below, 0px) + 0.5rem);
 }
+.top button { scroll-margin-bottom: var(--covered-below, 0px); }
 
 .panel {
   display: grid;
@@ -207,14 +208,14 @@ body { background: var(--night); }
 
 .toasts { --toasts-inset: auto 1rem 4.5rem auto; }
 .game dialog { background: var(--panel); color: var(--ink); overflow-wrap: anywhere; }
-.sheet { width: min(34rem, 100vw - 2rem); font-size: 0.9375rem; }
-.sheet[open] { display: grid; grid-template-columns: minmax(0, 1fr); gap: 0.875rem; }
-.sheet > * { margin: 0; outline: none; }
-.sheet p, .sheet kbd { color: inherit; }
-.sheet h2 { font: 600 1.75rem var(--storybook); outline: none; }
-.sheet header { display: flex; align-items: center; justify-content: space-between; }
+.parchment { width: min(34rem, 100vw - 2rem); font-size: 0.9375rem; }
+.parchment[open] { display: grid; grid-template-columns: minmax(0, 1fr); gap: 0.875rem; }
+.parchment > * { margin: 0; outline: none; }
+.parchment p, .parchment kbd { color: inherit; }
+.parchment h2 { font: 600 1.75rem var(--storybook); outline: none; }
+.parchment header { display: flex; align-items: center; justify-content: space-between; }
 
-.courses .row button { height: auto; white-space: normal; }
+.courses .row button { max-width: 100%; height: auto; white-space: normal; }
 .courses ul { margin: 0; padding: 0; }
 .courses li { display: flex; flex-wrap: wrap; align-items: center; gap: 0.25rem 0.75rem; margin: 0; padding-block: 0.5rem; border-top: 1px solid var(--edge); }
 .courses li b { flex: 1 1 9rem; }
@@ -255,6 +256,7 @@ body { background: var(--night); }
   .victory .stars, .victory h3 { font-size: 1.125rem; }
 
   .desk, .report { grid-template-columns: repeat(2, minmax(0, 1fr)); gap: 0.5rem; padding: 0.5rem 0.5rem 0; }
+  .desk { padding-bottom: 4.5rem; }
   .report { min-height: 5.25rem; }
   .report small { font-size: 0.6875rem; }
   .report .outcome { grid-column: auto; }
@@ -262,12 +264,13 @@ body { background: var(--night); }
   .desk div.vacancy { display: none; }
 
   .trigger {
-    position: sticky;
-    bottom: 0;
-    grid-column: 1 / -1;
+    position: fixed;
+    inset: auto 0 0 auto;
+    z-index: 1;
+    width: var(--desk-width, 100%);
     grid-template: 3rem / 2fr 1fr 1fr;
     align-items: stretch;
-    padding-block: 0.5rem;
+    padding: 0.5rem;
     background: var(--night);
   }
   .trigger button { height: auto; }
@@ -286,7 +289,7 @@ body { background: var(--night); }
 
 /* Sideways, it's beside them, with the report under it. */
 @media ((max-width: 60rem) or (max-height: 34rem)) and (orientation: landscape) {
-  .game { grid-template: "theater top" auto "theater desk" 1fr / minmax(0, 1fr) max(15rem, 30vw); }
+  .game { --desk-width: max(15rem, 30vw); grid-template: "theater top" auto "theater desk" 1fr / minmax(0, 1fr) var(--desk-width); }
   .theater {
     grid-area: theater;
     position: sticky;

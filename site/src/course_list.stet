@@ -20,7 +20,7 @@ action ask_to_delete(id: Text, name: Text) {
 }
 
 pub view CourseList(on.close) {
-  <dialog.Dialog class="sheet courses" aria-label="Your courses" on.close={on.close()}>
+  <dialog.Dialog class="parchment courses" aria-label="Your courses" on.close={on.close()}>
     <header>
       <h2 tabindex="-1" autofocus>"Workshop"</h2>
       <button class="ghost icon" aria-label="Close" on.click={on.close()}>

@@ -1,7 +1,7 @@
 import test_tabs { css, wait }
 import ./helpers {
-  delete_course, dials, heading, in_workshop, listed, open_game, open_with_courses, puff_and_skip,
-  saved_course, saved_progress, saved_record, set_volley, workshop_key,
+  delete_course, dials, heading, in_workshop, is_in_window, listed, open_game, open_with_courses,
+  puff_and_skip, saved_course, saved_progress, saved_record, set_volley, workshop_key,
 }
 import ./rules/levels { Level }
 
@@ -117,4 +117,16 @@ test "a damaged course costs neither another course nor a level its stars or bes
     set_volley(tab, 0, [(80, 25)])
     puff_and_skip(tab)
   }
+}
+
+test "the longest name leaves the trigger in view on a phone, and fits in the list" {
+  set_time_limit(120s)
+  (width, height) = each((320, 568), (568, 320))
+  name = "W".repeat(30)
+  tab = open_with_courses([name])
+  tab.resize(width, height)
+  in_workshop(tab, "Play {name}")
+  expect is_in_window(tab.bounding_box("Hiccup!"), width, height)
+  tab.click("Workshop")
+  for part in ["html", ".courses"] { expect not tab.overflows_horizontally(css(part)) }
 }

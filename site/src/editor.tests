@@ -205,3 +205,10 @@ test "a keyboard can add a piece and place it, with the picture and each dial in
   expect tab.texts(css(".piece .dial b")) == ["65.5 m", "14.5 m", "4.5 m"]
   expect not tab.overflows_horizontally(css("html"))
 }
+
+test "nothing that a person does at random in the editor breaks the page" {
+  set_time_limit(120s)
+  tab = open_with_courses(["Mine"])
+  in_workshop(tab, "Edit Mine")
+  tab.run_random_steps(40)
+}

@@ -12,7 +12,7 @@ pub const commands: List<Command<Shortcut>> = [
 ]
 
 pub view Help(on.close) {
-  <dialog.Dialog class="sheet help" aria-label="The rules" on.close={on.close()}>
+  <dialog.Dialog class="parchment help" aria-label="The rules" on.close={on.close()}>
     <h2 tabindex="-1" autofocus>"How to play"</h2>
     <p>
       "The dragon has hiccups, and has made a ring toss of them. Aim it, set the size and strength "

@@ -39,7 +39,7 @@ pub view ShareButton(...button) {
 
 pub view ShareDialog() {
   if @link is some(link) {
-    <dialog.Dialog class="sheet share" aria-label="Your course's link" on.close={@link = none}>
+    <dialog.Dialog class="parchment share" aria-label="Your course's link" on.close={@link = none}>
       <h2>"Dare a friend"</h2>
       <p>"This link holds your course, and your best volley as its hint."</p>
       <textarea aria-label="Link" readonly value={link} on.mount={element.select()}></textarea>
