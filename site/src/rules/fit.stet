@@ -55,5 +55,12 @@ fn drops_snugly(tenths: Int, index: Int, course: Course) -> Bool {
     and not course.towers.any(
       other => other.height > tower.height and other.has_caught(Hoop { ..resting, y: other.height })
     )
-    and not course.is_touched_by(course.stop_between(dropped, resting))
+    and is_clear_drop(dropped, resting, index, course)
+}
+
+// A ring that clears a spire's foot clears the rest of it. Leaving that tower out saves most of the
+// work, which is done again at each step of a drag.
+fn is_clear_drop(dropped: Hoop, resting: Hoop, index: Int, course: Course) -> Bool {
+  rest = Course { ..course, towers: course.towers[..index] + course.towers[index + 1..] }
+  not rest.is_touched_by(rest.stop_between(dropped, resting))
 }
