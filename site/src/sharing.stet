@@ -66,8 +66,9 @@ task open_links {
   if Href.on_this_site(router.url.cut('#').0) is some(plain) { router.replace(plain) }
 }
 
+// This stays until it's dismissed, since a link is often opened in a tab that isn't looked at yet.
 fn refuse(reason: Str) {
-  toasts.show("That link was refused. {reason}", kind: :error, duration: 20s)
+  toasts.show("That link was refused. {reason}", kind: :error, duration: 0s)
 }
 
 fn reason_for(refusal: Refusal) -> Text {

@@ -145,3 +145,11 @@ test "a friend who wins a course can pass it on, after its banner has gone" {
   tab.click("Share")
   expect tab.value("Link").ends_with(link_to(twin_teeth))
 }
+
+test "the reason for a refusal is still there when a tab in the background is looked at" {
+  tab = open_as_friend("/#course=x")
+  tab.hide()
+  wait(10m)
+  tab.show()
+  expect tab.has_text(css(".toast"), "It can't be read")
+}
