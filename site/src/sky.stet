@@ -145,7 +145,6 @@ fn paint(canvas: HTMLCanvasElement, pen: Pen, seconds: F64) {
   scene = Scene {
     course: game.course,
     fits: game.fits,
-    is_terse: game.level is not none and not bench.is_editing,
     chosen,
     forecast: game.forecast,
     foreseen_ticks: if bench.is_editing { Int.max_value() } else { foreseen_ticks(game.tries) },

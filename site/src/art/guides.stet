@@ -26,13 +26,12 @@ fn run_text(run: Run) -> Text {
 
 fn in_meters(tenths: Int) -> Text { (F64(tenths) / 10.0).without_exponent() }
 
-// A cramped picture has no distances, and if it `is_terse`, nothing but the widths.
-pub fn tower_labels(camera: Camera, course: Course, fits: [Fit], is_terse: Bool) -> List<Label> {
+// A cramped picture has nothing but the widths.
+pub fn tower_labels(camera: Camera, course: Course, fits: [Fit]) -> List<Label> {
   var widths = List<Label>(), distances = List<Label>()
   for index, tower in course.towers {
     if camera.is_cramped() {
-      text = fit_text(fits[index], lead: if is_terse { "" } else { "fits " })
-      widths.push(Label(camera, text, "#fdf3e3", tower.x, -2.5))
+      widths.push(Label(camera, fit_text(fits[index], lead: ""), "#fdf3e3", tower.x, -2.5))
     } else {
       (text, second_line) = ("at {tower.x.without_exponent()} m", -1.6 - 15.0 / camera.scale)
       widths.push(Label(camera, fit_text(fits[index]), "#fdf3e3", tower.x, -1.6))

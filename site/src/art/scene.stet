@@ -19,8 +19,6 @@ pub data Scene {
   course: read Course,
   // There's one for each tower.
   fits: [Fit],
-  // Whether a cramped picture's labels leave out their words.
-  is_terse: Bool,
   // The stones of the piece that's being edited, if one is.
   chosen: [Stone],
   // The volley that the controls are set to, and how much of it to show.
@@ -64,7 +62,7 @@ pub fn draw_scene(pen: Pen, camera: Camera, scene: Scene) {
 
 fn lettering_of(camera: Camera, scene: Scene) -> Lettering {
   var lettering = Lettering()
-  for label in guides.tower_labels(camera, scene.course, scene.fits, scene.is_terse) {
+  for label in guides.tower_labels(camera, scene.course, scene.fits) {
     lettering.add(label, :right)
   }
 

@@ -14,12 +14,11 @@ const cameras = [
 ]
 
 // What's printed once the dragon foresees the whole flight.
-fn labels_for(camera: Camera, forecast: Replay, is_terse: Bool = true) -> List<Label> {
+fn labels_for(camera: Camera, forecast: Replay) -> List<Label> {
   fits = fits_of(forecast.course)
   scene = Scene {
     course: forecast.course,
     fits,
-    is_terse,
     chosen: [],
     forecast,
     foreseen_ticks: Int.max_value(),
@@ -124,18 +123,21 @@ test "the last level's three labels are side by side under their towers, on a ph
 }
 
 fn course_labels(camera: Camera, layout: Layout) -> List<Label> {
-  labels_for(camera, Replay(layout.course(), hint_for(:first_hiccup)), is_terse: false)
+  labels_for(camera, Replay(layout.course(), hint_for(:first_hiccup)))
 }
 
-test "a course's labels say what fits on any screen, and give distances to the half meter" {
+test "a course's labels give distances to the half meter, and on a phone just the widths" {
   towers = [
     TowerPiece { distance: 135, height: 24, width: 8 },
     TowerPiece { distance: 96, height: 40, width: 10 },
   ]
   for camera in cameras {
     texts = course_labels(camera, Layout { towers }).map(label => label.text)
-    expect texts[..2] == ["fits 6.1–10 m", "fits 5.1–9 m"]
-    expect camera.is_cramped() or texts[2..4] == ["at 48 m", "at 67.5 m"]
+    if camera == cameras[0] {
+      expect texts[..4] == ["fits 6.1–10 m", "fits 5.1–9 m", "at 48 m", "at 67.5 m"]
+    } else {
+      expect texts[..2] == ["6.1–10 m", "5.1–9 m"]
+    }
   }
 }
 
