@@ -3,6 +3,7 @@
 import ./layout { Layout }
 import ./levels { Level, course_of, layout_of }
 import ./replay { Replay }
+import ./verdict { Stars }
 import ./volley { Volley }
 
 // One of the ten levels, or a course from the workshop.
@@ -35,4 +36,16 @@ pub fn Attempt.on_course(id: Str, layout: Layout, volley: Volley) -> Attempt {
   claim identical(result.replay.volley, volley)
 
   Attempt { place: :course(id), layout, replay: Replay(layout.course(), volley) }
+}
+
+// All that a record needs of an attempt. The editor keeps one for every volley, and a replay is too
+// large for that.
+pub type Landing { pub readonly layout: Layout, pub readonly volley: Volley, pub readonly stars: Stars }
+  claim if Replay(@layout.course(), @volley) returns again { again.stars() == @stars }
+
+pub fn Attempt.landing(self) -> Landing {
+  claim result.layout == @layout and result.volley == @replay.volley
+  claim result.stars == @replay.stars()
+
+  Landing { layout: @layout, volley: @replay.volley, stars: @replay.stars() }
 }

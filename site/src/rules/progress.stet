@@ -1,6 +1,6 @@
 // What is remembered between visits.
 import json { Json }
-import ./attempt { Attempt }
+import ./attempt { Attempt, Landing }
 import ./course { Course }
 import ./levels { Level, course_of, opening_for }
 import ./replay { Replay }
@@ -24,18 +24,35 @@ pub fn Record.best_on(self, course: Course) -> Volley? {
   if @stars > 0 and Replay(course, best).stars() == @stars { best } else { none }
 }
 
-pub fn Record.after(self, landed: Replay) -> Record {
-  claim result.stars == max(landed.stars(), @stars) and result.volley == landed.volley
+pub fn Record.after(take self, landed: Landing) -> Record {
+  claim result.stars == max(landed.stars, @stars) and result.volley == landed.volley
   claim result.tries == min(@tries + 1, u32.max_value())
-  claim result.best == if landed.stars() >= max(@stars, 1) { some(landed.volley) } else { @best }
+  claim result.best == if landed.stars >= max(@stars, 1) { some(landed.volley) } else { @best }
 
-  stars = landed.stars()
+  stars = landed.stars
   Record {
     stars: max(stars, @stars),
     tries: @tries.checked_add(1) else @tries,
     volley: landed.volley,
     best: if stars > 0 and stars >= @stars { landed.volley } else { @best },
   }
+}
+
+pub fn Record.after_all(self, landings: [Landing]) -> Record {
+  // Each volley is one try, and the last to land is the last volley.
+  claim result.tries == min(@tries + landings.size, u32.max_value())
+  claim result.volley == (landings.last()?.volley else @volley)
+
+  // The stars are the most that were earned, and the best volley is the latest to earn them.
+  claim result.stars >= @stars and every landed in landings { result.stars >= landed.stars }
+  claim match landings.last_where(it => it.stars >= max(result.stars, 1)) {
+    some(best) => result.stars == best.stars and result.best == some(best.volley)
+    none => result.stars == @stars and result.best == @best
+  }
+
+  var record = self
+  for landed in landings { record = record.after(landed) }
+  record
 }
 
 // The keys are the levels' names.
@@ -119,7 +136,7 @@ pub fn Progress.add_try(edit self, level: Level, attempt: Attempt) {
     if is_best { offered == some(attempt.replay.volley) }
   }
 
-  @records[level.name] = @record_of(level).after(attempt.replay)
+  @records[level.name] = @record_of(level).after(attempt.landing())
 }
 
 // The dragon foresees more of a flight with each try at a level, and at last sees the landings.

@@ -1,6 +1,6 @@
 // The player's own courses, and how they're saved.
 import json { Json }
-import ./attempt { Attempt }
+import ./attempt { Attempt, Landing }
 import ./dare { Contents, Dare }
 import ./layout { Layout }
 import ./levels { opening_for, with_middling_finish }
@@ -140,14 +140,14 @@ pub fn Workshop.remove(edit self, id: Str) {
   @designs.retain(it => it.id != id)
 }
 
-// This is the only way for a course to gain a star. Another tab may have changed or deleted it
-// while the volley flew, and then the volley doesn't count.
+// Another tab may have changed or deleted the course while the volley flew, and then the volley
+// doesn't count.
 pub fn Workshop.add_try(edit self, id: Str, attempt: Attempt) {
   proved require attempt.place == :course(id)
   claim @differs_only_in(id, old self)
   claim if (old self).find(id) is some(was) and was.layout.is_same_as(attempt.layout) {
     if was.record() returns before {
-      @find(id) == Design { ..was, kept: before.after(attempt.replay) }
+      @find(id) == Design { ..was, kept: before.after(attempt.landing()) }
     }
   } else {
     identical(self, old self)
@@ -163,9 +163,21 @@ pub fn Workshop.add_try(edit self, id: Str, attempt: Attempt) {
     }
   }
 
+  @add_tries(id, [attempt.landing()])
+}
+
+// This is the only way for a course to gain a star. Just the volleys that were flown at its layout
+// count.
+fn Workshop.add_tries(edit self, id: Str, landings: [Landing]) {
   at = @designs.find_where(it => it.id == id) else return
-  if not @designs[at].layout.is_same_as(attempt.layout) { return }
-  @designs[at].kept = @designs[at].record().after(attempt.replay)
+  counted = landings.filter(it => @designs[at].layout.is_same_as(it.layout))
+  if not counted.is_empty() { @designs[at].kept = @designs[at].record().after_all(counted) }
+}
+
+// What Done does. `landings` are the editor's volleys, in the order that they landed.
+pub fn Workshop.finish(edit self, id: Str, name: Name, layout: Layout, landings: [Landing]) {
+  @keep(id, name, layout)
+  @add_tries(id, landings)
 }
 
 // Each course is saved on a line of its own, with its own line breaks on both sides, and is read

@@ -56,6 +56,50 @@ test "a volley doesn't count if its course was changed or deleted while it flew"
   expect workshop == before
 }
 
+fn landed(layout: Layout, volley: Volley) -> Landing {
+  Attempt.on_course("a", layout, volley).landing()
+}
+
+test "Done counts the editor's volleys in order, on a new course or on top of an old record" {
+  var workshop = three_courses("Three")
+  also_loose = puff(94, 100)
+  for id in ["a", "new"] {
+    workshop.finish(id, "Done", plain, [loose, also_loose, short].map(it => landed(plain, it)))
+  }
+
+  expect record_in(workshop, "a") == Record { stars: 3, tries: 4, volley: short, best: snug }
+  expect record_in(workshop, "new")
+    == Record { stars: 2, tries: 3, volley: short, best: also_loose }
+}
+
+test "Done counts them after a new layout has cleared the record, and none from another layout" {
+  var workshop = three_courses("Three")
+  workshop.finish("a", "Windy", windy, [landed(windy, short), landed(plain, snug)])
+  workshop.finish("b", "Plain", plain, [landed(windy, short)])
+  expect record_in(workshop, "a") == Record { stars: 0, tries: 1, volley: short }
+  expect record_in(workshop, "b") == Record { stars: 3, tries: 1, volley: snug, best: snug }
+}
+
+test "firing and then pressing Done is the same as pressing Done and then firing" (
+  shots: List<(Bool, u8)>,
+  is_new: Bool,
+  ends_windy: Bool,
+) {
+  set_time_limit(120s)
+  (id, layout) = (Text(if is_new { "new" } else { "a" }), if ends_windy { windy } else { plain })
+  var played = three_courses("Three"), edited = copy played, landings = List<Landing>()
+  played.keep(id, "Done", layout)
+  for (is_windy, choice) in shots {
+    volley = [snug, loose, short, puff(81, 84), puff(94, 100)][Int(choice) % 5]
+    attempt = Attempt.on_course(id, if is_windy { windy } else { plain }, volley)
+    if is_windy == ends_windy { played.add_try(id, attempt) }
+    landings.push(attempt.landing())
+  }
+
+  edited.finish(id, "Done", layout, landings)
+  expect edited == played
+}
+
 test "a 21st course is refused, but any of 20 can still be edited" {
   var workshop = Workshop()
   for number in 1..=20 { workshop.keep("{number}", "Mine", plain) }
