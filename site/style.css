@@ -141,7 +141,7 @@ body { background: var(--night); }
 .trigger { display: grid; grid-template: 1fr auto / 1fr 1fr; gap: 0.5rem; }
 .trigger button { padding-inline: 0.5rem; }
 .trigger [aria-pressed="true"] { border-color: var(--gold); color: var(--gold); }
-.trigger :is(.hiccup, .done) {
+.trigger .hiccup {
   grid-column: 1 / -1;
   display: grid;
   place-content: center;
@@ -152,13 +152,12 @@ body { background: var(--night); }
   font: 700 1.875rem var(--storybook);
   transition: filter 0.15s;
 }
-.trigger :is(.hiccup, .done):hover { filter: brightness(1.08); }
-.trigger .hiccup[aria-disabled="true"], .trigger .done:disabled { background: var(--panel); color: var(--faint-ink); }
+.trigger .hiccup:hover { filter: brightness(1.08); }
+.trigger .hiccup[aria-disabled="true"] { background: var(--panel); color: var(--faint-ink); }
 
-/* The editor. Its panels are a row above the volley's, and take the report's place. */
+/* The editor. Its panels are a row above the volley's. */
 
 .editing { --least-stage: 11rem; }
-.editing .desk { padding-top: 0.5rem; }
 .course > input { min-width: 0; width: 100%; }
 .course > p { color: var(--gold); font-size: 0.8125rem; }
 .pieces, .piece { grid-column: span 2; outline: none; }
@@ -166,7 +165,6 @@ body { background: var(--night); }
 .pieces button { padding-inline: 0.5rem; }
 .pieces [aria-pressed="true"] { border-color: var(--gold); color: var(--gold); }
 .piece > div { display: grid; grid-template-columns: repeat(3, minmax(0, 1fr)); gap: 0.25rem 0.75rem; }
-.finish button { grid-column: 1 / -1; }
 
 /* The results. The report keeps its height, so that the picture doesn't jump as it fills in. */
 
@@ -274,17 +272,26 @@ body { background: var(--night); }
     background: var(--night);
   }
   .trigger button { height: auto; }
-  .trigger :is(.hiccup, .done) { grid-column: auto; font-size: 1.5rem; }
+  .trigger .hiccup { grid-column: auto; font-size: 1.5rem; }
 
   .course, .pieces, .piece { grid-column: 1 / -1; }
-  .finish { grid-template-columns: 2fr 1fr; }
-  .finish button { grid-column: auto; }
+  .editing .trigger { gap: 0.25rem; }
+  .editing .trigger button { padding-inline: 0.25rem; }
+  .editing .trigger .hiccup { font-size: 1.25rem; }
+  .editing .trigger svg { display: none; }
 }
 
 /* Upright, the picture is above the dials. */
 @media (max-width: 60rem) and (orientation: portrait) {
   .game { display: block; --stage-height: 68vw; --covered-above: var(--stage-height); }
   .stage { position: sticky; top: 0; z-index: 2; height: var(--stage-height); }
+  .editing .trigger { grid-template-columns: 3fr repeat(4, 2fr); }
+}
+
+/* The editor's report is a long way above the puffs' dials, so it stays in view if there's room. */
+@media (max-width: 60rem) and (max-aspect-ratio: 3 / 5) {
+  .editing:has(.summary) { --covered-above: calc(var(--stage-height) + 5.25rem); }
+  .editing .report:has(.summary) { position: sticky; top: var(--stage-height); z-index: 1; background: var(--night); }
 }
 
 /* Sideways, it's beside them, with the report under it. */
@@ -297,6 +304,8 @@ body { background: var(--night); }
     display: grid;
     grid-template: "stage" minmax(0, 1fr) "report" auto / minmax(0, 1fr);
     height: 100dvh;
+    /* Scrolling rounds up to a whole pixel, which would push the picture off the top. */
+    margin-bottom: -1px;
   }
   .report { padding-block: 0.25rem; row-gap: 0.25rem; }
 
@@ -307,4 +316,9 @@ body { background: var(--night); }
   .trigger { gap: 0.25rem; }
   .trigger button { padding-inline: 0.25rem; }
   .trigger .hiccup { font-size: 1.25rem; }
+
+  .editing { --covered-below: 6rem; }
+  .editing .desk { padding-bottom: 6.5rem; }
+  .editing .trigger { grid-template-rows: 2.5rem 2.25rem; }
+  .editing .trigger > :last-child { grid-column: span 2; }
 }

@@ -65,7 +65,7 @@ view Page() {
         <Sky/>
         if game.victory is some(stars) { <Victory stars={stars}/> }
       </div>
-      if not bench.is_editing { <Report/> }
+      <Report/>
     </div>
     <Desk/>
     if @shows_help { <Help on.close={@shows_help = false}/> }

@@ -54,7 +54,7 @@ pub view Desk() {
         <div class="vacancy"></div>
       }
     }
-    if bench.draft is some(draft) { <DoneOrCancel draft={draft}/> } else { <Trigger/> }
+    <Trigger/>
   </div>
 }
 
@@ -84,6 +84,7 @@ view Trigger() {
     <button disabled={not game.is_flying} on.click={game.skip_to_end()}>
       <Icon name={icons.skip_forward}/>"Skip"
     </button>
+    if bench.draft is some(draft) { <DoneOrCancel draft={draft}/> }
   </div>
 }
 

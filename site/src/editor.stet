@@ -161,12 +161,10 @@ view PiecePanel(draft: Draft) {
   </section>
 }
 
-// This takes the trigger's place.
+// These join the trigger's buttons.
 pub view DoneOrCancel(draft: Draft) {
-  <div class="trigger finish">
-    <button class="plain done" disabled={draft.name() is none} on.click={game.finish_editing()}>
-      "Done"
-    </button>
-    <button on.click={game.cancel_editing()}>"Cancel"</button>
-  </div>
+  <button class="primary" disabled={draft.name() is none} on.click={game.finish_editing()}>
+    "Done"
+  </button>
+  <button on.click={game.cancel_editing()}>"Cancel"</button>
 }

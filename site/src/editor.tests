@@ -84,15 +84,14 @@ test "Cancel or a reload drops a new course, and goes back to what was open" {
   expect heading(tab) == "2. Over the Crag" and listed(tab) == []
 }
 
-test "nothing is fired or lands while editing, and the dials stay with the course" {
+test "a level's volley doesn't land while editing, and the dials stay with the course" {
   set_time_limit(120s)
   tab = open_game()
   set_volley(tab, 0, [(80, 82)])
   tab.click("Hiccup!")
   in_workshop(tab, "New course")
-  tab.press_in("direction", "h")
   wait(8s)
-  expect not tab.is_visible("Hiccup!") and tab.stored(:local, "smoke-rings.progress") is none
+  expect tab.is_visible(css(".goal")) and tab.stored(:local, "smoke-rings.progress") is none
   set_volley(tab, 3, [(70, 10)])
   tab.click("Done")
   expect dials(tab) == ["3°", "7.0 m", "10"] and tab.has_text(css(".foresight"), "3 more volleys")

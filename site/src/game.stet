@@ -68,17 +68,25 @@ var drafts = Map<Place, Volley>()
 var attempt: Attempt? = none
 
 // Another tab can change or delete the open course at any moment.
-pub live shot: Replay? = if @attempt is some(latest) and @venue.is_scene_of(latest) {
+pub live shot: Replay? = if @attempt is some(latest)
+    and (bench.draft?.is_scene_of(latest) else @venue.is_scene_of(latest)) {
   latest.replay
 } else {
   none
 }
 
 // The rings are drawn among the towers that they were flown at.
-tested claim if @shot is some(shown) { shown.course == @course and @attempt?.place == @place }
+tested claim if @shot is some(shown) {
+  shown.course == @course
+    and @attempt?.place == if bench.draft is some(draft) { :course(draft.id) } else { @place }
+}
 
-// Nothing is fired at a course that's being edited.
-tested claim if bench.is_editing { @attempt is none }
+// Otherwise the volley would fly on if a piece were dragged back through where it had been.
+task abandon_a_volley_whose_layout_is_edited {
+  run while bench.is_editing and @attempt is not none and @shot is none
+
+  @attempt = none
+}
 
 // This counts the shot's ticks, and runs on after it ends so that the smoke can clear.
 var playhead = 0.0
@@ -86,8 +94,9 @@ pub live tick = @playhead.to_int_clamped(0, 1_000_000_000)
 pub live is_flying = @shot is some(shot) and @tick < shot.last_tick()
 pub var is_slow = false
 
-// The stars of a volley that has just won, until the player changes it.
+// The stars of a volley that has just won, until the player changes it. The editor has no wins.
 pub live victory: Stars? = match @shot {
+  _ if bench.is_editing => none
   some(shot) if not @is_flying and shot.stars() >= winning_stars and shot.volley == @volley =>
     shot.stars()
   else => none
@@ -156,6 +165,7 @@ fn begin_editing(draft: Draft) {
 pub fn cancel_editing() {
   if not bench.is_editing { return }
   bench.close()
+  @attempt = none
   @volley = dials_at(@chosen)
 }
 
@@ -202,8 +212,8 @@ pub fn take_best() {
 pub fn toggle_slow_motion() { @is_slow = not @is_slow }
 
 pub fn launch() {
-  if @is_flying or bench.is_editing { return }
-  @attempt = @venue.attempt(@volley)
+  if @is_flying { return }
+  @attempt = bench.draft?.attempt(@volley) else @venue.attempt(@volley)
   @playhead = 0.0
   sounds.wake()
 }
@@ -232,7 +242,9 @@ pub fn skip_to_end() {
 fn play_to(position: F64) {
   was_flying = @is_flying
   @playhead = position
-  if was_flying and not @is_flying and @attempt is some(landed) { save_try(landed) }
+  if was_flying and not @is_flying and @attempt is some(landed) {
+    if not bench.is_editing { save_try(landed) }
+  }
 }
 
 fn save_try(landed: Attempt) {

@@ -77,6 +77,10 @@ pub fn listed(tab: BrowserTab) -> List<(Text, Int)> {
   rows
 }
 
+pub fn all_saved(tab: BrowserTab) -> List<(Text, Text?)> {
+  tab.stored_keys(:local).map(key => (key, tab.stored(:local, key)))
+}
+
 pub fn delete_course(tab: BrowserTab, name: Str) {
   in_workshop(tab, "Delete {name}")
   tab.click(css(".confirm .danger"))
@@ -100,8 +104,8 @@ pub fn set_piece(tab: BrowserTab, piece: Str, lengths: [F64]) {
   for i, length in lengths { tab.type("{piece} {names[i]}", (2.0 * length).to_fixed(0)) }
 }
 
-// Makes the ticket's course, and wins it with three stars.
-pub fn win_twin_teeth(tab: BrowserTab) {
+// Makes the ticket's course, and stays in the editor.
+pub fn build_twin_teeth(tab: BrowserTab) {
   in_workshop(tab, "New course")
   tab.type("Name", "Twin Teeth")
   set_piece(tab, "tower 1", [48.0, 20.0, 5.0])
@@ -110,6 +114,11 @@ pub fn win_twin_teeth(tab: BrowserTab) {
   tab.click("Add a crag")
   set_piece(tab, "crag 1", [28.0, 30.0])
   tab.type("wind", "3")
+}
+
+// Makes it, and then wins it with three stars from one try.
+pub fn win_twin_teeth(tab: BrowserTab) {
+  build_twin_teeth(tab)
   tab.click("Done")
   set_volley(tab, 12, [(67, 65), (100, 99)])
   puff_and_skip(tab)

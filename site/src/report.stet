@@ -1,4 +1,5 @@
 // Tells the player how the latest volley went.
+import ./bench
 import ./game
 import ./rules/course { Course }
 import ./rules/replay { Replay }
@@ -29,6 +30,7 @@ view Summary(shot: Replay) {
   <p class="summary">
     <b>"{ringed_towers(shot.final_rings()).size} of {spires} ringed"</b>
     " "
+    if bench.is_editing { <StarRow stars={shot.stars()}/>" " }
     <small>{shot.leapfrogs().with_noun("leapfrog", "leapfrogs")}</small>
   </p>
 }

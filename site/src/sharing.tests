@@ -1,8 +1,8 @@
 import codec
 import test_tabs { BrowserTab, css, open_tab, wait }
 import ./helpers {
-  delete_course, dials, heading, in_workshop, listed, open_game, open_with_courses, puff_and_skip,
-  set_volley, twin_teeth_picture, win_twin_teeth,
+  all_saved, delete_course, dials, heading, in_workshop, listed, open_game, open_with_courses,
+  puff_and_skip, set_volley, twin_teeth_picture, win_twin_teeth,
 }
 
 with test_tabs
@@ -88,10 +88,6 @@ test "the maker's own link opens the course unchanged, until its layout is diffe
   in_workshop(tab, "Copy “Twin Teeth”")
   tab.click("Done")
   expect tab.is_disabled("Hint")
-}
-
-fn all_saved(tab: BrowserTab) -> List<(Text, Text?)> {
-  tab.stored_keys(:local).map(key => (key, tab.stored(:local, key)))
 }
 
 test "a bad link is refused with its reason, and the page opens as it would have" {

@@ -121,6 +121,8 @@ fn animate(canvas: HTMLCanvasElement) {
 }
 
 fn follow_rings(elapsed: F64) {
+  // A piece that's held would slide out from under the finger.
+  if @grip is not none { return }
   easing = 1.0 - (-3.0 * elapsed).exp()
   if game.is_flying and game.shot is some(shot) {
     airborne = shot.rings_at(game.tick).filter(ring => not ring.has_ended())

@@ -341,3 +341,25 @@ test "while editing, the landing is foreseen at once, and follows the pieces" {
   wait(250ms)
   expect not is_golden(color_of(tab, 49.6, 19.6))
 }
+
+test "a piece that's taken hold of in a close-up stays under the finger" {
+  set_time_limit(120s)
+  tab = open_game()
+  tab.resize(360, 740)
+  in_workshop(tab, "New course")
+  tab.click("Hiccup!")
+  wait(3s)
+
+  // A meter is now 4.1 pixels, and would go back to 2.7.
+  column = List
+      .filled_by(90, i => 4.0 * F64(i))
+      .first_where(x => tab.color_at(css("canvas"), x, 216.0).r > 170)
+    else panic("the tower shows")
+  tab.finger_down(css("canvas"), column, 216.0)
+  for across in [20.0, 41.0] {
+    tab.finger_move(css("canvas"), column + across, 216.0)
+    wait(2s)
+  }
+
+  expect tab.texts(css(".piece b")) == ["58 m", "14 m", "4 m"]
+}

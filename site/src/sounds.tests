@@ -1,5 +1,5 @@
 import test_tabs { wait }
-import ./helpers { open_game, set_volley }
+import ./helpers { in_workshop, open_game, set_volley }
 
 type Listener {}
 
@@ -9,6 +9,7 @@ Listener is Speaker {
 
 test "each event sounds once, until the sound is turned off" with test_tabs, Speaker = Listener {} {
   tab = open_game()
+  if each(false, true) { in_workshop(tab, "New course") }
   set_volley(tab, 0, [(80, 70), (80, 70)])
   tab.click("Hiccup!")
   wait(1.5s)

@@ -40,7 +40,11 @@ pub fn Attempt.on_course(id: Str, layout: Layout, volley: Volley) -> Attempt {
 
 // All that a record needs of an attempt. The editor keeps one for every volley, and a replay is too
 // large for that.
-pub type Landing { pub readonly layout: Layout, pub readonly volley: Volley, pub readonly stars: Stars }
+pub type Landing {
+  pub readonly layout: Layout,
+  pub readonly volley: Volley,
+  pub readonly stars: Stars,
+}
   claim if Replay(@layout.course(), @volley) returns again { again.stars() == @stars }
 
 pub fn Attempt.landing(self) -> Landing {

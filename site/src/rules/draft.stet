@@ -1,9 +1,11 @@
 // A course that's being edited.
 import unicode
+import ./attempt { Attempt }
 import ./layout {
   Layout, RockKind, RockPiece, TowerPiece, TowerWidth, halves, max_rocks, max_towers,
 }
 import ./shapes { Point, Stone }
+import ./volley { Volley }
 import ./workshop { Name }
 
 // A piece is known by its place in the layout.
@@ -53,6 +55,12 @@ pub fn Draft.new(id: Str, name: Str, start: Layout) -> Draft {
 }
 
 pub fn Draft.name(self) -> Name? { Name.of(Text(unicode.trim(@typed_name))) }
+
+pub fn Draft.attempt(self, volley: Volley) -> Attempt { Attempt.on_course(@id, @layout, volley) }
+
+pub fn Draft.is_scene_of(self, attempt: Attempt) -> Bool {
+  attempt.place == :course(@id) and attempt.layout.is_same_as(@layout)
+}
 
 pub fn Draft.pieces(self) -> List<Piece> {
   List.filled_by(@layout.towers.size, i => Piece.tower(i))
