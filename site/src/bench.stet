@@ -1,12 +1,25 @@
 // The course that's being edited. Nothing here is saved until game.stet is told that it's done.
+import ./rules/attempt { Landing }
 import ./rules/draft { Draft, Piece, Spot }
 import ./rules/layout { RockKind, TowerWidth, Wind }
 
 pub var draft: Draft? = none
 pub live is_editing = @draft is not none
 
+// The volleys that have landed since the editor opened, with the oldest first.
+pub var landings = List<Landing>()
+
+// None is left over for a later Done to count again.
+tested claim @is_editing or @landings.is_empty()
+
 pub fn open(opened: Draft) { @draft = opened }
-pub fn close() { @draft = none }
+
+pub fn close() {
+  @draft = none
+  @landings.clear()
+}
+
+pub fn add_landing(landing: Landing) { @landings.push(landing) }
 
 fn change(make_change: fn(edit Draft)) {
   if edit @draft is some(open) { make_change(edit open) }

@@ -1,8 +1,9 @@
 // Firing while a course is being edited.
-import test_tabs { BrowserTab, css, wait }
+import test_tabs { BrowserTab, css, open_tab, wait }
 import ./helpers {
-  all_saved, build_twin_teeth, in_workshop, is_in_window, listed, open_game, open_with_courses,
-  puff_and_skip, set_volley,
+  all_saved, build_twin_teeth, dials, heading, in_workshop, is_in_window, listed, open_game,
+  open_with_courses, puff_and_skip, saved_course, set_volley, twin_teeth_picture, win_twin_teeth,
+  workshop_key,
 }
 
 with test_tabs
@@ -119,4 +120,136 @@ test "on a phone, the picture and the buttons stay in view from the first dial t
   }
 
   for part in [css("html"), "Hiccup!", "Cancel"] { expect not tab.overflows_horizontally(part) }
+}
+
+fn expect_level_1_unplayed(tab: BrowserTab) {
+  tab.click("Level 1")
+  expect tab.count(css(".earned")) == 0 and has_tries(tab, 0)
+}
+
+test "a win in the editor can be shared after Done, and counts once" {
+  set_time_limit(120s)
+  tab = start_course()
+  expect fire(tab, 0, [(93, 100)]) == 2
+  expect tab.texts(css(".outcome b")) == ["On the spire, but 0.3 m loose"]
+  expect not tab.is_visible(css(".victory")) and not tab.is_visible("Share")
+  wait(5s)
+  tab.click("Done")
+  expect listed(tab) == [("My course", 2)] and has_tries(tab, 1)
+  expect tab.is_enabled("Share") and tab.is_enabled("Best")
+  in_workshop(tab, "Edit My course")
+  tab.click("Done")
+  tab.reload()
+  expect listed(tab) == [("My course", 2)] and has_tries(tab, 1)
+  expect_level_1_unplayed(tab)
+}
+
+test "three volleys give Twin Teeth its stars, tries, dials and link, on any screen" {
+  set_time_limit(300s)
+  (width, height) = each((1280, 800), (360, 740), (844, 390))
+  tab = open_game()
+  tab.resize(width, height)
+  build_twin_teeth(tab)
+  for (first, last, stars) in [(65, 99, 3), (65, 50, 1), (1, 1, 0)] {
+    expect fire(tab, 12, [(67, first), (100, last)]) == stars
+  }
+
+  tab.click("Done")
+  tab.reload()
+  expect listed(tab) == [("Twin Teeth", 3)] and has_tries(tab, 3)
+  expect dials(tab) == ["12°", "6.7 m", "1", "10.0 m", "1"]
+  tab.click("Best")
+  expect dials(tab) == ["12°", "6.7 m", "65", "10.0 m", "99"]
+  tab.click("Share")
+  friend = open_tab("/#{tab.value("Link").cut('#').1 else ""}", browser: "friend")
+  expect heading(friend) == "Twin Teeth" and friend.name_of(css("canvas")) == twin_teeth_picture
+}
+
+test "Cancel or a reload drops the editor's volleys, and the next course doesn't get them" {
+  set_time_limit(120s)
+  tab = start_course()
+  expect fire(tab, 5, [(86, 92)]) == 3
+  if each(true, false) { tab.click("Cancel") } else { tab.reload() }
+  expect listed(tab) == []
+  expect_level_1_unplayed(tab)
+  in_workshop(tab, "New course")
+  tab.click("Done")
+  expect listed(tab) == [("My course", 0)] and has_tries(tab, 0)
+}
+
+test "a worse volley in the editor adds a try at Done, and none at Cancel" {
+  set_time_limit(300s)
+  (end, name, tries) = each(("Done", "Fangs", 2), ("Cancel", "Twin Teeth", 1))
+  tab = open_game()
+  win_twin_teeth(tab)
+  in_workshop(tab, "Edit Twin Teeth")
+  tab.type("Name", "Fangs")
+  expect fire(tab, 12, [(67, 65), (100, 50)]) == 1
+  tab.click(end)
+  expect listed(tab) == [(name, 3)] and has_tries(tab, tries)
+  tab.click("Best")
+  expect tab.value("puff 2 strength") == "99"
+}
+
+test "a new layout has just the volleys that were flown at it" {
+  set_time_limit(300s)
+  tab = open_game()
+  win_twin_teeth(tab)
+  in_workshop(tab, "Edit Twin Teeth")
+  if each(false, true) { expect fire(tab, 12, [(67, 65), (100, 99)]) == 3 }
+  tab.type("wind", "0")
+  tab.click("Remove puff 2")
+  expect fire(tab, 12, [(85, 92)]) == 1
+  expect tab.texts(css(".outcome")) == ["On the spire, and snug! Ring 1: 8.5 m wide, at 47.7 m"]
+  tab.type("direction", "0")
+  tab.click("Done")
+  expect listed(tab) == [("Twin Teeth", 1)] and has_tries(tab, 1) and tab.is_disabled("Share")
+  expect dials(tab) == ["0°", "8.5 m", "92"]
+  tab.click("Best")
+  expect dials(tab) == ["12°", "8.5 m", "92"]
+}
+
+test "a win counts if its layout is put back, and not if it's left changed" {
+  set_time_limit(120s)
+  (distance, stars, tries) = each(("96", 3, 1), ("97", 0, 0))
+  tab = start_course()
+  set_volley(tab, 5, [(86, 92)])
+  tab.click("Hiccup!")
+
+  // None of these changes the layout.
+  tab.type("Name", "Mine")
+  tab.click("Tower 1")
+  tab.type("puff 1 strength", "1")
+  wait(10s)
+  expect tab.count(css(".report .earned")) == 3
+  for setting in ["120", distance] { tab.type("tower 1 distance", setting) }
+  tab.click("Done")
+  expect listed(tab) == [("Mine", stars)] and has_tries(tab, tries)
+}
+
+test "the editor's volleys are added to those that another tab has landed meanwhile" {
+  set_time_limit(120s)
+  (editor, player) = (open_with_courses(["Mine"]), open_game())
+  in_workshop(editor, "Edit Mine")
+  in_workshop(player, "Play Mine")
+  set_volley(editor, 0, [(93, 100)])
+  set_volley(player, 5, [(86, 92)])
+  for tab in [editor, player] { tab.click("Hiccup!") }
+  wait(10s)
+  expect has_tries(player, 1)
+  editor.click("Done")
+  for tab in [editor, player] { expect listed(tab) == [("Mine", 3)] and has_tries(tab, 2) }
+}
+
+test "a Done that's refused keeps the volleys for the next, which counts them once" {
+  set_time_limit(120s)
+  tab = start_course()
+  expect fire(tab, 5, [(86, 92)]) == 3
+  tab.store(:local, workshop_key, List.filled_by(20, i => saved_course("Course {i}")).join(""))
+  tab.click("Done")
+  expect tab.has_text(css(".toast"), "The workshop is full")
+  tab.store(:local, workshop_key, "")
+  wait(10s)
+  tab.click("Done")
+  expect listed(tab) == [("My course", 3)] and has_tries(tab, 1)
 }

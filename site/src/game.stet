@@ -3,7 +3,7 @@ import page
 import storage
 import widgets/toasts
 import ./bench
-import ./rules/attempt { Attempt, Place }
+import ./rules/attempt { Attempt, Landing, Place }
 import ./rules/dare { Dare }
 import ./rules/draft { Draft }
 import ./rules/fit { fits_of }
@@ -172,15 +172,15 @@ pub fn cancel_editing() {
 pub fn finish_editing() {
   draft = copy bench.draft else return
   name = draft.name() else return
-  save_course(draft.id, name, draft.layout) catch _ { return say_full() }
+  save_course(draft.id, name, draft.layout, bench.landings) catch _ { return say_full() }
   dials = @volley
   cancel_editing()
   open(:course(draft.id))
   @volley = dials
 }
 
-fn save_course(id: Text, name: Name, kept: Layout) {
-  @saved_workshop.change(it => it.keep(id, name, kept))
+fn save_course(id: Text, name: Name, kept: Layout, landings: List<Landing>) {
+  @saved_workshop.change(it => it.finish(id, name, kept, landings))
 }
 
 pub fn receive(dare: Dare) {
@@ -243,7 +243,7 @@ fn play_to(position: F64) {
   was_flying = @is_flying
   @playhead = position
   if was_flying and not @is_flying and @attempt is some(landed) {
-    if not bench.is_editing { save_try(landed) }
+    if bench.is_editing { bench.add_landing(landed.landing()) } else { save_try(landed) }
   }
 }
 

@@ -40,6 +40,11 @@ pub view Help(on.close) {
       "the nearer, or else the thinner."
     </p>
     <p>
+      <b>"Fire while you edit. "</b>
+      "Done counts the volleys that have landed as tries, if they flew at the pieces and wind that "
+      "you keep. So a win in the editor is ready to share. Cancel drops them with your changes."
+    </p>
+    <p>
       <b>"Dare a friend. "</b>
       "Once your course has two stars, Share gives you a link. It adds the course to your friend's "
       "workshop, with your best volley as its hint."
