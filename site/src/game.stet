@@ -248,6 +248,8 @@ fn play_to(position: F64) {
 }
 
 fn save_try(landed: Attempt) {
+  proved require not bench.is_editing
+
   match landed.place {
     :level(level) => @saved_progress.change(it => it.add_try(level, landed))
     :course(id) => @saved_workshop.change(it => it.add_try(id, landed))

@@ -149,3 +149,14 @@ pub fn Draft.remove_chosen(edit self) {
 
   @chosen = :tower(0)
 }
+
+// A volley ends in the editor just as it would in play, in whatever order the pieces are kept.
+pub proof fn the_editor_flies_true(draft: Draft, kept: Layout, volley: Volley) {
+  require kept.is_same_as(draft.layout)
+
+  claim if draft.attempt(volley) returns edited {
+    if Attempt.on_course(draft.id, kept, volley) returns played {
+      identical(edited.replay, played.replay)
+    }
+  }
+}

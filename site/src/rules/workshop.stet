@@ -169,13 +169,67 @@ pub fn Workshop.add_try(edit self, id: Str, attempt: Attempt) {
 // This is the only way for a course to gain a star. Just the volleys that were flown at its layout
 // count.
 fn Workshop.add_tries(edit self, id: Str, landings: [Landing]) {
+  claim @differs_only_in(id, old self)
+  claim if (old self).find(id) is some(was) {
+    @find(id) is some(now) and now.has_counted(landings, was)
+  } else {
+    identical(self, old self)
+  }
+
   at = @designs.find_where(it => it.id == id) else return
-  counted = landings.filter(it => @designs[at].layout.is_same_as(it.layout))
-  if not counted.is_empty() { @designs[at].kept = @designs[at].record().after_all(counted) }
+  @designs[at].count(landings)
+}
+
+fn Design.count(edit self, landings: [Landing]) {
+  claim @id == old @id and @has_counted(landings, old self)
+
+  counted = flown_at(@layout, landings)
+  if not counted.is_empty() { @kept = @record().after_all(counted) }
+}
+
+fn flown_at(layout: Layout, landings: [Landing]) -> List<Landing> {
+  claim result == landings.filter(it => layout.is_same_as(it.layout))
+
+  landings.filter(it => layout.is_same_as(it.layout))
+}
+
+// It's `was`, with just the volleys that were flown at its layout added to its record. It shows
+// that record, so no star is lost to the check on its best volley.
+spec fn Design.has_counted(self, landings: [Landing], was: Design) -> Bool {
+  counted = flown_at(was.layout, landings)
+  if counted.is_empty() { return self == was }
+  if was.record() returns before {
+    self == Design { ..was, kept: before.after_all(counted) }
+      and if @record() returns shown { shown == @kept }
+  }
 }
 
 // What Done does. `landings` are the editor's volleys, in the order that they landed.
 pub fn Workshop.finish(edit self, id: Str, name: Name, layout: Layout, landings: [Landing]) {
+  claim fails == ((old self).find(id) is none and old @designs.size >= 20)
+  claim if fails { identical(self, old self) }
+
+  // The volleys are counted after whatever the course loses, and on no other course.
+  claim if (old self).find(id) is some(was) {
+    @differs_only_in(id, old self)
+      and @find(id) is some(now)
+      and now.has_counted(
+        landings,
+        if was.layout.is_same_as(layout) {
+          Design { ..was, name }
+        } else {
+          Design { id, name, layout, hint: none, kept: Record.unplayed(was.kept.volley) }
+        },
+      )
+  }
+
+  claim if succeeds and (old self).find(id) is none {
+    @designs.size == old @designs.size + 1
+      and (every i, was in old @designs { @designs[i] == was })
+      and @designs.last() is some(added)
+      and added.has_counted(landings, Design { id, name, layout, kept: Record.unplayed(opening) })
+  }
+
   @keep(id, name, layout)
   @add_tries(id, landings)
 }
