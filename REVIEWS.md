@@ -25,3 +25,29 @@ I played the built page in Chromium, by mouse, keys and emulated touch, at seven
 3. **May a label offer a width that breaks?** With a tower (37, 11, 4), and a crag 46.5 m out with its top at 18.5 m, the label is "fits 5.1–8.7 m". Yet 1°, 8.6/59 comes down within 2 mm of dead center, and "Broke on a rock". README.md names this gap, but your rule is that a label gives only widths that score. A label also ignores an isle above the spire's tip.
 4. **Should a link ask before it ends an edit?** Win on a new course in the editor, and paste a friend's link into that tab. The course and its win are gone, as README.md says.
 5. **Should a level's saved stars be checked, as a course's are?** Change `"stars":0` to `"stars":3` in level 1's record, and it shows three stars.
+
+## 2027-01-08, a second look, at a11b9bf
+
+The code is as it was above, so those bugs and questions are still open. This review looked elsewhere.
+
+In Chromium, I tried scrolling by emulated touch, towers that stand close together, and ten more sizes from 280 by 653 to 2560 by 1300. I also tried Back and Forward, a page restored after another tab's edit, blocked storage, links with a query or percent signs, a name typed through an input method, a drag that ends outside the picture, the dialogs by keyboard, resizing in mid-flight, and 500 volleys in one edit. Each level's Hint led to three stars.
+
+With a copy of the physics in C, I flew all 37 million pairs of puffs. None gets past 90.5 m or can ring level 9's spire, so its advice is true. A search for extreme volleys of three found none outside the limits that the proofs assume. I didn't try another browser, a real phone or a screen reader, or listen to the sounds.
+
+### Bugs, worst first
+
+1. **On a phone, scrolling can move a dial, and Done then wipes the course's stars.**
+   - Input: at 360 by 740, start a new course, fire 5°, 8.6/92 for three stars, and press Done. Press Edit on it. From the top of the page, swipe straight up to reach the puffs, starting on the Wind slider's track at (260, 539). Press Done.
+   - Right answer: the page scrolls, and the course loses nothing, since the player changed nothing. README.md says that the dials scroll on a small screen.
+   - What it did: the page scrolled, and the wind also jumped from none to 5 m/s away, as its dial slid out of view. Done saved that, and the stars, tries and best volley were gone, with no warning and no undo.
+   - It happens in play too, where a swipe after Hint turned the aim from 5° to 17°. This was emulated touch, in which a bare slider does the same, so check it on a real phone.
+2. **A tower can stand over another tower's label.**
+   - Input: at 1280 by 800, start a new course, and give it the towers (48, 14, 4), (56, 14, 1.5) and (64, 14, 8), which don't touch.
+   - Right answer: the 8 m tower reads "fits 9.1–13 m", over "at 64 m". Help says to fit "the widths under its tower".
+   - What it did: centered under that tower was "fits 2.6–6.5 m", right over "at 64 m". Those are the thin tower's widths, and all are too narrow for this one. Its own label was some 14 m to the right, under empty ground, with nothing to tie it to a tower.
+   - At 360 by 740, after Done, it's also "2.6–6.5 m" that's under the 8 m tower. A screen reader's description is right.
+
+### For the owner to decide
+
+1. **Should Done ask before it clears a course's stars?** Only Help says that it will. Asking would also save the stars in bug 1 here, and in bug 2 of the first review.
+2. **How narrow a phone has to fit?** At 280 px wide, the editor's Cancel runs 6 px off the screen. It can still be pressed.
