@@ -1,7 +1,7 @@
 // Firing while a course is being edited.
 import test_tabs { BrowserTab, css, open_tab, wait }
 import ./helpers {
-  all_saved, build_twin_teeth, dials, heading, in_workshop, is_in_window, listed, open_game,
+  all_saved, build_twin_teeth, dials, has_tries, heading, in_workshop, is_in_window, listed, open_game,
   open_with_courses, puff_and_skip, saved_course, set_volley, twin_teeth_picture, win_twin_teeth,
   workshop_key,
 }
@@ -20,14 +20,6 @@ fn fire(tab: BrowserTab, direction: Int, puffs: [(Int, Int)]) -> Int {
   puff_and_skip(tab)
   expect tab.count(css(".report .stars")) == 1
   tab.count(css(".report .earned"))
-}
-
-// The forecast's promise counts the tries, up to three.
-fn has_tries(tab: BrowserTab, tries: Int) -> Bool {
-  tab.has_text(
-    css(".foresight"),
-    ["3 more volleys", "2 more volleys", "1 more volley,", "now foresees"][tries],
-  )
 }
 
 test "a volley ends in the editor as it does in play, where the report has no stars" {

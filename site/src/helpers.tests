@@ -1,4 +1,4 @@
-import test_tabs { BoundingBox, BrowserTab, TestColor, css, open_tab, wait }
+import test_tabs { BoundingBox, BrowserTab, TestColor, css, open_blank_tab, open_tab, wait }
 import ./rules/levels { Level }
 
 // The canvas's pixel for a place in the world. The picture is at least 134 m by 70 m, with x = 39
@@ -17,6 +17,16 @@ pub fn color_of(tab: BrowserTab, x: F64, y: F64) -> TestColor {
 // Opens the page with few frames a second, so that a whole flight is quick to wait for.
 pub fn open_game() -> BrowserTab {
   tab = open_tab("/")
+  tab.set_frame_rate(4)
+  wait(500ms)
+  tab
+}
+
+pub fn open_on_touch_screen(width: Int, height: Int) -> BrowserTab {
+  tab = open_blank_tab()
+  tab.add_touch_screen()
+  tab.resize(width, height)
+  tab.visit("/")
   tab.set_frame_rate(4)
   wait(500ms)
   tab
@@ -75,6 +85,14 @@ pub fn listed(tab: BrowserTab) -> List<(Text, Int)> {
   )
   tab.click("Close")
   rows
+}
+
+// The forecast's promise counts the tries, up to three.
+pub fn has_tries(tab: BrowserTab, tries: Int) -> Bool {
+  tab.has_text(
+    css(".foresight"),
+    ["3 more volleys", "2 more volleys", "1 more volley,", "now foresees"][tries],
+  )
 }
 
 pub fn all_saved(tab: BrowserTab) -> List<(Text, Text?)> {

@@ -1,5 +1,5 @@
-import test_tabs { BrowserTab, TestColor, css, open_blank_tab, open_tab, wait }
-import ./helpers { color_of, in_workshop, open_game, pixel_of, puff_and_skip, set_volley }
+import test_tabs { BrowserTab, TestColor, css, open_tab, wait }
+import ./helpers { color_of, in_workshop, open_game, open_on_touch_screen, pixel_of, puff_and_skip, set_volley }
 
 with test_tabs
 
@@ -300,11 +300,7 @@ test "while editing, a drag moves the piece that it starts on, or else aims" {
 test "a finger can drag a tower that it just misses, and neither a tap nor a second finger moves it" {
   set_time_limit(120s)
   (width, height) = each((360, 740), (844, 390))
-  tab = open_blank_tab()
-  tab.add_touch_screen()
-  tab.resize(width, height)
-  tab.visit("/")
-  tab.set_frame_rate(4)
+  tab = open_on_touch_screen(width, height)
   for button in ["Workshop", "New course"] { tab.tap(button) }
   wait(500ms)
   (from, to, sky) = (pixel_of(tab, 51.5, 8.0), pixel_of(tab, 71.5, 18.0), pixel_of(tab, 20.0, 55.0))
