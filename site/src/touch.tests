@@ -1,4 +1,5 @@
 // A finger on the dials, which can mean to set one or to scroll past it.
+import random
 import test_tabs { BrowserTab, css }
 import ./helpers {
   dials, has_tries, in_workshop, listed, open_on_touch_screen, puff_and_skip, set_volley,
@@ -42,4 +43,75 @@ test "a swipe up from the Direction slider scrolls, and a sideways drag or a tap
   expect dials(tab)[0] == "20°" and tab.value("direction") == "20"
   expect not swipe(tab, "direction", 0.02, 0.0, 0.0)
   expect dials(tab)[0] == "-15°" and tab.value("direction") == "-15"
+}
+
+// What each dial says, and where each slider's thumb is.
+fn settings(tab: BrowserTab, sliders: [Text]) -> List<Text> {
+  tab.texts(css(".dial b")) + sliders.map(slider => tab.value(slider))
+}
+
+const editor_sliders: List<Text> = [
+  "wind", "tower 1 distance", "tower 1 height", "tower 1 width", "direction", "puff 1 size",
+  "puff 1 strength",
+]
+
+test "no swipe that scrolls changes a dial, even for a moment, wherever it starts" {
+  set_time_limit(300s)
+  (width, height, seed) = each((320, 568, 1), (360, 740, 2), (844, 390, 3))
+  var dice = random.new(u64(seed))
+  tab = open_on_touch_screen(width, height)
+  in_workshop(tab, "New course")
+  puff_and_skip(tab)
+  before = settings(tab, editor_sliders)
+  expect tab.count(css("input[type=range]")) == editor_sliders.size
+  for slider in editor_sliders {
+    for target in [slider, slider, slider, "Lower {slider}", "Raise {slider}"] {
+      tab.focus(target)
+      box = tab.bounding_box(target)
+      (x, y) = (box.width * (0.05 + 0.9 * dice.float()), box.height / 2.0)
+      tab.finger_down(target, x, y)
+
+      // A real finger wobbles as it lands, and then goes off at a slant.
+      tab.finger_move(target, x + 16.0 * dice.float() - 8.0, y)
+      expect settings(tab, editor_sliders) == before
+      top = desk_top(tab)
+      down = if box.y < F64(height) * 0.6 and slider != "wind" { 60.0 } else { -60.0 }
+      tab.finger_move(target, x + 80.0 * dice.float() - 40.0, y + down)
+      tab.finger_up()
+      expect desk_top(tab) != top and settings(tab, editor_sliders) == before
+    }
+  }
+
+  // Any change to the layout would have taken the volley out of the report.
+  expect tab.count(css(".outcome")) == 1
+}
+
+test "a tap or a sideways drag sets any dial, and so do the keys and a mouse after a scroll" {
+  set_time_limit(300s)
+  tab = open_on_touch_screen(360, 740)
+  in_workshop(tab, "New course")
+  for slider in editor_sliders {
+    (low, high) = (tab.attribute(slider, "min"), tab.attribute(slider, "max"))
+    tab.focus(slider)
+    expect not swipe(tab, slider, 0.01, 0.0, 0.0) and tab.value(slider) == low
+
+    // The dial follows a drag before the finger lifts.
+    tab.finger_down(slider, 10.0, 14.0)
+    tab.finger_move(slider, tab.bounding_box(slider).width, 20.0)
+    shown = tab.texts(css(".dial b"))
+    tab.finger_up()
+    expect tab.value(slider) == high and tab.texts(css(".dial b")) == shown
+  }
+
+  expect tab.texts(css(".dial b"))
+    == ["8 m/s away", "100 m", "40 m", "11 m", "20°", "12.0 m", "100"]
+  tab.focus("direction")
+  expect swipe(tab, "direction", 0.3, 0.0, -40.0)
+  tab.press_in("direction", "left")
+  expect dials(tab)[0] == "19°"
+  tab.point_at("direction", 1.0, 14.0)
+  tab.pointer_down()
+  expect dials(tab)[0] == "-15°"
+  tab.point_at("direction", tab.bounding_box("direction").width, 14.0)
+  expect dials(tab)[0] == "20°"
 }
