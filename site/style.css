@@ -125,7 +125,7 @@ body { background: var(--night); }
 .dial { display: grid; grid-template-columns: auto minmax(0, 1fr) auto; align-items: center; }
 .dial p { grid-column: 1 / -1; display: flex; justify-content: space-between; color: var(--faint-ink); }
 .dial b { color: var(--ink); font-variant-numeric: tabular-nums; }
-.dial input { width: 100%; height: 1.75rem; min-height: 0; margin: 0; --primary-text: var(--smoke, #b9a8ff); }
+.dial input { width: 100%; height: 1.75rem; min-height: 0; margin: 0; touch-action: pan-y; --primary-text: var(--smoke, #b9a8ff); }
 
 .desk .vacancy {
   display: flex;

@@ -5,6 +5,7 @@ import ./editor { DoneOrCancel, Editor }
 import ./game
 import ./rules/progress { tries_for_full_foresight }
 import ./rules/volley { Puff }
+import ./slider { Slider }
 
 pub view Desk() {
   // The tabindex keeps the focus here when a puff's button is removed.
@@ -137,14 +138,13 @@ pub view Dial(name: Str, label: Str, shown: Str, setting: Int, low: Int, high: I
     >
       <Icon name={icons.minus}/>
     </button>
-    <input
-      type="range"
+    <Slider
       aria-label={label}
       aria-valuetext={shown}
       min={low}
       max={high}
-      value={setting}
-      on.input={on.set(value)}
+      setting={setting}
+      on.set={on.set(value)}
     />
     <button
       class="ghost icon"

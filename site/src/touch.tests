@@ -45,9 +45,9 @@ test "a swipe up from the Direction slider scrolls, and a sideways drag or a tap
   expect dials(tab)[0] == "-15°" and tab.value("direction") == "-15"
 }
 
-// What each dial says, and where each slider's thumb is.
-fn settings(tab: BrowserTab, sliders: [Text]) -> List<Text> {
-  tab.texts(css(".dial b")) + sliders.map(slider => tab.value(slider))
+// What each dial says, and where this slider's thumb is.
+fn settings(tab: BrowserTab, slider: Str) -> (List<Text>, Text) {
+  (tab.texts(css(".dial b")), tab.value(slider))
 }
 
 const editor_sliders: List<Text> = [
@@ -62,9 +62,9 @@ test "no swipe that scrolls changes a dial, even for a moment, wherever it start
   tab = open_on_touch_screen(width, height)
   in_workshop(tab, "New course")
   puff_and_skip(tab)
-  before = settings(tab, editor_sliders)
   expect tab.count(css("input[type=range]")) == editor_sliders.size
   for slider in editor_sliders {
+    before = settings(tab, slider)
     for target in [slider, slider, slider, "Lower {slider}", "Raise {slider}"] {
       tab.focus(target)
       box = tab.bounding_box(target)
@@ -73,12 +73,14 @@ test "no swipe that scrolls changes a dial, even for a moment, wherever it start
 
       // A real finger wobbles as it lands, and then goes off at a slant.
       tab.finger_move(target, x + 16.0 * dice.float() - 8.0, y)
-      expect settings(tab, editor_sliders) == before
+      expect settings(tab, slider) == before
       top = desk_top(tab)
-      down = if box.y < F64(height) * 0.6 and slider != "wind" { 60.0 } else { -60.0 }
-      tab.finger_move(target, x + 80.0 * dice.float() - 40.0, y + down)
+      is_at_top = tab.bounding_box(css("html")).y == 0.0
+      down = if is_at_top { -60.0 } else { 60.0 }
+      slanted = (x + 80.0 * dice.float() - 40.0).clamp(1.0 - box.x, F64(width) - box.x - 1.0)
+      tab.finger_move(target, slanted, y + down)
       tab.finger_up()
-      expect desk_top(tab) != top and settings(tab, editor_sliders) == before
+      expect desk_top(tab) != top and settings(tab, slider) == before
     }
   }
 
