@@ -1,9 +1,9 @@
 // Firing while a course is being edited.
 import test_tabs { BrowserTab, css, open_tab, wait }
 import ./helpers {
-  all_saved, build_twin_teeth, dials, has_tries, heading, in_workshop, is_in_window, listed, open_game,
-  open_with_courses, puff_and_skip, saved_course, set_volley, twin_teeth_picture, win_twin_teeth,
-  workshop_key,
+  all_saved, build_twin_teeth, dials, has_tries, heading, in_workshop, is_in_window, listed,
+  open_game, open_with_courses, puff_and_skip, saved_course, set_piece, set_volley,
+  twin_teeth_picture, win_twin_teeth, workshop_key,
 }
 
 with test_tabs
@@ -244,4 +244,72 @@ test "a Done that's refused keeps the volleys for the next, which counts them on
   wait(10s)
   tab.click("Done")
   expect listed(tab) == [("My course", 3)] and has_tries(tab, 1)
+}
+
+// Twin Teeth is edited in two tabs, and the second adds an isle, wins and presses Done. This gives
+// the first, which is still editing.
+fn overtaken_editor() -> BrowserTab {
+  (first, second) = (open_game(), open_game())
+  build_twin_teeth(first)
+  first.click("Done")
+  for tab in [first, second] { in_workshop(tab, "Edit Twin Teeth") }
+  second.click("Add an isle")
+  set_piece(second, "isle 1", [90.0, 60.0])
+  expect fire(second, 12, [(67, 65), (100, 99)]) == 3
+  second.click("Done")
+  first
+}
+
+fn pieces_and_wind(tab: BrowserTab, name: Str) -> List<Text> {
+  in_workshop(tab, "Edit {name}")
+  shown = tab.texts(css(".pieces [aria-pressed]")) + tab.texts(css(".course .dial b"))
+  tab.click("Cancel")
+  shown
+}
+
+const with_isle: List<Text> = ["Tower 1", "Tower 2", "Crag 1", "Isle 1", "3 m/s away"]
+
+test "Done with nothing changed keeps another tab's isle and stars" {
+  set_time_limit(300s)
+  tab = overtaken_editor()
+  tab.click("Done")
+  for _ in 0..2 {
+    expect heading(tab) == "Twin Teeth" and listed(tab) == [("Twin Teeth", 3)] and has_tries(tab, 1)
+    expect tab.is_enabled("Best") and pieces_and_wind(tab, "Twin Teeth") == with_isle
+    tab.reload()
+  }
+}
+
+test "Done with a new name keeps them too, and doesn't count a volley that flew without the isle" {
+  set_time_limit(300s)
+  tab = overtaken_editor()
+  tab.type("Name", "Fangs")
+  expect fire(tab, 12, [(67, 65), (100, 99)]) == 3
+  tab.click("Done")
+  expect listed(tab) == [("Fangs", 3)] and has_tries(tab, 1)
+  expect pieces_and_wind(tab, "Fangs") == with_isle
+}
+
+test "if both tabs change the layout, the later Done wins" {
+  set_time_limit(300s)
+  tab = overtaken_editor()
+  tab.type("wind", "0")
+  tab.click("Done")
+  expect listed(tab) == [("Twin Teeth", 0)] and has_tries(tab, 0)
+  expect pieces_and_wind(tab, "Twin Teeth") == ["Tower 1", "Tower 2", "Crag 1", "none"]
+}
+
+test "another tab's new name stands, unless this one has renamed the course too" {
+  set_time_limit(120s)
+
+  // A name that came by link can have spaces at its ends, and dropping those isn't a renaming.
+  (typed, kept) = each((" Mine ", "Theirs"), ("Mine", "Theirs"), ("Ours", "Ours"))
+  (first, second) = (open_with_courses([" Mine "]), open_game())
+  for tab in [first, second] { in_workshop(tab, "Edit Mine") }
+  second.type("Name", "Theirs")
+  second.click("Done")
+  first.type("Name", typed)
+  first.type("wind", "1")
+  first.click("Done")
+  expect heading(first) == kept and pieces_and_wind(first, kept) == ["Tower 1", "1 m/s away"]
 }

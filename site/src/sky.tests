@@ -1,5 +1,7 @@
 import test_tabs { BrowserTab, TestColor, css, open_tab, wait }
-import ./helpers { color_of, in_workshop, open_game, open_on_touch_screen, pixel_of, puff_and_skip, set_volley }
+import ./helpers {
+  color_of, in_workshop, open_game, open_on_touch_screen, pixel_of, puff_and_skip, set_volley,
+}
 
 with test_tabs
 
