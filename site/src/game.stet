@@ -172,15 +172,15 @@ pub fn cancel_editing() {
 pub fn finish_editing() {
   draft = copy bench.draft else return
   name = draft.name() else return
-  save_course(draft.id, name, draft.layout, bench.landings) catch _ { return say_full() }
+  save_course(draft, name, bench.landings) catch _ { return say_full() }
   dials = @volley
   cancel_editing()
   open(:course(draft.id))
   @volley = dials
 }
 
-fn save_course(id: Text, name: Name, kept: Layout, landings: List<Landing>) {
-  @saved_workshop.change(it => it.finish(id, name, kept, landings))
+fn save_course(draft: Draft, name: Name, landings: List<Landing>) {
+  @saved_workshop.change(it => it.finish(draft.id, draft.original, name, draft.layout, landings))
 }
 
 pub fn receive(dare: Dare) {

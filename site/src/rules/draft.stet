@@ -6,7 +6,7 @@ import ./layout {
 }
 import ./shapes { Point, Stone }
 import ./volley { Volley }
-import ./workshop { Name }
+import ./workshop { Name, Original }
 
 // A piece is known by its place in the layout.
 pub type Piece = tower(index: Size) | rock(index: Size)
@@ -37,6 +37,7 @@ pub fn Piece.bounds(self) -> Bounds {
 // `chosen` is the piece that the dials show.
 pub type Draft {
   pub readonly id: Text,
+  pub readonly original: Original,
   pub typed_name: Text,
   pub readonly layout: Layout,
   pub readonly chosen: Piece,
@@ -51,7 +52,9 @@ fn has_piece(pieces: Layout, piece: Piece) -> Bool {
 }
 
 pub fn Draft.new(id: Str, name: Str, start: Layout) -> Draft {
-  Draft { id, typed_name: name, layout: start, chosen: :tower(0) }
+  // A link's name can have spaces at its ends, and dropping those isn't a renaming.
+  original = Original { name: unicode.trim(name), layout: start }
+  Draft { id, original, typed_name: name, layout: start, chosen: :tower(0) }
 }
 
 pub fn Draft.name(self) -> Name? { Name.of(Text(unicode.trim(@typed_name))) }

@@ -204,10 +204,30 @@ spec fn Design.has_counted(self, landings: [Landing], was: Design) -> Bool {
   }
 }
 
+// What a course was as its editor opened. Another tab may have changed it since.
+pub data Original { name: Text, layout: Layout }
+
 // What Done does. `landings` are the editor's volleys, in the order that they landed.
-pub fn Workshop.finish(edit self, id: Str, name: Name, layout: Layout, landings: [Landing]) {
+pub fn Workshop.finish(
+  edit self,
+  id: Str,
+  original: Original,
+  name: Name,
+  layout: Layout,
+  landings: [Landing],
+) {
   claim fails == ((old self).find(id) is none and old @designs.size >= 20)
   claim if fails { identical(self, old self) }
+
+  // An editor that hasn't changed the layout costs the course nothing, whatever is saved by now.
+  claim if (old self).find(id) is some(was) and layout.is_same_as(original.layout) {
+    @find(id) is some(now) and now.has_lost_nothing_of(was)
+  }
+
+  // Nor does it undo a renaming, unless it has one of its own.
+  claim if (old self).find(id) is some(was) and name == original.name {
+    @find(id) is some(now) and now.name == was.name
+  }
 
   // The volleys are counted after whatever the course loses, and on no other course.
   claim if (old self).find(id) is some(was) {
@@ -232,6 +252,14 @@ pub fn Workshop.finish(edit self, id: Str, name: Name, layout: Layout, landings:
 
   @keep(id, name, layout)
   @add_tries(id, landings)
+}
+
+spec fn Design.has_lost_nothing_of(self, was: Design) -> Bool {
+  @layout == was.layout
+    and @hint == was.hint
+    and if was.record() returns before {
+      if @record() returns shown { shown.stars >= before.stars and shown.tries >= before.tries }
+    }
 }
 
 // Each course is saved on a line of its own, with its own line breaks on both sides, and is read

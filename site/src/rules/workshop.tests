@@ -60,11 +60,19 @@ fn landed(layout: Layout, volley: Volley) -> Landing {
   Attempt.on_course("a", layout, volley).landing()
 }
 
+const as_made = Original { name: "Three", layout: plain }
+
 test "Done counts the editor's volleys in order, on a new course or on top of an old record" {
   var workshop = three_courses("Three")
   also_loose = puff(94, 100)
   for id in ["a", "new"] {
-    workshop.finish(id, "Done", plain, [loose, also_loose, short].map(it => landed(plain, it)))
+    workshop.finish(
+      id,
+      as_made,
+      "Done",
+      plain,
+      [loose, also_loose, short].map(it => landed(plain, it)),
+    )
   }
 
   expect record_in(workshop, "a") == Record { stars: 3, tries: 4, volley: short, best: snug }
@@ -74,8 +82,8 @@ test "Done counts the editor's volleys in order, on a new course or on top of an
 
 test "Done counts them after a new layout has cleared the record, and none from another layout" {
   var workshop = three_courses("Three")
-  workshop.finish("a", "Windy", windy, [landed(windy, short), landed(plain, snug)])
-  workshop.finish("b", "Plain", plain, [landed(windy, short)])
+  workshop.finish("a", as_made, "Windy", windy, [landed(windy, short), landed(plain, snug)])
+  workshop.finish("b", as_made, "Plain", plain, [landed(windy, short)])
   expect record_in(workshop, "a") == Record { stars: 0, tries: 1, volley: short }
   expect record_in(workshop, "b") == Record { stars: 3, tries: 1, volley: snug, best: snug }
 }
@@ -96,7 +104,7 @@ test "firing and then pressing Done is the same as pressing Done and then firing
     landings.push(attempt.landing())
   }
 
-  edited.finish(id, "Done", layout, landings)
+  edited.finish(id, as_made, "Done", layout, landings)
   expect edited == played
 }
 
