@@ -233,14 +233,7 @@ pub fn Workshop.finish(
   claim if (old self).find(id) is some(was) {
     @differs_only_in(id, old self)
       and @find(id) is some(now)
-      and now.has_counted(
-        landings,
-        if was.layout.is_same_as(layout) {
-          Design { ..was, name }
-        } else {
-          Design { id, name, layout, hint: none, kept: Record.unplayed(was.kept.volley) }
-        },
-      )
+      and now.has_counted(landings, was.after_edit(original, name, layout))
   }
 
   claim if succeeds and (old self).find(id) is none {
@@ -250,8 +243,21 @@ pub fn Workshop.finish(
       and added.has_counted(landings, Design { id, name, layout, kept: Record.unplayed(opening) })
   }
 
-  @keep(id, name, layout)
+  saved = @find(id)
+  kept_name: Name = if name == original.name { saved?.name else name } else { name }
+  kept_layout = if layout.is_same_as(original.layout) { saved?.layout else layout } else { layout }
+  @keep(id, kept_name, kept_layout)
   @add_tries(id, landings)
+}
+
+// Only a layout that's new to both the editor and the save takes the place of the saved one.
+spec fn Design.after_edit(self, original: Original, typed: Name, layout: Layout) -> Design {
+  name = if typed == original.name { @name } else { typed }
+  if layout.is_same_as(original.layout) or @layout.is_same_as(layout) {
+    Design { ..self, name }
+  } else {
+    Design { id: @id, name, layout, hint: none, kept: Record.unplayed(@kept.volley) }
+  }
 }
 
 spec fn Design.has_lost_nothing_of(self, was: Design) -> Bool {

@@ -88,6 +88,16 @@ test "Done counts them after a new layout has cleared the record, and none from 
   expect record_in(workshop, "b") == Record { stars: 3, tries: 1, volley: snug, best: snug }
 }
 
+test "an editor that has only reordered its pieces counts the volleys flown at the saved layout" {
+  var workshop = three_courses("Three")
+  sisters = layout_of(:two_sisters)
+  swapped = Layout { ..sisters, towers: sisters.towers.reversed() }
+  landings = [landed(plain, short), landed(swapped, loose)]
+  workshop.finish("a", Original { name: "Old", layout: sisters }, "Old", swapped, landings)
+  expect workshop.designs[0].name == "Three" and workshop.designs[0].layout == plain
+  expect record_in(workshop, "a") == Record { stars: 3, tries: 2, volley: short, best: snug }
+}
+
 test "firing and then pressing Done is the same as pressing Done and then firing" (
   shots: List<(Bool, u8)>,
   is_new: Bool,
