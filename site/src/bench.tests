@@ -36,6 +36,17 @@ test "a volley ends in the editor as it does in play, where the report has no st
   expect tab.count(css(".report .stars")) == 0
 }
 
+test "a ring that only just clears a spire's rim in a wind is snug, in the editor and in play" {
+  set_time_limit(120s)
+  tab = start_course()
+  tab.type("wind", "2")
+  expect fire(tab, 0, [(79, 69)]) == 0 and tab.has_text(css(".outcome"), "Clipped the spire")
+  expect fire(tab, 0, [(79, 70)]) == 3 and tab.has_text(css(".outcome"), "snug")
+  tab.click("Done")
+  puff_and_skip(tab)
+  expect tab.has_text(css(".outcome"), "snug") and tab.count(css(".victory .earned")) == 3
+}
+
 test "nothing is saved before Done, whichever level or course is open" {
   set_time_limit(120s)
   tab = open_with_courses(["Mine"])

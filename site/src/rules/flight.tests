@@ -88,6 +88,16 @@ test "however tall a tower is, a ring that comes down over it scores or breaks" 
   }
 }
 
+test "a ring that the wind carries clear of a spire's rim at the last moment scores" {
+  breezy = Course { towers: [Tower { x: 48.0, height: 14.0, radius: 2.0 }], wind: 2.0 }
+  expect endings(breezy, [Puff { size: 79, strength: each(70, 71) }]) == [:scored(0)]
+  expect endings(breezy, [Puff { size: 79, strength: 69 }]) == [:broken]
+
+  headwind = Course { towers: [Tower { x: 27.0, height: 10.0, radius: 2.75 }], wind: -2.0 }
+  volley = Volley { direction: -7, puffs: [Puff { size: 81, strength: 31 }] }
+  expect Replay(headwind, volley).stars() == 3
+}
+
 test "a ring around two spires scores on only one" {
   towers = [
     Tower { x: 44.4, height: 12.0, radius: 0.5 },
