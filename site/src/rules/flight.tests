@@ -1,11 +1,11 @@
 import random
 import ./course { Tower }
-import ./layout { Layout }
+import ./layout { Layout, TowerPiece, Wind }
 import ./levels { Level, course_of }
 import ./replay { Replay }
 import ./ring { Stage }
 import ./shapes { Hoop, Stone }
-import ./volley { Puff }
+import ./volley { Direction, Puff }
 import ./vortex { Vortex }
 
 // This has 500 spin and a radius of 4 m, so by itself it flies 45.4 m.
@@ -96,6 +96,38 @@ test "a ring that the wind carries clear of a spire's rim at the last moment sco
   headwind = Course { towers: [Tower { x: 27.0, height: 10.0, radius: 2.75 }], wind: -2.0 }
   volley = Volley { direction: -7, puffs: [Puff { size: 81, strength: 31 }] }
   expect Replay(headwind, volley).stars() == 3
+}
+
+fn is_flat_below(height: F64, ring: Ring) -> Bool { ring.hoop.tilt == 0.0 and ring.hoop.y < height }
+
+test "in any wind, no ring gets down around a tower's shaft without scoring or breaking" (
+  puff: Puff,
+  direction: Direction,
+  wind: Wind,
+  piece: TowerPiece,
+) {
+  set_time_limit(120s)
+  volley = Volley { direction, puffs: [puff] }
+  open_flight = Replay(Course { ..open_country, wind: F64(wind) }, volley)
+  path = List.filled_by(open_flight.last_tick() + 1, tick => open_flight.rings_at(tick)[0])
+  var tower = piece.tower()
+  tower.radius = min(tower.radius, puff.radius() / 2.0)
+  below = path.find_where(it => it.stage != :flying and it.hoop.y < tower.height) else return
+
+  // The rim is tried at every 3 mm near where the smoke passes, on both sides of the ring.
+  for side in [-1.0, 1.0] {
+    for millimeters in -10..90 by 3 {
+      offset = puff.radius() - 0.5 - tower.radius - F64(millimeters) / 1000.0
+      tower.x = path[below].hoop.x + side * offset
+      course = Course { towers: [tower], wind: F64(wind) }
+      var ring = path[below - 9]
+      while not ring.has_ended() and not is_flat_below(tower.height, ring) {
+        ring = ring.stepped(ring.vortex, volley.angle(), course)
+      }
+
+      expect ring.stage is :scored(0) | :broken or (ring.hoop.x - tower.x).abs() > ring.hoop.radius
+    }
+  }
 }
 
 test "a ring around two spires scores on only one" {
