@@ -98,6 +98,15 @@ test "a ring that the wind carries clear of a spire's rim at the last moment sco
   expect Replay(headwind, volley).stars() == 3
 }
 
+test "a ring that's still tipping waits on a spire's foot, where the wind can give it room" {
+  course = Course { towers: [Tower { x: 46.5, height: 19.0, radius: 3.0 }], wind: 1.0 }
+  puffs = [Puff { size: 118, strength: 72 }, Puff { size: 110, strength: 74 }]
+  flight = Replay(course, Volley { direction: -11, puffs })
+  path = List.filled_by(flight.last_tick() + 1, tick => flight.rings_at(tick)[0].hoop)
+  expect path.count(hoop => hoop.y == 19.0 and hoop.tilt > 0.0) == 4
+  expect flight.final_rings()[0].stage == :scored(0)
+}
+
 fn is_flat_below(height: F64, ring: Ring) -> Bool { ring.hoop.tilt == 0.0 and ring.hoop.y < height }
 
 test "in any wind, no ring gets down around a tower's shaft without scoring or breaking" (
@@ -105,27 +114,33 @@ test "in any wind, no ring gets down around a tower's shaft without scoring or b
   direction: Direction,
   wind: Wind,
   piece: TowerPiece,
+  seed: u64,
 ) {
   set_time_limit(120s)
+  var dice = random.new(seed)
   volley = Volley { direction, puffs: [puff] }
   open_flight = Replay(Course { ..open_country, wind: F64(wind) }, volley)
   path = List.filled_by(open_flight.last_tick() + 1, tick => open_flight.rings_at(tick)[0])
+  stalled = path.first_where(it => it.stage != :flying) else panic("every ring tires")
+
+  // A ring is still tipping at the foot of a tower that's less than 5.2 m below where it stalled.
   var tower = piece.tower()
+  tower.height = min(tower.height, stalled.hoop.y - 4.0 - dice.float())
   tower.radius = min(tower.radius, puff.radius() / 2.0)
   below = path.find_where(it => it.stage != :flying and it.hoop.y < tower.height) else return
 
-  // The rim is tried at every 3 mm near where the smoke passes, on both sides of the ring.
+  // The rim is tried at every centimeter near where the smoke passes, on both sides of the ring.
   for side in [-1.0, 1.0] {
-    for millimeters in -10..90 by 3 {
-      offset = puff.radius() - 0.5 - tower.radius - F64(millimeters) / 1000.0
+    for centimeters in -2..8 {
+      offset = puff.radius() - 0.5 - tower.radius - (F64(centimeters) + dice.float()) / 100.0
       tower.x = path[below].hoop.x + side * offset
       course = Course { towers: [tower], wind: F64(wind) }
-      var ring = path[below - 9]
+      var ring = path[below - 3]
       while not ring.has_ended() and not is_flat_below(tower.height, ring) {
         ring = ring.stepped(ring.vortex, volley.angle(), course)
       }
 
-      expect ring.stage is :scored(0) | :broken or (ring.hoop.x - tower.x).abs() > ring.hoop.radius
+      expect ring.stage is :scored(0) | :broken
     }
   }
 }

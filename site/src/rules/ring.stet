@@ -77,7 +77,8 @@ fn Ring.moved(self, next: Vortex, angle: F64, course: Course) -> Ring {
     var hoop = sunk(@hoop, ticks, angle, course.wind)
 
     // A ring that stalled low finishes tipping at the spire's foot, and doesn't slide past it.
-    if course.towers.any(tower => tower.has_caught(@hoop)) { hoop.y = @hoop.y }
+    if course.towers.any(tower => tower.holds_up(@hoop)) { hoop.y = @hoop.y }
+    hoop = course.stop_at_foot(@hoop, hoop)
     return Ring { ..self, hoop, stage: :sinking(min(ticks + 1, tipping_ticks)) }
   }
 
@@ -118,12 +119,21 @@ pub fn Ring.stepped(self, next: Vortex, angle: F64, course: Course) -> Ring {
     result.stage == :sinking(min(ticks + 1, tipping_ticks))
   }
 
-  // Then it stays flat, and comes down unless a spire has caught it.
+  // Then it stays flat, and comes down unless a spire has caught it, or it gets to a spire's foot.
   spec is_level = @stage == :sinking(tipping_ticks) and result.stage != :broken
   spec is_caught = any tower in course.towers { tower.has_caught(@hoop) }
   claim if is_level and angle.abs() <= 1.0 { result.hoop.tilt == 0.0 }
   claim if is_level and not is_caught and @hoop.y.abs() <= 1000.0 {
-    0.1 <= @hoop.y - result.hoop.y <= 0.2
+    @hoop.y - result.hoop.y <= 0.2
+      and (@hoop.y - result.hoop.y >= 0.1
+        or any tower in course.towers { result.hoop.y == tower.height <= @hoop.y })
+  }
+
+  // A ring with a tower inside it doesn't sink past the spire's foot unjudged.
+  claim if @stage is :sinking(_) and result.stage != :broken {
+    every tower in course.towers {
+      if tower.is_inside(@hoop) { not (result.hoop.y < tower.height < @hoop.y) }
+    }
   }
 
   if @has_ended() { return self }
