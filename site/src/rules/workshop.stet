@@ -281,8 +281,19 @@ pub fn Workshop.from_saved(text: Str) -> Workshop? {
 
     // Two have the same id only if one is damaged, and there's no telling which.
     while workshop.find(design.id) is not none { design.id += "+" }
+    design.rescore()
     workshop.designs.push(design)
   }
 
   workshop
+}
+
+// Older saves didn't count a ring that a wind brings to rest right on a spire's foot. A best volley
+// with such a ring would no longer earn just its stars, and the course would lose its record.
+fn Design.rescore(edit self) {
+  if @layout.wind == 0 { return }
+  flown = Replay(@layout.course(), @kept.best else return)
+  is_on_a_foot = flown.final_rings()
+    .any(ring => ring.stage is :scored(index) and ring.hoop.y == flown.course.towers[index].height)
+  if is_on_a_foot { @kept.stars = flown.stars() }
 }

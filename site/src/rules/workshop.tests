@@ -171,6 +171,16 @@ test "stars that a damaged save gives to another layout, or makes up, are gone f
   expect workshop.designs[0].kept.stars == 0
 }
 
+test "a course that was saved when a ring slipped past its spire keeps its record, and gains the ring" {
+  saved = `{"id":"a","name":"Old","layout":{"towers":[{"distance":104,"height":37,"width":12},`
+    + `{"distance":81,"height":10,"width":12}],"wind":-1},"kept":{"stars":1,"tries":7,`
+    + `"volley":{"direction":0,"puffs":[{"size":80,"strength":25}]},`
+    + `"best":{"direction":7,"puffs":[{"size":95,"strength":86},{"size":69,"strength":20}]}}}`
+  puffs = [Puff { size: 95, strength: 86 }, Puff { size: 69, strength: 20 }]
+  expect record_in(reread(saved), "a")
+    == Record { stars: 3, tries: 7, volley: short, best: Volley { direction: 7, puffs } }
+}
+
 fn dare_on(layout: Layout, volley: Volley) -> Dare {
   Dare.of(Contents { name: "Dared", layout, volley }) else panic("it wins")
 }
