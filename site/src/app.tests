@@ -141,6 +141,15 @@ test "the sound stays off after a reload" {
   expect tab.attribute("Sound", "aria-pressed") == "false"
 }
 
+test "the help says which of two spires scores" {
+  tab = open_game()
+  tab.click("Help")
+  expect tab.has_text(
+    css(".help"),
+    "the one whose foot it reaches first. If it's at both, it scores on the nearer",
+  )
+}
+
 test "the shortcuts work from a dial, but not behind the help" {
   tab = open_game()
   tab.click("Help")

@@ -37,7 +37,8 @@ pub view Help(on.close) {
       <b>"Make your own in the Workshop. "</b>
       "Start a new course or copy the open one, and then drag its towers and rocks, or use their "
       "dials. Changing its pieces or its wind clears its stars. A ring around two spires scores on "
-      "the nearer, or else the thinner."
+      "the one whose foot it reaches first. If it's at both, it scores on the nearer, or else the "
+      "thinner."
     </p>
     <p>
       <b>"Fire while you edit. "</b>
