@@ -169,3 +169,34 @@ test "so are those of three towers at either end of the valley" {
   tower = TowerPiece { distance: each(40, 200), height: 28, width: 22 }
   expect_readable_labels(Layout { towers: [tower, tower, tower] })
 }
+
+// Each tower is written as its distance, height and width, in half meters.
+fn layout_with(towers: [(Int, Int, Int)]) -> Layout {
+  Layout {
+    towers: towers.map(((distance, height, width)) => TowerPiece { distance, height, width }),
+  }
+}
+
+fn middle_of(label: Label) -> F64 { label.patch.left + label.patch.width / 2.0 }
+
+test "the widths of towers that stand close together are each over their own distance" {
+  (towers, widths, distances) = each(
+    (
+      [(96, 28, 8), (112, 28, 3), (128, 28, 16)],
+      ["5.1–9", "2.6–6.5", "9.1–13"],
+      [48.0, 56.0, 64.0],
+    ),
+    (
+      [(93, 28, 3), (99, 28, 3), (106, 40, 6)],
+      ["2.6–3.6", "2.6–2.9", "4.1–5.6"],
+      [46.5, 49.5, 53.0],
+    ),
+  )
+  labels = course_labels(cameras[0], layout_with(towers))
+  for i in 0..3 {
+    (upper, lower) = (labels[i], labels[i + 3])
+    expect upper.text == "fits {widths[i]} m"
+      and lower.text == "at {distances[i].without_exponent()} m"
+    expect (middle_of(upper) - middle_of(lower)).abs() < 0.01
+  }
+}
