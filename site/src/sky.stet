@@ -3,7 +3,7 @@ import browser
 import extra/gestures
 import ./art/brush { Pen, look_through }
 import ./art/camera { Camera }
-import ./art/guides { fit_text }
+import ./art/captions { fit_text }
 import ./art/scene { Scene, draw_scene }
 import ./bench
 import ./game

@@ -7,6 +7,7 @@ import ../rules/shapes { Stone }
 import ../rules/verdict { ringed_towers, winning_stars }
 import ./brush { Pen }
 import ./camera { Camera }
+import ./captions { captions_of }
 import ./dragon { Pose, draw_dragon }
 import ./forecast { cross_patches, draw_forecast, width_labels }
 import ./guides
@@ -62,7 +63,8 @@ pub fn draw_scene(pen: Pen, camera: Camera, scene: Scene) {
 
 fn lettering_of(camera: Camera, scene: Scene) -> Lettering {
   var lettering = Lettering()
-  for label in guides.tower_labels(camera, scene.course, scene.fits) {
+  under_towers = captions_of(camera, scene.course, scene.fits)
+  for label in under_towers.map(it => it.widths) + under_towers.filter_map(it => it.distance) {
     lettering.add(label, :right)
   }
 

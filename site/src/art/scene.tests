@@ -149,7 +149,7 @@ test "a tower with no snug width says so, and one with a gap gives each run" {
   }
 
   split = Fit { runs: [Run { narrowest: 26, widest: 26 }, Run { narrowest: 52, widest: 65 }] }
-  expect guides.fit_text(split) == "fits 2.6, 5.2–6.5 m"
+  expect captions.fit_text(split) == "fits 2.6, 5.2–6.5 m"
 }
 
 fn expect_readable_labels(layout: Layout) {
@@ -199,4 +199,45 @@ test "the widths of towers that stand close together are each over their own dis
       and lower.text == "at {distances[i].without_exponent()} m"
     expect (middle_of(upper) - middle_of(lower)).abs() < 0.01
   }
+}
+
+// Reads the picture as a player would. Widths belong to the tower that they're tied to, or else to
+// the only one that stands over them.
+fn expect_plain_owners(layout: Layout) {
+  course = layout.course()
+  (fits, forecast) = (fits_of(course), Replay(course, hint_for(:first_hiccup)))
+
+  // These are the editor's canvas on a desktop, and the lowest that has room for the distances.
+  for camera in cameras[..] + [Camera(1280.0, 476.0), Camera(1280.0, 385.0)] {
+    printed = labels_for(camera, forecast)
+    shown = captions_of(camera, course, fits)
+    expect shown.size == course.towers.size
+    for i, caption in shown {
+      (tower, widths) = (course.towers[i], printed[i])
+      expect widths.text.ends_with(captions.fit_text(fits[i], lead: ""))
+      expect is_in_view(widths, camera)
+        and (middle_of(widths) - middle_of(caption.widths)).abs() < 0.01
+      if not camera.is_cramped() {
+        distance = printed[shown.size + i]
+        expect distance.text == "at {tower.x.without_exponent()} m" and is_in_view(distance, camera)
+        expect (middle_of(distance) - middle_of(widths)).abs() < 0.01
+      }
+
+      if caption.tied_to is some(tied) {
+        expect tied == tower and shown.count(it => it.widths.color == widths.color) == 1
+      } else {
+        overhead = course.towers.filter(
+          it => widths.patch.left < it.x + it.radius and it.x - it.radius < widths.patch.right()
+        )
+        expect overhead == [tower] and widths.patch.left < tower.x < widths.patch.right()
+      }
+    }
+  }
+}
+
+test "however the towers crowd each other, it's plain which widths are whose" (layout: Layout) {
+  set_time_limit(120s)
+  (start, spread) = each((40, 14), (90, 60), (181, 20))
+  towers = layout.towers.map(it => TowerPiece { ..it, distance: start + it.distance % spread })
+  expect_plain_owners(Layout { towers })
 }
