@@ -31,7 +31,7 @@ pub view Help(on.close) {
     <ul>
       <li><b>"★"</b>" Ring a spire."</li>
       <li><b>"★★"</b>" Ring every spire in one volley."</li>
-      <li><b>"★★★"</b>" Make each fit snug, within the widths under its tower."</li>
+      <li><b>"★★★"</b>" Make each fit snug, within the widths under its tower, or tied to it."</li>
     </ul>
     <p>
       <b>"Make your own in the Workshop. "</b>

@@ -1,6 +1,7 @@
 import test_tabs { BrowserTab, TestColor, css, open_tab, wait }
 import ./helpers {
-  color_of, in_workshop, open_game, open_on_touch_screen, pixel_of, puff_and_skip, set_volley,
+  color_of, in_workshop, open_game, open_on_touch_screen, pixel_of, puff_and_skip, set_piece,
+  set_volley,
 }
 
 with test_tabs
@@ -231,6 +232,40 @@ test "the widths of two rings on one spire are painted one above the other" {
 
   // The sky is golden here too, so the lower one is known by its dark edge.
   expect lower.any(color => color.r < 90) and lower.any(is_golden)
+}
+
+// Which tower's tie this is the color of: the nearest's is blue, then orange, and then green.
+fn tie_of(color: TestColor) -> Int? {
+  if color.b > 200 and color.b > color.r + 70 { return 0 }
+  if color.r > 200 and color.r > color.g + 70 { return 1 }
+  if color.g > 200 and color.g > color.b + 90 { 2 } else { none }
+}
+
+test "close towers are each tied to their own widths, in the editor and in play" {
+  set_time_limit(300s)
+
+  // Each screen is given with the middle of its farthest label, in meters.
+  (width, height, in_editor, in_play) =
+    each((1280, 800, 71.2, 68.1), (844, 390, 68.1, 68.1), (360, 740, 75.5, 75.5))
+  tab = open_game()
+  tab.resize(width, height)
+  in_workshop(tab, "New course")
+  for i, lengths in [[56.0, 14.0, 1.5], [64.0, 14.0, 8.0]] {
+    tab.click("Add a tower")
+    set_piece(tab, "tower {i + 2}", lengths)
+  }
+
+  for label_x in [in_editor, in_play] {
+    wait(500ms)
+    for i, x in [48.0, 56.0, 64.0] { expect tie_of(color_of(tab, x, 14.0)) == i }
+
+    // Halfway down, the widest tower's line is halfway to its label.
+    (column, row) = pixel_of(tab, (64.0 + label_x) / 2.0, 6.7)
+    expect [-1.0, 0.0, 1.0].any(
+      aside => tie_of(tab.color_at(css("canvas"), column + aside, row)) == 2
+    )
+    if tab.is_visible("Done") { tab.click("Done") }
+  }
 }
 
 test "a phone's picture follows the rings, and then goes back to the dragon" {

@@ -2,9 +2,9 @@
 import ../rules/shapes { Point }
 
 // The part of the world that every level fits in, in meters.
-const left_edge = -28.0
+pub const left_edge = -28.0
 pub const right_edge = 106.0
-const bottom_edge = -5.0
+pub const bottom_edge = -5.0
 const world_height = 70.0
 const close_up_height = 60.0
 

@@ -10,6 +10,7 @@ pub fn Patch.around(x: F64, y: F64, width: F64, height: F64) -> Patch {
   Patch { left: x - width / 2.0, bottom: y - height / 2.0, width, height }
 }
 
+pub fn Patch.middle(self) -> F64 { @left + @width / 2.0 }
 pub fn Patch.right(self) -> F64 { @left + @width }
 pub fn Patch.top(self) -> F64 { @bottom + @height }
 
@@ -37,6 +38,9 @@ pub data Label { text: Text, color: Text, patch: Patch }
 // more. So it keeps to its patch on any device.
 const character_width = 0.58
 const margin_pixels = 4.0
+
+// This keeps a word or a line readable over a pale tower or a ring's outline.
+pub const dark_edge = "rgb(23 22 47 / 0.8)"
 
 fn font_pixels(camera: Camera) -> F64 {
   if camera.is_cramped() { 10.0 } else { 13.0 }
@@ -80,15 +84,13 @@ pub fn Lettering.draw(self, pen: Pen, camera: Camera) {
   for label in @labels {
     patch = label.patch
     pen.save()
-    pen.translate(patch.left + patch.width / 2.0, patch.bottom + patch.height / 2.0)
+    pen.translate(patch.middle(), patch.bottom + patch.height / 2.0)
     pen.scale(1.0 / camera.scale, -1.0 / camera.scale)
     pen.font = "{font_pixels(camera)}px system-ui, sans-serif"
     pen.text_align = :center
     pen.text_baseline = :middle
     pen.fill_style = label.color
-
-    // The dark edge keeps it readable over a pale tower or a ring's outline.
-    pen.stroke_style = "rgb(23 22 47 / 0.8)"
+    pen.stroke_style = dark_edge
     pen.line_width = 3
     widest = patch.width * camera.scale - margin_pixels
     pen.stroke_text(label.text, 0, 0, widest)

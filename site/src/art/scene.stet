@@ -49,6 +49,12 @@ pub fn draw_scene(pen: Pen, camera: Camera, scene: Scene) {
   draw_dragon(pen, dragon_pose(scene), scene.seconds)
   landscape.draw_meadow(pen, camera)
   for stone in scene.chosen { guides.draw_outline(pen, camera, stone) }
+
+  // Of two towers in one place, the thinner is first, and its band goes on top.
+  for caption in captions_of(camera, scene.course, scene.fits).reversed() {
+    caption.draw_tie(pen, camera)
+  }
+
   if scene.shot is some(shot) {
     smoke.draw_rings(pen, shot, scene.tick, :near)
     guides.draw_misses(pen, camera, shot, scene.tick)

@@ -241,3 +241,21 @@ test "however the towers crowd each other, it's plain which widths are whose" (l
   towers = layout.towers.map(it => TowerPiece { ..it, distance: start + it.distance % spread })
   expect_plain_owners(Layout { towers })
 }
+
+test "the ten levels' labels are all under their towers, and need no ties" {
+  for level in Level.all {
+    course = course_of(level)
+    for camera in cameras {
+      expect captions_of(camera, course, fits_of(course)).all(caption => caption.tied_to is none)
+    }
+  }
+}
+
+test "labels that are too long for a phone are squeezed into it" {
+  runs = [26, 41, 56].map(narrowest => Run { narrowest, widest: narrowest + 3 })
+  shown = captions_of(cameras[3], course_of(:three_crowns), List.filled(3, Fit { runs }))
+  expect shown.all(caption => is_in_view(caption.widths, cameras[3]))
+  for i in 1..3 {
+    expect shown[i].widths.patch.left > shown[i - 1].widths.patch.right() - 0.001
+  }
+}
