@@ -112,6 +112,27 @@ test "a bad link is refused with its reason, and the page opens as it would have
   }
 }
 
+const gift =
+  `{"name":"Gift","layout":{"towers":[{"distance":96,"height":28,"width":8}],"rocks":[],"wind":0},`
+    + `"volley":{"direction":5,"puffs":[{"size":86,"strength":92}]}}`
+
+test "a link with a blank name, or a dial out of range, is refused for that limit" {
+  set_time_limit(120s)
+  (address, reason) = each(
+    (link_to(gift.replace("Gift", "   ")), "a name has 1 to 30 characters."),
+    (
+      link_to(gift.replace("92}", "92}" + `,{"size":60,"strength":1}`.repeat(3))),
+      "there are one to three puffs.",
+    ),
+    (link_to(gift.replace(":5,", ":21,")), "the direction is from -15° to 20°."),
+    (Text(link_to(gift)[.."/#course=".size + 100]), "It can't be read"),
+  )
+  tab = open_as_friend(address)
+  expect tab.has_text(css(".toast"), reason) and listed(tab) == []
+  tab.visit(link_to(gift))
+  expect listed(tab) == [("Gift", 0)]
+}
+
 test "a full workshop refuses a true link, until a course is deleted" {
   set_time_limit(120s)
   tab = open_with_courses(List.filled_by(20, i => "Course {i}"))
