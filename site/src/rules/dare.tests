@@ -1,3 +1,4 @@
+import ./draft { Draft }
 import ./layout { RockPiece, TowerPiece }
 import ./levels { layout_of }
 import ./volley { Puff }
@@ -75,4 +76,39 @@ test "a link that breaks a limit is told which" {
       expect contents_in(code) is none and fault_in(code) == :over_limit(limit)
     }
   }
+}
+
+// The link with each of its numbers in turn changed to this one, and then with each of its lists
+// made this long. So a field that's added later is tried too.
+fn variations(number: Int, length: Int) -> List<Text> {
+  var links = List<Text>()
+  for at, byte in twin_teeth.bytes {
+    (before, after) = (twin_teeth.bytes[..at + 1], twin_teeth.bytes[at + 1..])
+    if byte == ':' and after[0].is_digit() {
+      digits = after.find_where(it => not it.is_digit()) else panic("a link ends with a brace")
+      links.push(concat([before, "{number}", after[digits..]]).utf8_lossy())
+    } else if byte == '[' {
+      items = List.filled(length, "{after.cut('}').0.utf8_lossy()}}").join(",")
+      links.push(concat([before, items, "]", after.cut(']').1 else []]).utf8_lossy())
+    }
+  }
+
+  links
+}
+
+test "a whole link is never called unreadable, whatever its numbers and lengths" (number: Int) {
+  links = variations(number, number.floor_mod(6))
+  expect links.size == 17
+  for code in links.map(link => codec.base64_url(link)) {
+    expect contents_in(code) is not none or fault_in(code) is :over_limit(_)
+  }
+}
+
+test "a link's name is refused if the editor would refuse it" (picks: List<u8>) {
+  characters: List<Text> = [" ", "\t", "\n", "\u{a0}", "\u{3000}", "\u{feff}", "a"]
+  name = picks.map(pick => characters[Int(pick) % characters.size]).join("")
+  if Draft("id", name, layout_of(:first_hiccup)).name() is not none { return }
+  expect Dare.from_code(altered(`"Twin Teeth"`, json.quote(name))) fails Refusal.over_limit(
+    "a name has 1 to 30 characters"
+  )
 }
