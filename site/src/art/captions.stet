@@ -99,9 +99,10 @@ fn pushed_left(take patches: List<Patch>, from: F64) -> List<Patch> {
 // Whether this tower stands over the middle half of the patch, and no other over any of it.
 fn is_plainly_under(index: Int, course: Course, patch: Patch) -> Bool {
   is_centered = (patch.middle() - course.towers[index].x).abs() <= patch.width / 4.0
-  is_centered and course.towers.count(
-    tower => (patch.middle() - tower.x).abs() < patch.width / 2.0 + tower.radius
-  ) == 1
+  is_centered
+    and course.towers.count(
+      tower => (patch.middle() - tower.x).abs() < patch.width / 2.0 + tower.radius
+    ) == 1
 }
 
 // A tie ends in a band around its spire's foot, which shows even where another tower hides it.

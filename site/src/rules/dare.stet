@@ -1,6 +1,7 @@
 // What a link holds: a course, and a volley that wins it.
 import codec
 import json { Json }
+import unicode
 import ./layout { Layout }
 import ./replay { Replay }
 import ./verdict { winning_stars }
@@ -11,18 +12,23 @@ import ./workshop { Name }
 pub data Contents { name: Name, layout: Layout, volley: Volley }
 Contents is Json { is_saved = true }
 
-// No Dare is ever made of a course that can't be won.
+// No Dare is ever made of a course that can't be won, or whose name is blank.
 pub type Dare { pub readonly contents: Contents }
-  claim wins(@contents)
+  claim wins(@contents) and not is_blank(@contents.name)
+
+// The editor drops the spaces at a name's ends, which would leave this one empty. Name itself has
+// to allow it, or an older save's course would be lost.
+pub fn is_blank(name: Name) -> Bool { unicode.trim(name).is_empty() }
 
 pub spec fn wins(contents: Contents) -> Bool {
   if Replay(contents.layout.course(), contents.volley) returns flown { flown.stars() >= 2 }
 }
 
 pub fn Dare.of(contents: Contents) -> Dare? {
-  claim (result is not none) == wins(contents)
+  claim (result is not none) == (wins(contents) and not is_blank(contents.name))
   claim if result is some(dare) { dare.contents == contents }
 
+  if is_blank(contents.name) { return none }
   flown = Replay(contents.layout.course(), contents.volley)
   if flown.stars() >= winning_stars { Dare { contents } } else { none }
 }
@@ -42,10 +48,12 @@ fn contents_in(code: Str) -> Contents? {
 pub type Refusal = unreadable | over_limit(limit: Text) | no_win
 
 pub fn Dare.from_code(code: Str) -> Dare {
-  claim succeeds == (contents_in(code) is some(contents) and wins(contents))
+  claim succeeds
+    == (contents_in(code) is some(contents) and wins(contents) and not is_blank(contents.name))
   claim if succeeds { contents_in(code) == some(result.contents) }
 
   contents = contents_in(code) else fail fault_in(code)
+  if is_blank(contents.name) { fail Refusal.over_limit("a name has 1 to 30 characters") }
   Dare.of(contents) else fail Refusal.no_win
 }
 

@@ -26,7 +26,9 @@ test "a link holds the name, the layout and the volley" {
   expect dare.code() == codec.base64_url(twin_teeth)
 }
 
-test "any name comes through a link as it was" (name: Name) {
+test "any name that the editor allows comes through a link as it was" (name: Name) {
+  // The test of the editor's names, below, has the blank ones.
+  if Draft("id", name, layout_of(:first_hiccup)).name() is none { return }
   volley = Volley { direction: 0, puffs: [Puff { size: 93, strength: 100 }] }
   dare = Dare.of(Contents { name, layout: layout_of(:first_hiccup), volley }) else panic("it wins")
   expect Dare.from_code(dare.code()).contents == dare.contents
@@ -62,6 +64,16 @@ test "a link that breaks a limit is told which" {
     ([altered(":56", ":39"), altered(":56", ":181")], "a rock is 20 to 90 m out"),
     ([altered(":60", ":35"), altered(":60", ":121")], "a rock's top is 18 to 60 m up"),
     ([altered(":3}", ":-9}"), altered(":3}", ":9}")], "the wind is from -8 to 8"),
+    ([altered(":12,", ":-16,"), altered(":12,", ":21,")], "the direction is from -15° to 20°"),
+    ([altered(":67", ":59"), altered(":100", ":121")], "a puff's size is 6 to 12 m"),
+    ([altered(":65", ":0"), altered(":99", ":101")], "a puff's strength is 1 to 100"),
+    (
+      [
+        altered(`"puffs":[`, `"puffs":[` + `{"size":60,"strength":1},`.repeat(2)),
+        altered(`"puffs":`, `"puffs":[],"x":`),
+      ],
+      "there are one to three puffs",
+    ),
     ([altered(`"rocks":[`, `"rocks":[` + rock.repeat(4))], "there are at most four rocks"),
     (
       [

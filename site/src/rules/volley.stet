@@ -7,23 +7,27 @@ pub const max_puffs = 3
 // In degrees above the level.
 pub const lowest_direction = -15
 pub const highest_direction = 20
-pub type Direction = Int where lowest_direction <= it <= highest_direction
+
+pub type Direction = Int
+  where lowest_direction <= it <= highest_direction, "the direction is from -15° to 20°"
 
 // A ring's diameter as it leaves the mouth, in tenths of a meter.
 pub const smallest_size = 60
 pub const largest_size = 120
-pub type PuffSize = Int where smallest_size <= it <= largest_size
+pub type PuffSize = Int where smallest_size <= it <= largest_size, "a puff's size is 6 to 12 m"
 
 pub const weakest = 1
 pub const strongest = 100
-pub type Strength = Int where weakest <= it <= strongest
+pub type Strength = Int where weakest <= it <= strongest, "a puff's strength is 1 to 100"
 
 pub data Puff { size: PuffSize, strength: Strength }
 Puff is Json
 
 pub fn Puff.radius(self) -> F64 { F64(@size) / 20.0 }
 
-pub data Volley { direction: Direction, puffs: List<Puff> } where 1 <= puffs.size <= max_puffs
+pub data Volley { direction: Direction, puffs: List<Puff> }
+  where 1 <= puffs.size <= max_puffs, "there are one to three puffs"
+
 Volley is Json
 
 // The direction in radians.

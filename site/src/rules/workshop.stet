@@ -1,7 +1,7 @@
 // The player's own courses, and how they're saved.
 import json { Json }
 import ./attempt { Attempt, Landing }
-import ./dare { Contents, Dare }
+import ./dare { Contents, Dare, is_blank }
 import ./layout { Layout }
 import ./levels { opening_for, with_middling_finish }
 import ./progress { Record }
@@ -46,12 +46,14 @@ pub fn Design.record(self) -> Record {
 pub fn Design.dare(self) -> Dare? {
   claim if @record() returns record { (result is not none) == (record.stars >= 2) }
   claim if result is some(dare) {
-    dare.contents.name == @name
+    (is_blank(@name) or dare.contents.name == @name)
       and dare.contents.layout == @layout
       and @kept.best == dare.contents.volley
   }
 
-  Dare.of(Contents { name: @name, layout: @layout, volley: try @record().best })
+  // An older save can have a course that came by link with a blank name.
+  name: Name = if is_blank(@name) { "Unnamed course" } else { @name }
+  Dare.of(Contents { name, layout: @layout, volley: try @record().best })
 }
 
 pub const max_courses = 20

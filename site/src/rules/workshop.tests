@@ -181,6 +181,13 @@ test "a course that was saved when a ring slipped past its spire keeps its recor
     == Record { stars: 3, tries: 7, volley: short, best: Volley { direction: 7, puffs } }
 }
 
+test "a course that was saved with a blank name keeps its record, and can still be shared" {
+  workshop = reread(Workshop.to_saved(three_courses("Three")).replace("Three", "   "))
+  expect record_in(workshop, "a") == Record { stars: 3, tries: 1, volley: snug, best: snug }
+  dare = workshop.designs[0].dare() else panic("it has three stars")
+  expect Dare.from_code(dare.code()).contents.name == "Unnamed course"
+}
+
 fn dare_on(layout: Layout, volley: Volley) -> Dare {
   Dare.of(Contents { name: "Dared", layout, volley }) else panic("it wins")
 }
