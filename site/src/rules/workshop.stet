@@ -27,7 +27,9 @@ pub const opening = opening_for(:first_hiccup)
 
 // A save can be damaged and still be readable, so the best volley has to earn its stars again.
 pub fn Design.record(self) -> Record {
-  claim result == @kept or result == Record.unplayed(@kept.volley)
+  claim result == @kept
+    or result == Record.unplayed(@kept.volley)
+    or if @rescored() returns rescored { rescored == some(result) }
   claim (result.stars >= 1) == (result.best is not none)
   claim if result.best is some(best) {
     if Replay(@layout.course(), best) returns again { again.stars() == result.stars }
@@ -39,7 +41,16 @@ pub fn Design.record(self) -> Record {
     @kept.best_on(@layout.course()) is not none
   }
 
-  if is_sound { @kept } else { Record.unplayed(@kept.volley) }
+  if is_sound { @kept } else { @rescored() else Record.unplayed(@kept.volley) }
+}
+
+// Older saves didn't count a ring that a wind brings to rest right on a spire's foot. So a best
+// volley with such a ring may earn other stars than were saved, and that isn't damage.
+fn Design.rescored(self) -> Record? {
+  flown = Replay(@layout.course(), try @kept.best)
+  is_on_a_foot = flown.final_rings()
+    .any(ring => ring.stage is :scored(index) and ring.hoop.y == flown.course.towers[index].height)
+  if is_on_a_foot { Record { ..@kept, stars: flown.stars() } } else { none }
 }
 
 // What the course's link holds.
@@ -283,19 +294,8 @@ pub fn Workshop.from_saved(text: Str) -> Workshop? {
 
     // Two have the same id only if one is damaged, and there's no telling which.
     while workshop.find(design.id) is not none { design.id += "+" }
-    design.rescore()
     workshop.designs.push(design)
   }
 
   workshop
-}
-
-// Older saves didn't count a ring that a wind brings to rest right on a spire's foot. A best volley
-// with such a ring would no longer earn just its stars, and the course would lose its record.
-fn Design.rescore(edit self) {
-  if @layout.wind == 0 { return }
-  flown = Replay(@layout.course(), @kept.best else return)
-  is_on_a_foot = flown.final_rings()
-    .any(ring => ring.stage is :scored(index) and ring.hoop.y == flown.course.towers[index].height)
-  if is_on_a_foot { @kept.stars = flown.stars() }
 }

@@ -177,8 +177,11 @@ test "a course that was saved when a ring slipped past its spire keeps its recor
     + `"volley":{"direction":0,"puffs":[{"size":80,"strength":25}]},`
     + `"best":{"direction":7,"puffs":[{"size":95,"strength":86},{"size":69,"strength":20}]}}}`
   puffs = [Puff { size: 95, strength: 86 }, Puff { size: 69, strength: 20 }]
-  expect record_in(reread(saved), "a")
-    == Record { stars: 3, tries: 7, volley: short, best: Volley { direction: 7, puffs } }
+  var workshop = reread(saved)
+  kept = Record { stars: 3, tries: 7, volley: short, best: Volley { direction: 7, puffs } }
+  expect record_in(workshop, "a") == kept and workshop.designs[0].dare() is not none
+  workshop.add_try("a", Attempt.on_course("a", workshop.designs[0].layout, short))
+  expect workshop.designs[0].kept == Record { ..kept, tries: 8 }
 }
 
 test "a course that was saved with a blank name keeps its record, and can still be shared" {
