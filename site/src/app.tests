@@ -1,5 +1,5 @@
 import test_tabs { css, open_tab, role, wait }
-import ./helpers { open_game, puff_and_skip, set_volley }
+import ./helpers { dials, has_tries, open_game, progress_key, puff_and_skip, set_volley }
 
 with test_tabs
 
@@ -10,7 +10,7 @@ test "any level can be opened" {
   expect tab.texts(css("h2")) == ["10. Three Crowns"]
   expect tab.name_of(css(".levels [aria-current=true]")) == "Level 10"
   expect tab.texts(css("hgroup p")) == ["Three spires, three hiccups, and not a ring to spare."]
-  expect tab.texts(css(".dial b")) == ["8°", "9.0 m", "80", "9.0 m", "80", "9.0 m", "80"]
+  expect dials(tab) == ["8°", "9.0 m", "80", "9.0 m", "80", "9.0 m", "80"]
 }
 
 test "choosing the level that's open doesn't lose the volley in the air" {
@@ -39,12 +39,12 @@ test "every level's dials are as they were left, whatever became of its last vol
     if level % 3 == 0 { puff_and_skip(tab) }
     set_volley(tab, -level, List.filled(1 + level % 3, (100 + level, level)))
     if level % 2 == 0 { tab.click("Hiccup!") }
-    left_at.push(tab.texts(css(".dial b")))
+    left_at.push(dials(tab))
   }
 
-  for index, dials in left_at {
+  for index, settings in left_at {
     tab.click("Level {index + 1}")
-    expect tab.texts(css(".dial b")) == dials
+    expect dials(tab) == settings
   }
 }
 
@@ -68,7 +68,7 @@ test "the best stars, the level and the last volley outlast a reload" {
   tab.reload()
   expect tab.texts(css("h2")) == ["2. Over the Crag"]
   expect tab.count(css("#stars-2 .earned")) == 3 and tab.count(css(".earned")) == 3
-  expect tab.texts(css(".dial b")) == ["3°", "7.0 m", "10"]
+  expect dials(tab) == ["3°", "7.0 m", "10"]
 }
 
 test "a volley that is left in the air earns nothing on either level" {
@@ -109,9 +109,9 @@ test "two tabs that play at once keep each other's stars" {
 test "a saved volley that has no puffs is set aside" {
   tab = open_game()
   record = `{"stars":3,"tries":1,"volley":{"direction":0,"puffs":[]}}`
-  tab.store(:local, "smoke-rings.progress", `{"records":{"first_hiccup":` + record + "}}")
+  tab.store(:local, progress_key, `{"records":{"first_hiccup":` + record + "}}")
   tab.reload()
-  expect tab.texts(css(".dial b")) == ["5°", "8.4 m", "60"]
+  expect dials(tab) == ["5°", "8.4 m", "60"]
 }
 
 test "a damaged record costs only its own level, which starts afresh" {
@@ -122,15 +122,15 @@ test "a damaged record costs only its own level, which starts afresh" {
     puff_and_skip(tab)
   }
 
-  saved = tab.stored(:local, "smoke-rings.progress") else panic("the wins were saved")
-  tab.store(:local, "smoke-rings.progress", saved.replace("92", "920"))
+  saved = tab.stored(:local, progress_key) else panic("the wins were saved")
+  tab.store(:local, progress_key, saved.replace("92", "920"))
   tab.reload()
   expect tab.count(css("#stars-1 .earned")) == 0 and tab.count(css("#stars-2 .earned")) == 3
-  expect tab.texts(css(".dial b")) == ["5°", "8.4 m", "60"]
+  expect dials(tab) == ["5°", "8.4 m", "60"]
   puff_and_skip(tab)
   tab.reload()
   expect tab.count(css("#stars-2 .earned")) == 3
-  expect tab.has_text(css(".foresight"), "2 more volleys")
+  expect has_tries(tab, 1)
 }
 
 test "the sound stays off after a reload" {

@@ -2,17 +2,11 @@
 import test_tabs { BrowserTab, css, open_tab, wait }
 import ./helpers {
   all_saved, build_twin_teeth, dials, has_tries, heading, in_workshop, is_in_window, listed,
-  open_game, open_with_courses, puff_and_skip, saved_course, set_piece, set_volley,
-  twin_teeth_picture, win_twin_teeth, workshop_key,
+  open_game, open_with_courses, puff_and_skip, saved_course, set_piece, set_volley, start_course,
+  twin_teeth_picture, win_twin_teeth, wind_dial, workshop_key,
 }
 
 with test_tabs
-
-fn start_course() -> BrowserTab {
-  tab = open_game()
-  in_workshop(tab, "New course")
-  tab
-}
 
 // Fires a volley, and gives the stars that the report shows.
 fn fire(tab: BrowserTab, direction: Int, puffs: [(Int, Int)]) -> Int {
@@ -273,7 +267,7 @@ fn overtaken_editor() -> BrowserTab {
 
 fn pieces_and_wind(tab: BrowserTab, name: Str) -> List<Text> {
   in_workshop(tab, "Edit {name}")
-  shown = tab.texts(css(".pieces [aria-pressed]")) + tab.texts(css(".course .dial b"))
+  shown = tab.texts(css(".pieces [aria-pressed]")) + [wind_dial(tab)]
   tab.click("Cancel")
   shown
 }

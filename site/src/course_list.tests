@@ -1,7 +1,8 @@
 import test_tabs { css, wait }
 import ./helpers {
-  delete_course, dials, heading, in_workshop, is_in_window, listed, open_game, open_with_courses,
-  puff_and_skip, saved_course, saved_progress, saved_record, set_volley, workshop_key,
+  delete_course, dials, has_tries, heading, in_workshop, is_in_window, listed, open_game,
+  open_with_courses, progress_key, puff_and_skip, saved_course, saved_progress, saved_record,
+  set_volley, workshop_key,
 }
 import ./rules/levels { Level }
 
@@ -26,23 +27,19 @@ test "a course has its own stars, tries, last volley and Best, and a reload reop
   tab.reload()
   expect heading(tab) == "New" and dials(tab) == ["0°", "8.0 m", "25"]
   expect listed(tab) == [("Old", 0), ("New", 2)] and tab.count(css("hgroup .earned")) == 2
-  expect tab.has_text(css(".foresight"), "1 more volley")
+  expect has_tries(tab, 2)
   tab.click("Best")
   expect dials(tab) == ["0°", "9.3 m", "100"]
   for other in ["Play Old", "Level 1"] {
     if other == "Level 1" { tab.click(other) } else { in_workshop(tab, other) }
     expect dials(tab) == ["5°", "8.4 m", "60"] and tab.count(css(".earned")) == 0
-    expect tab.has_text(css(".foresight"), "3 more volleys")
+    expect has_tries(tab, 0)
   }
 }
 
 test "a course's banner never announces the cure, or a next level" {
   tab = open_with_courses(["Mine"])
-  tab.store(
-    :local,
-    "smoke-rings.progress",
-    saved_progress(Level.all.map(it => saved_record(it, 3))),
-  )
+  tab.store(:local, progress_key, saved_progress(Level.all.map(it => saved_record(it, 3))))
   in_workshop(tab, "Play Mine")
   set_volley(tab, 0, [(80, 82)])
   puff_and_skip(tab)

@@ -1,6 +1,7 @@
 import test_tabs { css, open_tab, role, wait }
 import ./helpers {
-  is_in_window, open_game, puff_and_skip, saved_progress, saved_record, set_volley,
+  dials, has_tries, is_in_window, open_game, progress_key, puff_and_skip, saved_progress,
+  saved_record, set_volley,
 }
 
 with test_tabs
@@ -12,7 +13,7 @@ test "each dial sets its own puff, and shows its setting" {
   tab.type("puff 2 size", "115")
   tab.click("Raise puff 1 strength")
   tab.click("Lower puff 2 strength")
-  expect tab.texts(css(".dial b")) == ["-3°", "8.4 m", "61", "11.5 m", "59"]
+  expect dials(tab) == ["-3°", "8.4 m", "61", "11.5 m", "59"]
 }
 
 test "a dial stops at its ends" {
@@ -21,7 +22,7 @@ test "a dial stops at its ends" {
   tab.click("Lower puff 1 size")
   tab.type("puff 1 strength", "100")
   tab.click("Raise puff 1 strength")
-  expect tab.texts(css(".dial b")) == ["5°", "6.0 m", "100"]
+  expect dials(tab) == ["5°", "6.0 m", "100"]
 }
 
 test "there are from one to three puffs, and the chosen one is removed" {
@@ -33,7 +34,7 @@ test "there are from one to three puffs, and the chosen one is removed" {
   tab.type("puff 2 strength", "20")
   tab.type("puff 3 strength", "30")
   tab.click("Remove puff 2")
-  expect tab.texts(css(".dial b")) == ["5°", "8.4 m", "60", "8.4 m", "30"]
+  expect dials(tab) == ["5°", "8.4 m", "60", "8.4 m", "30"]
   tab.click("Remove puff 1")
   expect tab.value("puff 1 strength") == "30"
 }
@@ -62,15 +63,15 @@ test "Best sets the dials to the latest volley with the level's best stars, even
   }
 
   tab.reload()
-  expect tab.texts(css(".dial b")) == ["0°", "9.3 m", "100"]
+  expect dials(tab) == ["0°", "9.3 m", "100"]
   tab.click("Best")
-  expect tab.texts(css(".dial b")) == ["0°", "8.0 m", "82"]
+  expect dials(tab) == ["0°", "8.0 m", "82"]
 
   set_volley(tab, 5, [(86, 92)])
   puff_and_skip(tab)
   tab.click("Hint")
   tab.click("Best")
-  expect tab.texts(css(".dial b")) == ["5°", "8.6 m", "92"]
+  expect dials(tab) == ["5°", "8.6 m", "92"]
   tab.click("Level 2")
   expect tab.is_disabled("Best")
 }
@@ -82,20 +83,19 @@ test "Best waits for a landing, and neither fires nor counts as a try" {
   tab.click("Hiccup!")
   expect tab.is_disabled("Best")
   tab.click("Skip")
-  saved = tab.stored(:local, "smoke-rings.progress")
+  saved = tab.stored(:local, progress_key)
   tab.click("Remove puff 1")
   tab.click("Best")
-  expect tab.texts(css(".dial b")) == ["0°", "10.0 m", "60", "10.0 m", "65"]
-  expect tab.is_disabled("Skip") and tab.stored(:local, "smoke-rings.progress") == saved
+  expect dials(tab) == ["0°", "10.0 m", "60", "10.0 m", "65"]
+  expect tab.is_disabled("Skip") and tab.stored(:local, progress_key) == saved
 }
 
 test "an older save keeps what it had, and has no best volley until its stars are matched" {
   tab = open_game()
-  tab.store(:local, "smoke-rings.progress", saved_progress([saved_record(:first_hiccup, 3)]))
+  tab.store(:local, progress_key, saved_progress([saved_record(:first_hiccup, 3)]))
   tab.reload()
-  expect tab.count(css("#stars-1 .earned")) == 3
-    and tab.has_text(css(".foresight"), "1 more volley")
-  expect tab.texts(css(".dial b")) == ["3°", "7.0 m", "10"] and tab.is_disabled("Best")
+  expect tab.count(css("#stars-1 .earned")) == 3 and has_tries(tab, 2)
+  expect dials(tab) == ["3°", "7.0 m", "10"] and tab.is_disabled("Best")
   for (puff, is_matched) in [((93, 100), false), ((80, 82), true)] {
     set_volley(tab, 0, [puff])
     puff_and_skip(tab)

@@ -1,8 +1,8 @@
 import test_tabs { css, wait }
 import ./helpers {
-  delete_course, dials, heading, in_workshop, is_in_window, listed, open_game, open_with_courses,
-  puff_and_skip, saved_course, set_piece, set_volley, twin_teeth_picture, win_twin_teeth,
-  workshop_key,
+  delete_course, dials, has_tries, heading, in_workshop, is_in_window, listed, open_game,
+  open_with_courses, piece_dials, progress_key, puff_and_skip, saved_course, set_piece, set_volley,
+  start_course, twin_teeth_picture, win_twin_teeth, wind_dial, workshop_key,
 }
 import ./rules/levels { Level, layout_of }
 import ./rules/workshop { Workshop }
@@ -11,8 +11,7 @@ with test_tabs
 
 test "a new course has level 1's tower and dials, and stars of its own" {
   set_time_limit(120s)
-  tab = open_game()
-  in_workshop(tab, "New course")
+  tab = start_course()
   tab.click("Done")
   expect dials(tab) == ["5°", "8.4 m", "60"] and tab.is_disabled("Hint") and tab.is_disabled("Best")
   expect tab.is_disabled("Share")
@@ -23,7 +22,7 @@ test "a new course has level 1's tower and dials, and stars of its own" {
   tab.reload()
   expect heading(tab) == "My course" and listed(tab) == [("My course", 2)]
   tab.click("Level 1")
-  expect tab.count(css(".earned")) == 0 and tab.has_text(css(".foresight"), "3 more volleys")
+  expect tab.count(css(".earned")) == 0 and has_tries(tab, 0)
 }
 
 test "Twin Teeth can be made and won on a desktop, and on a phone either way up" {
@@ -48,14 +47,14 @@ test "only a Done that leaves a different layout costs a course its record" {
   tab.click("Cancel")
 
   in_workshop(tab, "Edit Twin Teeth")
-  expect tab.texts(css(".course .dial b")) == ["3 m/s away"]
+  expect wind_dial(tab) == "3 m/s away"
   tab.type("Name", "Fangs")
   tab.click("Remove tower 1")
   tab.click("Add a tower")
   set_piece(tab, "tower 2", [48.0, 20.0, 5.0])
   tab.click("Done")
   expect listed(tab) == [("Fangs", 3)] and tab.is_enabled("Best")
-  expect tab.has_text(css(".foresight"), "2 more volleys")
+  expect has_tries(tab, 1)
 
   in_workshop(tab, "Edit Fangs")
   tab.type("wind", "0")
@@ -63,7 +62,7 @@ test "only a Done that leaves a different layout costs a course its record" {
   for _ in 0..2 {
     expect listed(tab) == [("Fangs", 0)] and tab.is_disabled("Best") and tab.is_disabled("Share")
     expect dials(tab) == ["12°", "6.7 m", "65", "10.0 m", "99"]
-    expect tab.has_text(css(".foresight"), "3 more volleys")
+    expect has_tries(tab, 0)
     tab.reload()
   }
 
@@ -76,7 +75,7 @@ test "Cancel or a reload drops a new course, and goes back to what was open" {
   tab.click("Level 2")
   tab.type("direction", "7")
   in_workshop(tab, "New course")
-  expect dials(tab) == ["5°", "8.4 m", "60"]
+  expect dials(tab) == ["none", "48 m", "14 m", "4 m", "5°", "8.4 m", "60"]
   tab.click("Cancel")
   expect heading(tab) == "2. Over the Crag" and dials(tab) == ["7°", "7.6 m", "85"]
   in_workshop(tab, "New course")
@@ -91,10 +90,10 @@ test "a level's volley doesn't land while editing, and the dials stay with the c
   tab.click("Hiccup!")
   in_workshop(tab, "New course")
   wait(8s)
-  expect tab.is_visible(css(".goal")) and tab.stored(:local, "smoke-rings.progress") is none
+  expect tab.is_visible(css(".goal")) and tab.stored(:local, progress_key) is none
   set_volley(tab, 3, [(70, 10)])
   tab.click("Done")
-  expect dials(tab) == ["3°", "7.0 m", "10"] and tab.has_text(css(".foresight"), "3 more volleys")
+  expect dials(tab) == ["3°", "7.0 m", "10"] and has_tries(tab, 0)
   tab.click("Level 1")
   expect dials(tab) == ["0°", "8.0 m", "82"]
 }
@@ -136,8 +135,7 @@ test "a course whose tower has no snug fit can still be played" {
 test "a ring around two spires earns one star, whichever tower was added first" {
   set_time_limit(120s)
   (first, second) = each((49.5, 46.5), (46.5, 49.5))
-  tab = open_game()
-  in_workshop(tab, "New course")
+  tab = start_course()
   set_piece(tab, "tower 1", [first, 14.0, 1.5])
   tab.click("Add a tower")
   set_piece(tab, "tower 2", [second, 14.0, 1.5])
@@ -149,8 +147,7 @@ test "a ring around two spires earns one star, whichever tower was added first" 
 }
 
 test "Done waits for a name of 1 to 30 characters" {
-  tab = open_game()
-  in_workshop(tab, "New course")
+  tab = start_course()
   for (length, is_name) in [(0, false), (30, true), (31, false)] {
     tab.type("Name", "s".repeat(length))
     expect tab.is_enabled("Done") == is_name
@@ -201,7 +198,7 @@ test "a keyboard can add a piece and place it, with the picture and each dial in
     for cover in [".stage", ".trigger"] { expect not box.overlaps(tab.bounding_box(css(cover))) }
   }
 
-  expect tab.texts(css(".piece .dial b")) == ["65.5 m", "14.5 m", "4.5 m"]
+  expect piece_dials(tab) == ["65.5 m", "14.5 m", "4.5 m"]
   expect not tab.overflows_horizontally(css("html"))
 }
 

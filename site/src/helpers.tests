@@ -1,6 +1,10 @@
 import test_tabs { BoundingBox, BrowserTab, TestColor, css, open_blank_tab, open_tab, wait }
 import ./rules/levels { Level }
 
+// These are written out, and not imported, so that a change to a key is noticed.
+pub const progress_key = "smoke-rings.progress"
+pub const workshop_key = "smoke-rings.workshop"
+
 // The canvas's pixel for a place in the world. The picture is at least 134 m by 70 m, with x = 39
 // in its middle, and the ground 5 m above its bottom.
 pub fn pixel_of(tab: BrowserTab, x: F64, y: F64) -> (F64, F64) {
@@ -55,8 +59,6 @@ pub fn saved_record(level: Level, stars: Int) -> Text {
 
 pub fn saved_progress(records: [Text]) -> Text { `{"records":{` + records.join(",") + "}}" }
 
-pub const workshop_key = "smoke-rings.workshop"
-
 // A course that hasn't been played, with level 1's tower and the given wind.
 pub fn saved_course(name: Str, wind: Int = 0) -> Text {
   layout = `{"towers":[{"distance":96,"height":28,"width":8}],"wind":` + "{wind}}"
@@ -73,6 +75,13 @@ pub fn open_with_courses(names: [Text]) -> BrowserTab {
 pub fn in_workshop(tab: BrowserTab, button: Str) {
   tab.click("Workshop")
   tab.click(button)
+}
+
+// Opens the page, and then the editor on a new course.
+pub fn start_course() -> BrowserTab {
+  tab = open_game()
+  in_workshop(tab, "New course")
+  tab
 }
 
 // Each course's name and stars, as the workshop lists them.
@@ -107,9 +116,12 @@ pub fn delete_course(tab: BrowserTab, name: Str) {
 
 pub fn heading(tab: BrowserTab) -> Text { tab.texts(css("hgroup h2")).join("") }
 
-pub fn dials(tab: BrowserTab) -> List<Text> {
-  tab.texts(css(".panel:not(.course, .piece) .dial b"))
-}
+// What each dial on the page says. In the editor, the wind's and the chosen piece's come first.
+pub fn dials(tab: BrowserTab) -> List<Text> { tab.texts(css(".dial b")) }
+
+pub fn direction_dial(tab: BrowserTab) -> Text { tab.texts(css(".aim .dial b")).join(", ") }
+pub fn wind_dial(tab: BrowserTab) -> Text { tab.texts(css(".course .dial b")).join(", ") }
+pub fn piece_dials(tab: BrowserTab) -> List<Text> { tab.texts(css(".piece .dial b")) }
 
 // Sets the dials of the chosen piece, such as "tower 1", to these lengths in meters.
 pub fn set_piece(tab: BrowserTab, piece: Str, lengths: [F64]) {
@@ -122,7 +134,7 @@ pub fn set_piece(tab: BrowserTab, piece: Str, lengths: [F64]) {
   for i, length in lengths { tab.type("{piece} {names[i]}", (2.0 * length).to_fixed(0)) }
 }
 
-// Makes the ticket's course, and stays in the editor.
+// Makes Twin Teeth, a course with two towers, a crag and a wind, and stays in the editor.
 pub fn build_twin_teeth(tab: BrowserTab) {
   in_workshop(tab, "New course")
   tab.type("Name", "Twin Teeth")

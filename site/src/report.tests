@@ -1,5 +1,7 @@
 import test_tabs { BrowserTab, css, wait }
-import ./helpers { open_game, puff_and_skip, saved_progress, saved_record, set_volley }
+import ./helpers {
+  open_game, progress_key, puff_and_skip, saved_progress, saved_record, set_volley,
+}
 import ./rules/levels { Level }
 
 with test_tabs
@@ -163,7 +165,7 @@ test "a win cures the hiccups just when every other level has two stars or more"
     for stars in [1, 2] {
       records =
         Level.all[1..].map(level => saved_record(level, if level == weakest { stars } else { 3 }))
-      tab.store(:local, "smoke-rings.progress", saved_progress(records))
+      tab.store(:local, progress_key, saved_progress(records))
       puff_and_skip(tab)
       expect tab.is_visible("Ringed!") and says_cured(tab) == (stars == 2)
     }

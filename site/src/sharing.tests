@@ -1,8 +1,8 @@
 import codec
 import test_tabs { BrowserTab, css, open_tab, wait }
 import ./helpers {
-  all_saved, delete_course, dials, heading, in_workshop, listed, open_game, open_with_courses,
-  puff_and_skip, set_volley, twin_teeth_picture, win_twin_teeth,
+  all_saved, delete_course, dials, has_tries, heading, in_workshop, listed, open_game,
+  open_with_courses, puff_and_skip, set_volley, start_course, twin_teeth_picture, win_twin_teeth,
 }
 
 with test_tabs
@@ -41,7 +41,7 @@ test "a link gives a friend the course and a hint, once, and a reload doesn't br
   tab = open_as_friend(address)
   expect heading(tab) == "Twin Teeth" and tab.name_of(css("canvas")) == twin_teeth_picture
   expect listed(tab) == [("Twin Teeth", 0)] and dials(tab) == ["5°", "8.4 m", "60"]
-  expect tab.has_text(css(".foresight"), "3 more volleys")
+  expect has_tries(tab, 0)
   expect tab.is_disabled("Best") and tab.is_disabled("Share")
   tab.reload()
   tab.click("Hint")
@@ -60,8 +60,7 @@ test "a link gives a friend the course and a hint, once, and a reload doesn't br
 test "a course arrives with just its name, whatever is in it" {
   set_time_limit(120s)
   name = `<b>Zoë & "Al" #1?</b>`
-  maker = open_game()
-  in_workshop(maker, "New course")
+  maker = start_course()
   maker.type("Name", name)
   maker.click("Done")
   set_volley(maker, 0, [(93, 100)])
@@ -146,8 +145,7 @@ test "a full workshop refuses a true link, until a course is deleted" {
 }
 
 test "a link that's pasted in while editing drops the changes, and one that's refused doesn't" {
-  tab = open_game()
-  in_workshop(tab, "New course")
+  tab = start_course()
   tab.visit("/#course=x")
   expect tab.is_visible("Done")
   tab.visit(link_to(twin_teeth))

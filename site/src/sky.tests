@@ -1,7 +1,7 @@
 import test_tabs { BrowserTab, TestColor, css, open_tab, wait }
 import ./helpers {
-  color_of, in_workshop, open_game, open_on_touch_screen, pixel_of, puff_and_skip, set_piece,
-  set_volley,
+  color_of, has_tries, in_workshop, open_game, open_on_touch_screen, piece_dials, pixel_of,
+  puff_and_skip, set_piece, set_volley, start_course,
 }
 
 with test_tabs
@@ -197,20 +197,20 @@ test "the landing is foreseen after three volleys, and follows the dials" {
   set_time_limit(120s)
   tab = open_game()
   set_volley(tab, 0, [(60, 1)])
-  for promise in ["3 more volleys", "2 more volleys", "1 more volley,"] {
-    expect tab.has_text(css(".foresight"), promise)
+  for tries in 0..3 {
+    expect has_tries(tab, tries)
     puff_and_skip(tab)
 
     // This ring stalls at 45.4 m. Its far edge breaks on the spire 19 m up, which is marked by a
     // cross.
     set_volley(tab, 0, [(80, 75)])
     wait(250ms)
-    expect is_golden(color_of(tab, 48.9, 18.9)) == (promise == "1 more volley,")
+    expect is_golden(color_of(tab, 48.9, 18.9)) == (tries == 2)
     set_volley(tab, 0, [(60, 1)])
   }
 
   tab.click("Level 2")
-  expect tab.has_text(css(".foresight"), "3 more volleys")
+  expect has_tries(tab, 0)
 }
 
 // The colors along a line of text that starts at `x`, and is 3 m long.
@@ -331,7 +331,7 @@ test "while editing, a drag moves the piece that it starts on, or else aims" {
   expect tab.texts(css(".piece :is(h3, b)")) == ["Isle 1", "90 m", "18 m"]
   expect tab.value("direction") == "5"
   drag_across(tab, (55.0, 45.0), (52.0, 3.0))
-  expect tab.value("direction") == "-15" and tab.texts(css(".piece b")) == ["90 m", "18 m"]
+  expect tab.value("direction") == "-15" and piece_dials(tab) == ["90 m", "18 m"]
 }
 
 test "a finger can drag a tower that it just misses, and neither a tap nor a second finger moves it" {
@@ -344,7 +344,7 @@ test "a finger can drag a tower that it just misses, and neither a tap nor a sec
   tab.finger_down(css("canvas"), from.0, from.1)
   tab.finger_move(css("canvas"), from.0 + 3.0, from.1)
   tab.finger_up()
-  expect tab.texts(css(".piece b")) == ["48 m", "14 m", "4 m"]
+  expect piece_dials(tab) == ["48 m", "14 m", "4 m"]
 
   tab.finger_down(css("canvas"), from.0, from.1)
   tab.finger_down(css("canvas"), sky.0, sky.1, finger: 2)
@@ -352,15 +352,14 @@ test "a finger can drag a tower that it just misses, and neither a tap nor a sec
   tab.finger_up(finger: 2)
   tab.finger_move(css("canvas"), to.0, to.1)
   tab.finger_up()
-  expect tab.texts(css(".piece b")) == ["68 m", "24 m", "4 m"] and tab.value("direction") == "5"
+  expect piece_dials(tab) == ["68 m", "24 m", "4 m"] and tab.value("direction") == "5"
   tab.tap("Done")
   expect tab.name_of(css("canvas")) == "A dragon faces a spire at 68 m that fits 5.1–9 m"
 }
 
 test "while editing, the landing is foreseen at once, and follows the pieces" {
   set_time_limit(120s)
-  tab = open_game()
-  in_workshop(tab, "New course")
+  tab = start_course()
   set_volley(tab, 0, [(80, 75)])
 
   // The ring's far edge breaks on the spire. The cross is told from the tower's outline by its arm.
@@ -394,5 +393,5 @@ test "a piece that's taken hold of in a close-up stays under the finger" {
     wait(2s)
   }
 
-  expect tab.texts(css(".piece b")) == ["58 m", "14 m", "4 m"]
+  expect piece_dials(tab) == ["58 m", "14 m", "4 m"]
 }

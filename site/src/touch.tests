@@ -2,7 +2,8 @@
 import random
 import test_tabs { BrowserTab, css }
 import ./helpers {
-  dials, has_tries, in_workshop, listed, open_on_touch_screen, puff_and_skip, set_volley,
+  dials, direction_dial, has_tries, in_workshop, listed, open_on_touch_screen, puff_and_skip,
+  set_volley, wind_dial,
 }
 
 with test_tabs
@@ -29,7 +30,7 @@ test "a swipe up from the Wind slider scrolls, and costs the course nothing" {
   tab.click("Done")
   in_workshop(tab, "Edit My course")
   expect swipe(tab, "wind", 0.8, 0.0, 160.0)
-  expect tab.texts(css(".course .dial b")) == ["none"] and tab.value("wind") == "0"
+  expect wind_dial(tab) == "none" and tab.value("wind") == "0"
   tab.click("Done")
   expect listed(tab) == [("My course", 3)] and has_tries(tab, 1)
 }
@@ -38,17 +39,15 @@ test "a swipe up from the Direction slider scrolls, and a sideways drag or a tap
   set_time_limit(120s)
   tab = open_on_touch_screen(360, 740)
   expect swipe(tab, "direction", 0.9, 0.0, 110.0)
-  expect dials(tab)[0] == "5°" and tab.value("direction") == "5"
+  expect direction_dial(tab) == "5°" and tab.value("direction") == "5"
   expect not swipe(tab, "direction", 0.56, 60.0, 0.0)
-  expect dials(tab)[0] == "20°" and tab.value("direction") == "20"
+  expect direction_dial(tab) == "20°" and tab.value("direction") == "20"
   expect not swipe(tab, "direction", 0.02, 0.0, 0.0)
-  expect dials(tab)[0] == "-15°" and tab.value("direction") == "-15"
+  expect direction_dial(tab) == "-15°" and tab.value("direction") == "-15"
 }
 
 // What each dial says, and where this slider's thumb is.
-fn settings(tab: BrowserTab, slider: Str) -> (List<Text>, Text) {
-  (tab.texts(css(".dial b")), tab.value(slider))
-}
+fn settings(tab: BrowserTab, slider: Str) -> (List<Text>, Text) { (dials(tab), tab.value(slider)) }
 
 const editor_sliders: List<Text> = [
   "wind", "tower 1 distance", "tower 1 height", "tower 1 width", "direction", "puff 1 size",
@@ -100,20 +99,19 @@ test "a tap or a sideways drag sets any dial, and so do the keys and a mouse aft
     // The dial follows a drag before the finger lifts.
     tab.finger_down(slider, 10.0, 14.0)
     tab.finger_move(slider, tab.bounding_box(slider).width, 20.0)
-    shown = tab.texts(css(".dial b"))
+    shown = dials(tab)
     tab.finger_up()
-    expect tab.value(slider) == high and tab.texts(css(".dial b")) == shown
+    expect tab.value(slider) == high and dials(tab) == shown
   }
 
-  expect tab.texts(css(".dial b"))
-    == ["8 m/s away", "100 m", "40 m", "11 m", "20°", "12.0 m", "100"]
+  expect dials(tab) == ["8 m/s away", "100 m", "40 m", "11 m", "20°", "12.0 m", "100"]
   tab.focus("direction")
   expect swipe(tab, "direction", 0.3, 0.0, -40.0)
   tab.press_in("direction", "left")
-  expect dials(tab)[0] == "19°"
+  expect direction_dial(tab) == "19°"
   tab.point_at("direction", 1.0, 14.0)
   tab.pointer_down()
-  expect dials(tab)[0] == "-15°"
+  expect direction_dial(tab) == "-15°"
   tab.point_at("direction", tab.bounding_box("direction").width, 14.0)
-  expect dials(tab)[0] == "20°"
+  expect direction_dial(tab) == "20°"
 }

@@ -2,7 +2,7 @@ import ../rules/fit { Fit, Run, fits_of }
 import ../rules/layout { Layout, TowerPiece }
 import ../rules/levels { Level, course_of, hint_for, layout_of }
 import ../rules/verdict { place_of_loss, width_of }
-import ../rules/volley { Puff, Volley }
+import ../rules/volley { Volley, volley_of }
 import ./labels { Label, Patch }
 
 // These are the canvases of a desktop, a phone held sideways, and two upright ones.
@@ -32,8 +32,7 @@ fn labels_for(camera: Camera, forecast: Replay) -> List<Label> {
 }
 
 fn flown(level: Level, direction: Int, puffs: [(Int, Int)]) -> Replay {
-  volley = Volley { direction, puffs: puffs.map(((size, strength)) => Puff { size, strength }) }
-  Replay(course_of(level), volley)
+  Replay(course_of(level), volley_of(direction, puffs))
 }
 
 fn is_in_view(label: Label, camera: Camera) -> Bool {
@@ -116,7 +115,7 @@ test "the last level's three labels are side by side under their towers, on a ph
     expect labels.map(label => label.text) == ["5.1–9 m", "5.1–9 m", "4.1–8 m"]
     for i, x in [41.0, 61.0, 78.0] {
       patch = labels[i].patch
-      expect (patch.left + patch.width / 2.0 - x).abs() < 2.0 and patch.top() < 0.0
+      expect (patch.middle() - x).abs() < 2.0 and patch.top() < 0.0
       expect i == 0 or patch.left >= labels[i - 1].patch.right()
     }
   }
@@ -177,8 +176,6 @@ fn layout_with(towers: [(Int, Int, Int)]) -> Layout {
   }
 }
 
-fn middle_of(label: Label) -> F64 { label.patch.left + label.patch.width / 2.0 }
-
 test "the widths of towers that stand close together are each over their own distance" {
   (towers, widths, distances) = each(
     (
@@ -197,7 +194,7 @@ test "the widths of towers that stand close together are each over their own dis
     (upper, lower) = (labels[i], labels[i + 3])
     expect upper.text == "fits {widths[i]} m"
       and lower.text == "at {distances[i].without_exponent()} m"
-    expect (middle_of(upper) - middle_of(lower)).abs() < 0.01
+    expect (upper.patch.middle() - lower.patch.middle()).abs() < 0.01
   }
 }
 
@@ -216,11 +213,11 @@ fn expect_plain_owners(layout: Layout) {
       (tower, widths) = (course.towers[i], printed[i])
       expect widths.text.ends_with(captions.fit_text(fits[i], lead: ""))
       expect is_in_view(widths, camera)
-        and (middle_of(widths) - middle_of(caption.widths)).abs() < 0.01
+        and (widths.patch.middle() - caption.widths.patch.middle()).abs() < 0.01
       if not camera.is_cramped() {
         distance = printed[shown.size + i]
         expect distance.text == "at {tower.x.without_exponent()} m" and is_in_view(distance, camera)
-        expect (middle_of(distance) - middle_of(widths)).abs() < 0.01
+        expect (distance.patch.middle() - widths.patch.middle()).abs() < 0.01
       }
 
       if caption.tied_to is some(tied) {

@@ -1,7 +1,7 @@
 import ./draft { Draft }
 import ./layout { RockPiece, TowerPiece }
 import ./levels { layout_of }
-import ./volley { Puff }
+import ./volley { volley_of }
 
 // This is written out, so that a change to the format is noticed.
 const twin_teeth =
@@ -29,7 +29,7 @@ test "a link holds the name, the layout and the volley" {
 test "any name that the editor allows comes through a link as it was" (name: Name) {
   // The test of the editor's names, below, has the blank ones.
   if Draft("id", name, layout_of(:first_hiccup)).name() is none { return }
-  volley = Volley { direction: 0, puffs: [Puff { size: 93, strength: 100 }] }
+  volley = volley_of(0, [(93, 100)])
   dare = Dare.of(Contents { name, layout: layout_of(:first_hiccup), volley }) else panic("it wins")
   expect Dare.from_code(dare.code()).contents == dare.contents
 }

@@ -5,7 +5,7 @@ import ./levels { Level, course_of }
 import ./replay { Replay }
 import ./ring { Stage }
 import ./shapes { Hoop, Stone }
-import ./volley { Direction, Puff }
+import ./volley { Direction, Puff, volley_of }
 import ./vortex { Vortex }
 
 // This has 500 spin and a radius of 4 m, so by itself it flies 45.4 m.
@@ -94,7 +94,7 @@ test "a ring that the wind carries clear of a spire's rim at the last moment sco
   expect endings(breezy, [Puff { size: 79, strength: 69 }]) == [:broken]
 
   headwind = Course { towers: [Tower { x: 27.0, height: 10.0, radius: 2.75 }], wind: -2.0 }
-  volley = Volley { direction: -7, puffs: [Puff { size: 81, strength: 31 }] }
+  volley = volley_of(-7, [(81, 31)])
   expect Replay(headwind, volley).stars() == 3
 }
 

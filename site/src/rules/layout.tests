@@ -2,7 +2,7 @@ import random
 import ./levels { Level, layout_of }
 import ./replay { Replay }
 import ./verdict { Outcome, outcome_of }
-import ./volley { Puff, Volley }
+import ./volley { volley_of }
 
 // These are the levels as they were written before there were layouts.
 fn tower(x: F64, height: F64, radius: F64) -> Tower { Tower { x, height, radius } }
@@ -72,7 +72,7 @@ test "a ring that surrounds two spires scores only on the nearer, whichever was 
   near = TowerPiece { distance: 93, height: 28, width: 3 }
   far = TowerPiece { ..near, distance: 99 }
   course = Layout { towers: if each(true, false) { [near, far] } else { [far, near] } }.course()
-  replay = Replay(course, Volley { direction: 0, puffs: [Puff { size: 80, strength: 82 }] })
+  replay = Replay(course, volley_of(0, [(80, 82)]))
   ring = replay.final_rings()[0]
   expect course.towers.all(tower => tower.is_ringed_by(ring.hoop))
   expect ring.stage is :scored(index) and course.towers[index].x == 46.5
@@ -83,7 +83,7 @@ test "if their heights differ, it scores on the foot that it reaches first" {
   near = TowerPiece { distance: 93, height: 28, width: 3 }
   (height, distance, outcome) = each((29, 49.0, Outcome.snug), (28, 46.5, Outcome.loose(1.5)))
   course = Layout { towers: [near, TowerPiece { distance: 98, height, width: 6 }] }.course()
-  replay = Replay(course, Volley { direction: 0, puffs: [Puff { size: 80, strength: 82 }] })
+  replay = Replay(course, volley_of(0, [(80, 82)]))
   ring = replay.final_rings()[0]
   expect ring.stage is :scored(index) and course.towers[index].x == distance
   expect outcome_of(ring, course) == outcome

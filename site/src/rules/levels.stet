@@ -1,7 +1,7 @@
 // The levels, in the order that they teach the game.
 import ./course { Course }
 import ./layout { Layout, RockKind, RockPiece, TowerPiece, halves }
-import ./volley { Direction, Puff, Volley }
+import ./volley { Volley, volley_of }
 
 pub table Level | title: Str {
   first_hiccup  | "First Hiccup"
@@ -54,11 +54,6 @@ pub table layout_of(level: Level) -> Layout {
   :floating_isle => Layout { towers: [tower(52.0, 8.0, 4.0), tower(75.0, 9.0, 3.0)], rocks: [rock(:isle, 52.0, 50.0)] }
   :last_light    => Layout { towers: [tower(96.0, 22.0, 2.0)] }
   :three_crowns  => Layout { towers: [tower(41.0, 11.0, 4.0), tower(61.0, 16.0, 4.0), tower(78.0, 21.0, 3.0)] }
-}
-
-// Each puff is written as its size and its strength.
-fn volley_of(direction: Direction, puffs: [(Int, Int)]) -> Volley {
-  Volley { direction, puffs: puffs.map(((size, strength)) => Puff { size, strength }) }
 }
 
 // What the controls are set to when a level is first opened.

@@ -4,6 +4,7 @@ import ./models { may_touch, meet_at, surely_touches }
 import ./replay { Replay }
 import ./shapes { Hoop, Stone }
 import ./verdict { outcome_of, place_of_loss }
+import ./volley { Direction, Puff }
 
 fn stars(level: Level, volley: Volley) -> Int { Replay(course_of(level), volley).stars() }
 

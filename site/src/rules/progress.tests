@@ -1,5 +1,5 @@
 import random
-import ./volley { Puff }
+import ./volley { volley_of }
 
 fn with_every_level(record: Record) -> Progress {
   Progress {
@@ -73,9 +73,7 @@ table Shot    | size: Int | strength: Int | stars: Int {
   other_snug  | 80        | 83            | 3
 }
 
-fn Shot.volley(self) -> Volley {
-  Volley { direction: 0, puffs: [Puff { size: @size, strength: @strength }] }
-}
+fn Shot.volley(self) -> Volley { volley_of(0, [(@size, @strength)]) }
 
 type Shots = List<Shot> where it.size <= 8
 

@@ -30,6 +30,11 @@ pub data Volley { direction: Direction, puffs: List<Puff> }
 
 Volley is Json
 
+// Each puff is written as its size and its strength.
+pub fn volley_of(direction: Direction, puffs: [(Int, Int)]) -> Volley {
+  Volley { direction, puffs: puffs.map(((size, strength)) => Puff { size, strength }) }
+}
+
 // The direction in radians.
 pub fn Volley.angle(self) -> F64 { F64(@direction) * pi / 180.0 }
 
