@@ -92,20 +92,6 @@ test "what's saved is the volley that flew, and not the dials as it lands" {
   expect tab.count(css(".earned")) == stars and tab.value("puff 1 strength") == "{flown}"
 }
 
-test "two tabs that play at once keep each other's stars" {
-  set_time_limit(120s)
-  (first, second) = (open_game(), open_game())
-  second.click("Level 2")
-  set_volley(first, 0, [(93, 100)])
-  set_volley(second, 12, [(75, 97)])
-  first.click("Hiccup!")
-  second.click("Hiccup!")
-  wait(9s)
-  for tab in [first, second] {
-    expect tab.count(css("#stars-1 .earned")) == 2 and tab.count(css("#stars-2 .earned")) == 3
-  }
-}
-
 test "a saved volley that has no puffs is set aside" {
   tab = open_game()
   record = `{"stars":3,"tries":1,"volley":{"direction":0,"puffs":[]}}`

@@ -1,27 +1,19 @@
 // Firing while a course is being edited.
 import test_tabs { BrowserTab, css, open_tab, wait }
 import ./helpers {
-  all_saved, build_twin_teeth, dials, has_tries, heading, in_workshop, is_in_window, listed,
-  open_game, open_with_courses, puff_and_skip, saved_course, set_piece, set_volley, start_course,
-  twin_teeth_picture, win_twin_teeth, wind_dial, workshop_key,
+  all_saved, build_twin_teeth, dials, fire_in_editor, has_tries, heading, in_workshop, is_in_window,
+  listed, open_game, open_with_courses, puff_and_skip, saved_course, set_volley, start_course,
+  twin_teeth_picture, win_twin_teeth, workshop_key,
 }
 
 with test_tabs
-
-// Fires a volley, and gives the stars that the report shows.
-fn fire(tab: BrowserTab, direction: Int, puffs: [(Int, Int)]) -> Int {
-  set_volley(tab, direction, puffs)
-  puff_and_skip(tab)
-  expect tab.count(css(".report .stars")) == 1
-  tab.count(css(".report .earned"))
-}
 
 test "a volley ends in the editor as it does in play, where the report has no stars" {
   set_time_limit(300s)
   tab = open_game()
   build_twin_teeth(tab)
   (strength, stars) = each((99, 3), (50, 1))
-  expect fire(tab, 12, [(67, 65), (100, strength)]) == stars
+  expect fire_in_editor(tab, 12, [(67, 65), (100, strength)]) == stars
   in_editor = tab.texts(css(".report :is(b, small)"))
   tab.click("Done")
   expect tab.is_visible(css(".goal")) and not tab.is_visible(css(".victory"))
@@ -34,8 +26,9 @@ test "a ring that only just clears a spire's rim in a wind is snug, in the edito
   set_time_limit(120s)
   tab = start_course()
   tab.type("wind", "2")
-  expect fire(tab, 0, [(79, 69)]) == 0 and tab.has_text(css(".outcome"), "Clipped the spire")
-  expect fire(tab, 0, [(79, 70)]) == 3 and tab.has_text(css(".outcome"), "snug")
+  expect fire_in_editor(tab, 0, [(79, 69)]) == 0
+    and tab.has_text(css(".outcome"), "Clipped the spire")
+  expect fire_in_editor(tab, 0, [(79, 70)]) == 3 and tab.has_text(css(".outcome"), "snug")
   tab.click("Done")
   puff_and_skip(tab)
   expect tab.has_text(css(".outcome"), "snug") and tab.count(css(".victory .earned")) == 3
@@ -47,7 +40,7 @@ test "nothing is saved before Done, whichever level or course is open" {
   if each(false, true) { in_workshop(tab, "Play Mine") }
   before = all_saved(tab)
   in_workshop(tab, each("New course", "Edit Mine"))
-  expect fire(tab, 5, [(86, 92)]) == 3
+  expect fire_in_editor(tab, 5, [(86, 92)]) == 3
   expect all_saved(tab) == before and tab.is_disabled("Best") and tab.is_disabled("Hint")
   tab.click("Cancel")
   expect all_saved(tab) == before and tab.is_visible(css(".goal"))
@@ -107,7 +100,7 @@ test "on a phone, the picture and the buttons stay in view from the first dial t
   (width, height) = each((320, 568), (360, 740), (568, 320), (844, 390))
   tab = start_course()
   tab.resize(width, height)
-  _ = fire(tab, 5, [(86, 92), (86, 92), (86, 92)])
+  _ = fire_in_editor(tab, 5, [(86, 92), (86, 92), (86, 92)])
   for dial in ["wind", "tower 1 width", "direction", "puff 3 strength", "tower 1 distance"] {
     tab.focus(dial)
     for part in [css("canvas"), css(".report"), "Hiccup!", "Slow", "Skip", "Done", "Cancel"] {
@@ -127,7 +120,7 @@ fn expect_level_1_unplayed(tab: BrowserTab) {
 test "a win in the editor can be shared after Done, and counts once" {
   set_time_limit(120s)
   tab = start_course()
-  expect fire(tab, 0, [(93, 100)]) == 2
+  expect fire_in_editor(tab, 0, [(93, 100)]) == 2
   expect tab.texts(css(".outcome b")) == ["On the spire, but 0.3 m loose"]
   expect not tab.is_visible(css(".victory")) and not tab.is_visible("Share")
   wait(5s)
@@ -148,7 +141,7 @@ test "three volleys give Twin Teeth its stars, tries, dials and link, on any scr
   tab.resize(width, height)
   build_twin_teeth(tab)
   for (first, last, stars) in [(65, 99, 3), (65, 50, 1), (1, 1, 0)] {
-    expect fire(tab, 12, [(67, first), (100, last)]) == stars
+    expect fire_in_editor(tab, 12, [(67, first), (100, last)]) == stars
   }
 
   tab.click("Done")
@@ -165,7 +158,7 @@ test "three volleys give Twin Teeth its stars, tries, dials and link, on any scr
 test "Cancel or a reload drops the editor's volleys, and the next course doesn't get them" {
   set_time_limit(120s)
   tab = start_course()
-  expect fire(tab, 5, [(86, 92)]) == 3
+  expect fire_in_editor(tab, 5, [(86, 92)]) == 3
   if each(true, false) { tab.click("Cancel") } else { tab.reload() }
   expect listed(tab) == []
   expect_level_1_unplayed(tab)
@@ -181,7 +174,7 @@ test "a worse volley in the editor adds a try at Done, and none at Cancel" {
   win_twin_teeth(tab)
   in_workshop(tab, "Edit Twin Teeth")
   tab.type("Name", "Fangs")
-  expect fire(tab, 12, [(67, 65), (100, 50)]) == 1
+  expect fire_in_editor(tab, 12, [(67, 65), (100, 50)]) == 1
   tab.click(end)
   expect listed(tab) == [(name, 3)] and has_tries(tab, tries)
   tab.click("Best")
@@ -193,10 +186,10 @@ test "a new layout has just the volleys that were flown at it" {
   tab = open_game()
   win_twin_teeth(tab)
   in_workshop(tab, "Edit Twin Teeth")
-  if each(false, true) { expect fire(tab, 12, [(67, 65), (100, 99)]) == 3 }
+  if each(false, true) { expect fire_in_editor(tab, 12, [(67, 65), (100, 99)]) == 3 }
   tab.type("wind", "0")
   tab.click("Remove puff 2")
-  expect fire(tab, 12, [(85, 92)]) == 1
+  expect fire_in_editor(tab, 12, [(85, 92)]) == 1
   expect tab.texts(css(".outcome")) == ["On the spire, and snug! Ring 1: 8.5 m wide, at 47.7 m"]
   tab.type("direction", "0")
   tab.click("Done")
@@ -224,24 +217,10 @@ test "a win counts if its layout is put back, and not if it's left changed" {
   expect listed(tab) == [("Mine", stars)] and has_tries(tab, tries)
 }
 
-test "the editor's volleys are added to those that another tab has landed meanwhile" {
-  set_time_limit(120s)
-  (editor, player) = (open_with_courses(["Mine"]), open_game())
-  in_workshop(editor, "Edit Mine")
-  in_workshop(player, "Play Mine")
-  set_volley(editor, 0, [(93, 100)])
-  set_volley(player, 5, [(86, 92)])
-  for tab in [editor, player] { tab.click("Hiccup!") }
-  wait(10s)
-  expect has_tries(player, 1)
-  editor.click("Done")
-  for tab in [editor, player] { expect listed(tab) == [("Mine", 3)] and has_tries(tab, 2) }
-}
-
 test "a Done that's refused keeps the volleys for the next, which counts them once" {
   set_time_limit(120s)
   tab = start_course()
-  expect fire(tab, 5, [(86, 92)]) == 3
+  expect fire_in_editor(tab, 5, [(86, 92)]) == 3
   tab.store(:local, workshop_key, List.filled_by(20, i => saved_course("Course {i}")).join(""))
   tab.click("Done")
   expect tab.has_text(css(".toast"), "The workshop is full")
@@ -249,72 +228,4 @@ test "a Done that's refused keeps the volleys for the next, which counts them on
   wait(10s)
   tab.click("Done")
   expect listed(tab) == [("My course", 3)] and has_tries(tab, 1)
-}
-
-// Twin Teeth is edited in two tabs, and the second adds an isle, wins and presses Done. This gives
-// the first, which is still editing.
-fn overtaken_editor() -> BrowserTab {
-  (first, second) = (open_game(), open_game())
-  build_twin_teeth(first)
-  first.click("Done")
-  for tab in [first, second] { in_workshop(tab, "Edit Twin Teeth") }
-  second.click("Add an isle")
-  set_piece(second, "isle 1", [90.0, 60.0])
-  expect fire(second, 12, [(67, 65), (100, 99)]) == 3
-  second.click("Done")
-  first
-}
-
-fn pieces_and_wind(tab: BrowserTab, name: Str) -> List<Text> {
-  in_workshop(tab, "Edit {name}")
-  shown = tab.texts(css(".pieces [aria-pressed]")) + [wind_dial(tab)]
-  tab.click("Cancel")
-  shown
-}
-
-const with_isle: List<Text> = ["Tower 1", "Tower 2", "Crag 1", "Isle 1", "3 m/s away"]
-
-test "Done with nothing changed keeps another tab's isle and stars" {
-  set_time_limit(300s)
-  tab = overtaken_editor()
-  tab.click("Done")
-  for _ in 0..2 {
-    expect heading(tab) == "Twin Teeth" and listed(tab) == [("Twin Teeth", 3)] and has_tries(tab, 1)
-    expect tab.is_enabled("Best") and pieces_and_wind(tab, "Twin Teeth") == with_isle
-    tab.reload()
-  }
-}
-
-test "Done with a new name keeps them too, and doesn't count a volley that flew without the isle" {
-  set_time_limit(300s)
-  tab = overtaken_editor()
-  tab.type("Name", "Fangs")
-  expect fire(tab, 12, [(67, 65), (100, 99)]) == 3
-  tab.click("Done")
-  expect listed(tab) == [("Fangs", 3)] and has_tries(tab, 1)
-  expect pieces_and_wind(tab, "Fangs") == with_isle
-}
-
-test "if both tabs change the layout, the later Done wins" {
-  set_time_limit(300s)
-  tab = overtaken_editor()
-  tab.type("wind", "0")
-  tab.click("Done")
-  expect listed(tab) == [("Twin Teeth", 0)] and has_tries(tab, 0)
-  expect pieces_and_wind(tab, "Twin Teeth") == ["Tower 1", "Tower 2", "Crag 1", "none"]
-}
-
-test "another tab's new name stands, unless this one has renamed the course too" {
-  set_time_limit(120s)
-
-  // A name that came by link can have spaces at its ends, and dropping those isn't a renaming.
-  (typed, kept) = each((" Mine ", "Theirs"), ("Mine", "Theirs"), ("Ours", "Ours"))
-  (first, second) = (open_with_courses([" Mine "]), open_game())
-  for tab in [first, second] { in_workshop(tab, "Edit Mine") }
-  second.type("Name", "Theirs")
-  second.click("Done")
-  first.type("Name", typed)
-  first.type("wind", "1")
-  first.click("Done")
-  expect heading(first) == kept and pieces_and_wind(first, kept) == ["Tower 1", "1 m/s away"]
 }

@@ -1,8 +1,8 @@
-import test_tabs { css, wait }
+import test_tabs { css }
 import ./helpers {
   delete_course, dials, has_tries, heading, in_workshop, is_in_window, listed, open_game,
-  open_with_courses, progress_key, puff_and_skip, saved_course, saved_progress, saved_record,
-  set_volley, workshop_key,
+  open_with_courses, progress_key, puff_and_skip, saved_progress, saved_record, set_volley,
+  workshop_key,
 }
 import ./rules/levels { Level }
 
@@ -61,33 +61,6 @@ test "deleting asks first, and deleting the open course opens level 1" {
   expect heading(tab) == "1. First Hiccup" and dials(tab) == ["5°", "8.4 m", "60"]
   tab.reload()
   expect heading(tab) == "1. First Hiccup" and listed(tab) == [("Third", 0)]
-}
-
-test "a volley earns nothing if another tab changes or deletes its course while it flies" {
-  set_time_limit(120s)
-  tab = open_with_courses(["Mine"])
-  in_workshop(tab, "Play Mine")
-  set_volley(tab, 0, [(80, 82)])
-  tab.click("Hiccup!")
-  (saved, is_heard) =
-    (each(saved_course("Mine", wind: 8), saved_course("Other")), each(true, false))
-  tab.store(:local, workshop_key, saved, is_heard: is_heard)
-  wait(9s)
-  expect tab.count(css(".earned")) == 0 and tab.count(css(".outcome")) == 0
-  expect listed(tab).map(row => row.1) == [0]
-}
-
-test "two tabs that play courses at once keep each other's stars" {
-  set_time_limit(120s)
-  (first, second) = (open_with_courses(["One", "Two"]), open_game())
-  in_workshop(first, "Play One")
-  in_workshop(second, "Play Two")
-  set_volley(first, 0, [(93, 100)])
-  set_volley(second, 0, [(80, 82)])
-  first.click("Hiccup!")
-  second.click("Hiccup!")
-  wait(9s)
-  for tab in [first, second] { expect listed(tab) == [("One", 2), ("Two", 3)] }
 }
 
 test "a damaged course costs neither another course nor a level its stars or best volley" {

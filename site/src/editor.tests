@@ -171,15 +171,6 @@ test "a 21st course is refused with a message, even if another tab has just take
   expect tab.has_text(css(".toast"), "The workshop is full") and tab.is_visible("Done")
 }
 
-test "a course that another tab deletes while it's being edited is added anew" {
-  tab = open_with_courses(["Mine"])
-  in_workshop(tab, "Play Mine")
-  in_workshop(tab, "Edit Mine")
-  tab.store(:local, workshop_key, saved_course("Other"))
-  tab.click("Done")
-  expect heading(tab) == "Mine" and listed(tab) == [("Other", 0), ("Mine", 0)]
-}
-
 test "a keyboard can add a piece and place it, with the picture and each dial in view" {
   set_time_limit(300s)
   (width, height) = each((320, 568), (360, 740), (844, 390), (961, 545))

@@ -51,6 +51,14 @@ pub fn puff_and_skip(tab: BrowserTab) {
   tab.click("Skip")
 }
 
+// Fires a volley in the editor, and gives the stars that the report shows.
+pub fn fire_in_editor(tab: BrowserTab, direction: Int, puffs: [(Int, Int)]) -> Int {
+  set_volley(tab, direction, puffs)
+  puff_and_skip(tab)
+  expect tab.count(css(".report .stars")) == 1
+  tab.count(css(".report .earned"))
+}
+
 // A level's record as it's saved, after two tries that ended with 3 degrees and 7.0/10.
 pub fn saved_record(level: Level, stars: Int) -> Text {
   volley = `{"direction":3,"puffs":[{"size":70,"strength":10}]}`

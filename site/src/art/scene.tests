@@ -92,7 +92,7 @@ test "any forecast's widths are in view, beside their rings, and clear of all ot
   for camera in cameras { expect_readable_widths(forecast, camera) }
 }
 
-test "so are those of each level's hint, wherever it's aimed" {
+test "the widths that each level's hint foresees can be read, wherever it's aimed" {
   level = Level.all[each(0..Level.all.size)]
   for direction in -15..=20 {
     forecast = Replay(course_of(level), Volley { ..hint_for(level), direction })
@@ -164,7 +164,7 @@ test "any layout's labels are in view, and clear of each other" (layout: Layout)
   expect_readable_labels(layout)
 }
 
-test "so are those of three towers at either end of the valley" {
+test "the labels of three towers at either end of the valley are in view, and clear of each other" {
   tower = TowerPiece { distance: each(40, 200), height: 28, width: 22 }
   expect_readable_labels(Layout { towers: [tower, tower, tower] })
 }

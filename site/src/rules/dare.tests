@@ -39,13 +39,13 @@ test "a link that's cut off anywhere can't be read" {
   for size in 0..code.size { expect Dare.from_code(code[..size]) fails Refusal.unreadable }
 }
 
-test "nor can noise, or a link with a piece of the wrong form" (noise: Text) {
+test "noise can't be read as a link, and nor can a piece of the wrong form" (noise: Text) {
   for code in [noise, codec.base64_url(noise), altered("crag", "moat"), altered(":96", ":96.5")] {
     expect Dare.from_code(code) fails Refusal.unreadable
   }
 }
 
-test "a volley that earns no star, or only one, doesn't win" {
+test "a link is refused if its volley earns no star, or only one" {
   code = each(altered(`"wind":3`, `"wind":0`), altered(":135", ":200"))
   expect Dare.from_code(code) fails Refusal.no_win
 }

@@ -29,7 +29,7 @@ fn settles_snugly(hoop: Hoop, tower: Int, course: Course) -> Bool {
   ring.stage == :scored(tower) and outcome_of(ring, still) == :snug
 }
 
-test "every label gives just the widths that sink onto its spire snugly" {
+test "every level's label gives just the widths that sink onto its spire snugly" {
   course = course_of(Level.all[each(0..Level.all.size)])
   for index, tower in course.towers {
     fit = fit_of(index, course)
@@ -43,7 +43,7 @@ test "every label gives just the widths that sink onto its spire snugly" {
   }
 }
 
-test "so does every label among towers that crowd each other" (layout: Layout) {
+test "a crowded tower's label gives just the widths that sink onto it snugly" (layout: Layout) {
   towers = layout.towers.map(it => TowerPiece {
     ..it,
     distance: 90 + it.distance % 14,

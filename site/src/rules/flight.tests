@@ -199,16 +199,16 @@ fn expect_in_range(course: Course, volley: Volley) {
   }
 }
 
-test "every volley keeps to the limits that the proofs assume" (level: Level, volley: Volley) {
+test "every volley on a level keeps to the proofs' limits" (level: Level, volley: Volley) {
   expect_in_range(course_of(level), volley)
   expect_in_range(open_country, volley)
 }
 
-test "so does every volley on any layout" (layout: Layout, volley: Volley) {
+test "every volley on any layout keeps to the proofs' limits" (layout: Layout, volley: Volley) {
   expect_in_range(layout.course(), volley)
 }
 
-test "a volley with every dial at one of its ends keeps to those limits too" {
+test "a volley with every dial at one of its ends keeps to the proofs' limits" {
   var puffs = List<Puff>()
   for _ in 0..3 {
     puffs.push(Puff { size: each(60, 120), strength: each(1, 100) })
@@ -217,7 +217,7 @@ test "a volley with every dial at one of its ends keeps to those limits too" {
   expect_in_range(open_country, Volley { direction: 0, puffs })
 }
 
-test "a ring that is left at its narrowest, as the others break, keeps to those limits too" {
+test "a ring that is left at its narrowest, as the others break, keeps to the proofs' limits" {
   // The last ring flies 168 m, which is the farthest that a search has found.
   puffs = [
     Puff { size: 73, strength: 99 },

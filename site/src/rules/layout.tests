@@ -79,7 +79,7 @@ test "a ring that surrounds two spires scores only on the nearer, whichever was 
   expect outcome_of(ring, course) == :loose(1.5) and replay.stars() == 1
 }
 
-test "if their heights differ, it scores on the foot that it reaches first" {
+test "a ring around two spires of different heights scores on the foot that it reaches first" {
   near = TowerPiece { distance: 93, height: 28, width: 3 }
   (height, distance, outcome) = each((29, 49.0, Outcome.snug), (28, 46.5, Outcome.loose(1.5)))
   course = Layout { towers: [near, TowerPiece { distance: 98, height, width: 6 }] }.course()

@@ -83,7 +83,7 @@ test "on any level, a ring breaks just when it meets stone" (level: Level, volle
   expect_breaks_on_contact(course_of(level), volley)
 }
 
-test "so it does on any layout, whose pieces may overlap" (layout: Layout, volley: Volley) {
+test "on any layout, a ring breaks just when it meets stone" (layout: Layout, volley: Volley) {
   expect_breaks_on_contact(layout.course(), volley)
 }
 

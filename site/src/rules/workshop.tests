@@ -80,7 +80,7 @@ test "Done counts the editor's volleys in order, on a new course or on top of an
     == Record { stars: 2, tries: 3, volley: short, best: also_loose }
 }
 
-test "Done counts them after a new layout has cleared the record, and none from another layout" {
+test "Done clears a new layout's record, and then counts just the volleys that were flown at it" {
   var workshop = three_courses("Three")
   workshop.finish("a", as_made, "Windy", windy, [landed(windy, short), landed(plain, snug)])
   workshop.finish("b", as_made, "Plain", plain, [landed(windy, short)])
