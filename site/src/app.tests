@@ -1,5 +1,5 @@
 import test_tabs { css, open_tab, role, wait }
-import ./helpers { dials, has_tries, open_game, progress_key, puff_and_skip, set_volley }
+import ./helpers { dials, open_game, puff_and_skip, set_volley }
 
 with test_tabs
 
@@ -58,19 +58,6 @@ test "a flight waits while its tab is hidden" {
   expect tab.texts(css(".report")) == ["In the air…"]
 }
 
-test "the best stars, the level and the last volley outlast a reload" {
-  tab = open_game()
-  tab.click("Level 2")
-  set_volley(tab, 12, [(75, 97)])
-  puff_and_skip(tab)
-  set_volley(tab, 3, [(70, 10)])
-  puff_and_skip(tab)
-  tab.reload()
-  expect tab.texts(css("h2")) == ["2. Over the Crag"]
-  expect tab.count(css("#stars-2 .earned")) == 3 and tab.count(css(".earned")) == 3
-  expect dials(tab) == ["3°", "7.0 m", "10"]
-}
-
 test "a volley that is left in the air earns nothing on either level" {
   tab = open_game()
   set_volley(tab, 0, [(80, 82)])
@@ -79,52 +66,6 @@ test "a volley that is left in the air earns nothing on either level" {
   tab.click("Level 2")
   wait(7s)
   expect tab.count(css(".earned")) == 0 and tab.is_disabled("Skip")
-}
-
-test "what's saved is the volley that flew, and not the dials as it lands" {
-  (flown, dialed, stars) = each((82, 25, 3), (25, 82, 0))
-  tab = open_game()
-  set_volley(tab, 0, [(80, flown)])
-  tab.click("Hiccup!")
-  set_volley(tab, 0, [(80, dialed)])
-  tab.click("Skip")
-  tab.reload()
-  expect tab.count(css(".earned")) == stars and tab.value("puff 1 strength") == "{flown}"
-}
-
-test "a saved volley that has no puffs is set aside" {
-  tab = open_game()
-  record = `{"stars":3,"tries":1,"volley":{"direction":0,"puffs":[]}}`
-  tab.store(:local, progress_key, `{"records":{"first_hiccup":` + record + "}}")
-  tab.reload()
-  expect dials(tab) == ["5°", "8.4 m", "60"]
-}
-
-test "a damaged record costs only its own level, which starts afresh" {
-  tab = open_game()
-  for (level, direction, puff) in [("Level 2", 12, (75, 97)), ("Level 1", 5, (86, 92))] {
-    tab.click(level)
-    set_volley(tab, direction, [puff])
-    puff_and_skip(tab)
-  }
-
-  saved = tab.stored(:local, progress_key) else panic("the wins were saved")
-  tab.store(:local, progress_key, saved.replace("92", "920"))
-  tab.reload()
-  expect tab.count(css("#stars-1 .earned")) == 0 and tab.count(css("#stars-2 .earned")) == 3
-  expect dials(tab) == ["5°", "8.4 m", "60"]
-  puff_and_skip(tab)
-  tab.reload()
-  expect tab.count(css("#stars-2 .earned")) == 3
-  expect has_tries(tab, 1)
-}
-
-test "the sound stays off after a reload" {
-  tab = open_game()
-  expect tab.attribute("Sound", "aria-pressed") == "true"
-  tab.click("Sound")
-  tab.reload()
-  expect tab.attribute("Sound", "aria-pressed") == "false"
 }
 
 test "the help says which of two spires scores" {

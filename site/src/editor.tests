@@ -1,8 +1,9 @@
 import test_tabs { css, wait }
 import ./helpers {
-  delete_course, dials, has_tries, heading, in_workshop, is_in_window, listed, open_game,
-  open_with_courses, piece_dials, progress_key, puff_and_skip, saved_course, set_piece, set_volley,
-  start_course, twin_teeth_picture, win_twin_teeth, wind_dial, workshop_key,
+  delete_course, dials, direction_dial, has_tries, heading, in_workshop, is_in_window, listed,
+  make_my_course, open_game, open_with_courses, piece_dials, progress_key, puff_and_skip,
+  saved_course, set_piece, set_volley, start_course, twin_teeth_picture, win_twin_teeth, wind_dial,
+  workshop_key,
 }
 import ./rules/levels { Level, layout_of }
 import ./rules/workshop { Workshop }
@@ -83,6 +84,30 @@ test "Cancel or a reload drops a new course, and goes back to what was open" {
   expect heading(tab) == "2. Over the Crag" and listed(tab) == []
 }
 
+test "the editor opens with its course's dials, which Cancel puts back and Done keeps" {
+  set_time_limit(120s)
+  tab = make_my_course()
+  tab.type("direction", "9")
+  tab.click("Level 2")
+  tab.type("direction", "7")
+  for (end, name, direction) in [
+    ("Cancel", "2. Over the Crag", "7°"), ("Done", "My course", "3°"),
+  ] {
+    in_workshop(tab, "Edit My course")
+    expect direction_dial(tab) == "9°"
+    tab.type("direction", "3")
+    tab.click(end)
+    expect heading(tab) == name and direction_dial(tab) == direction
+  }
+
+  tab.click("Level 2")
+  expect direction_dial(tab) == "7°"
+  in_workshop(tab, "Play My course")
+  expect direction_dial(tab) == "3°"
+  tab.reload()
+  expect heading(tab) == "My course" and direction_dial(tab) == "5°"
+}
+
 test "a level's volley doesn't land while editing, and the dials stay with the course" {
   set_time_limit(120s)
   tab = open_game()
@@ -153,6 +178,14 @@ test "Done waits for a name of 1 to 30 characters" {
     expect tab.is_enabled("Done") == is_name
       and tab.is_visible("Use 1 to 30 characters.") != is_name
   }
+}
+
+test "a space after a typed name of 30 letters is dropped, and doesn't count" {
+  tab = start_course()
+  name = "s".repeat(30)
+  tab.type("Name", "{name} ")
+  tab.click("Done")
+  expect tab.stored(:local, workshop_key) is some(saved) and saved.contains("\"name\":\"{name}\"")
 }
 
 test "a 21st course is refused with a message, even if another tab has just taken the last place" {

@@ -1,3 +1,4 @@
+import codec
 import test_tabs { BoundingBox, BrowserTab, TestColor, css, open_blank_tab, open_tab, wait }
 import ./rules/levels { Level }
 
@@ -92,6 +93,13 @@ pub fn start_course() -> BrowserTab {
   tab
 }
 
+// Opens the page, and makes "My course", which is a new course with nothing changed.
+pub fn make_my_course() -> BrowserTab {
+  tab = start_course()
+  tab.click("Done")
+  tab
+}
+
 // Each course's name and stars, as the workshop lists them.
 pub fn listed(tab: BrowserTab) -> List<(Text, Int)> {
   tab.click("Workshop")
@@ -164,6 +172,13 @@ pub fn win_twin_teeth(tab: BrowserTab) {
 
 pub const twin_teeth_picture =
   "A dragon faces a spire at 48 m that fits 6.1–10 m, and a spire at 67.5 m that fits 5.1–9 m"
+
+pub fn link_to(contents: Str) -> Text { "/#course={codec.base64_url(contents)}" }
+
+// What a link to level 1's layout holds, with a volley that earns three stars.
+pub const gift =
+  `{"name":"Gift","layout":{"towers":[{"distance":96,"height":28,"width":8}],"rocks":[],"wind":0},`
+    + `"volley":{"direction":5,"puffs":[{"size":86,"strength":92}]}}`
 
 pub fn is_in_window(box: BoundingBox, width: Int, height: Int) -> Bool {
   box.x >= 0.0

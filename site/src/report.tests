@@ -1,6 +1,7 @@
 import test_tabs { BrowserTab, css, wait }
 import ./helpers {
-  open_game, progress_key, puff_and_skip, saved_progress, saved_record, set_volley,
+  fire_in_editor, open_game, progress_key, puff_and_skip, saved_progress, saved_record, set_piece,
+  set_volley, start_course,
 }
 import ./rules/levels { Level }
 
@@ -51,6 +52,27 @@ test "a ring that is all but flat as it clips a spire is told how far off it was
   set_volley(tab, -5, [(103, 100)])
   puff_and_skip(tab)
   expect tab.texts(css(".outcome b")) == ["Clipped the spire, 5.5 m short"]
+}
+
+test "a tailwind carries one ring just clear of a spire's rim, and a weaker ring clips it" {
+  tab = start_course()
+  set_piece(tab, "tower 1", [47.0, 6.0, 6.0])
+  tab.type("wind", "5")
+  expect fire_in_editor(tab, 4, [(97, 71)]) == 3
+  expect tab.texts(css(".outcome")) == ["On the spire, and snug! Ring 1: 9.7 m wide, at 45.7 m"]
+  expect fire_in_editor(tab, 4, [(97, 70)]) == 0
+  expect tab.texts(css(".outcome b")) == ["Clipped the spire, 4.8 m short"]
+}
+
+test "a headwind carries one ring just clear of a spire's rim, and a stronger ring clips it" {
+  tab = start_course()
+  set_piece(tab, "tower 1", [28.5, 8.5, 4.0])
+  tab.type("wind", "-3")
+  expect fire_in_editor(tab, -9, [(115, 91)]) == 2
+  expect tab.texts(css(".outcome"))
+    == ["On the spire, but 2.5 m loose Ring 1: 11.5 m wide, at 31.7 m"]
+  expect fire_in_editor(tab, -9, [(115, 92)]) == 0
+  expect tab.texts(css(".outcome b")) == ["Clipped the spire, 5.4 m long"]
 }
 
 test "a ring that is blown back onto the dragon's perch breaks on it" {

@@ -1,8 +1,8 @@
-import codec
 import test_tabs { BrowserTab, css, open_tab, wait }
 import ./helpers {
-  all_saved, delete_course, dials, has_tries, heading, in_workshop, listed, open_game,
-  open_with_courses, puff_and_skip, set_volley, start_course, twin_teeth_picture, win_twin_teeth,
+  all_saved, delete_course, dials, fire_in_editor, gift, has_tries, heading, in_workshop, link_to,
+  listed, make_my_course, open_game, open_with_courses, puff_and_skip, set_volley, start_course,
+  twin_teeth_picture, win_twin_teeth, workshop_key,
 }
 
 with test_tabs
@@ -11,8 +11,6 @@ const twin_teeth =
   `{"name":"Twin Teeth","layout":{"towers":[{"distance":96,"height":40,"width":10},`
     + `{"distance":135,"height":24,"width":8}],"rocks":[{"kind":"crag","distance":56,"top":60}],`
     + `"wind":3},"volley":{"direction":12,"puffs":[{"size":67,"strength":65},{"size":100,"strength":99}]}}`
-
-fn link_to(contents: Str) -> Text { "/#course={codec.base64_url(contents)}" }
 
 // Shares from the win's banner, and gives the link without its site.
 fn shared_link(tab: BrowserTab) -> Text {
@@ -69,6 +67,15 @@ test "a course arrives with just its name, whatever is in it" {
   expect heading(tab) == name and listed(tab) == [(Text(name), 0)]
 }
 
+test "a link's name keeps the spaces at its ends, even through a Done that changes nothing" {
+  tab = open_as_friend(link_to(gift.replace("Gift", " Gift ")))
+  saved = tab.stored(:local, workshop_key) else panic("the link was taken")
+  expect saved.contains(`"name":" Gift "`)
+  in_workshop(tab, "Edit Gift")
+  tab.click("Done")
+  expect tab.stored(:local, workshop_key) == saved
+}
+
 test "the maker's own link opens the course unchanged, until its layout is different" {
   set_time_limit(300s)
   tab = open_game()
@@ -111,14 +118,11 @@ test "a bad link is refused with its reason, and the page opens as it would have
   }
 }
 
-const gift =
-  `{"name":"Gift","layout":{"towers":[{"distance":96,"height":28,"width":8}],"rocks":[],"wind":0},`
-    + `"volley":{"direction":5,"puffs":[{"size":86,"strength":92}]}}`
-
-test "a link with a blank name, or a dial out of range, is refused for that limit" {
+test "a link with a blank or overlong name, or a dial out of range, is refused for that limit" {
   set_time_limit(120s)
   (address, reason) = each(
     (link_to(gift.replace("Gift", "   ")), "a name has 1 to 30 characters."),
+    (link_to(gift.replace("Gift", "s".repeat(30) + " ")), "a name has 1 to 30 characters."),
     (
       link_to(gift.replace("92}", "92}" + `,{"size":60,"strength":1}`.repeat(3))),
       "there are one to three puffs.",
@@ -150,6 +154,20 @@ test "a link that's pasted in while editing drops the changes, and one that's re
   expect tab.is_visible("Done")
   tab.visit(link_to(twin_teeth))
   expect heading(tab) == "Twin Teeth" and listed(tab) == [("Twin Teeth", 0)]
+}
+
+test "a link to the layout that's being edited drops the editor's name, volleys and dials" {
+  set_time_limit(120s)
+  tab = make_my_course()
+  in_workshop(tab, "Edit My course")
+  tab.type("Name", "Fangs")
+  expect fire_in_editor(tab, 5, [(86, 92)]) == 3
+  tab.visit(link_to(gift))
+  expect heading(tab) == "My course" and dials(tab) == ["5°", "8.4 m", "60"]
+  expect listed(tab) == [("My course", 0)] and has_tries(tab, 0) and tab.is_disabled("Hint")
+  in_workshop(tab, "Edit My course")
+  tab.click("Done")
+  expect listed(tab) == [("My course", 0)] and has_tries(tab, 0)
 }
 
 test "a friend who wins a course can pass it on, after its banner has gone" {

@@ -268,6 +268,21 @@ test "close towers are each tied to their own widths, in the editor and in play"
   }
 }
 
+test "two close towers get bands in the order that they stand, and a far one gets none" {
+  set_time_limit(120s)
+  tab = start_course()
+  tab.resize(1280, 800)
+  set_piece(tab, "tower 1", [80.0, 14.0, 4.0])
+  for i, distance in [49.5, 46.5] {
+    tab.click("Add a tower")
+    set_piece(tab, "tower {i + 2}", [distance, 14.0, 1.5])
+  }
+
+  tab.click("Done")
+  wait(500ms)
+  expect [46.5, 49.5, 80.0].map(x => tie_of(color_of(tab, x, 14.0))) == [0, 1, none]
+}
+
 test "a phone's picture follows the rings, and then goes back to the dragon" {
   tab = open_game()
   tab.resize(390, 800)

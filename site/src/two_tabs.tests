@@ -1,8 +1,9 @@
 // Two tabs that play or edit at once, and share what the browser has saved.
 import test_tabs { BrowserTab, css, wait }
 import ./helpers {
-  build_twin_teeth, fire_in_editor, has_tries, heading, in_workshop, listed, open_game,
-  open_with_courses, saved_course, set_piece, set_volley, wind_dial, workshop_key,
+  build_twin_teeth, delete_course, dials, fire_in_editor, gift, has_tries, heading, in_workshop,
+  link_to, listed, make_my_course, open_game, open_with_courses, puff_and_skip, saved_course,
+  set_piece, set_volley, wind_dial, workshop_key,
 }
 
 with test_tabs
@@ -115,6 +116,24 @@ test "if both tabs change the layout, the later Done wins" {
   expect pieces_and_wind(tab, "Twin Teeth") == ["Tower 1", "Tower 2", "Crag 1", "none"]
 }
 
+test "if both tabs make the same change to the layout, the volleys of both count" {
+  set_time_limit(120s)
+  (first, second) = (make_my_course(), open_game())
+  for tab in [first, second] {
+    in_workshop(tab, "Edit My course")
+    tab.type("wind", "2")
+  }
+
+  expect fire_in_editor(second, 0, [(79, 70)]) == 3
+  second.click("Done")
+  expect fire_in_editor(first, 0, [(79, 69)]) == 0
+  first.click("Done")
+  expect listed(first) == [("My course", 3)] and has_tries(first, 2)
+  expect dials(first) == ["0°", "7.9 m", "69"]
+  first.click("Best")
+  expect dials(first) == ["0°", "7.9 m", "70"]
+}
+
 test "another tab's new name stands, unless this one has renamed the course too" {
   set_time_limit(120s)
 
@@ -137,4 +156,21 @@ test "a course that another tab deletes while it's being edited is added anew" {
   tab.store(:local, workshop_key, saved_course("Other"))
   tab.click("Done")
   expect heading(tab) == "Mine" and listed(tab) == [("Other", 0), ("Mine", 0)]
+}
+
+test "a course that Done adds anew comes last, with no hint and just the editor's volleys" {
+  set_time_limit(120s)
+  tab = open_game()
+  tab.visit(link_to(gift))
+  set_volley(tab, 5, [(86, 92)])
+  puff_and_skip(tab)
+  in_workshop(tab, "New course")
+  tab.click("Done")
+  expect listed(tab) == [("Gift", 3), ("My course", 0)]
+  in_workshop(tab, "Edit Gift")
+  delete_course(open_game(), "Gift")
+  expect fire_in_editor(tab, 0, [(93, 100)]) == 2
+  tab.click("Done")
+  expect listed(tab) == [("My course", 0), ("Gift", 2)]
+  expect heading(tab) == "Gift" and has_tries(tab, 1) and tab.is_disabled("Hint")
 }

@@ -198,6 +198,20 @@ test "the widths of towers that stand close together are each over their own dis
   }
 }
 
+test "two close towers have blue and orange widths, and a far one has plain ones" {
+  layout = layout_with([(160, 28, 8), (99, 28, 3), (93, 28, 3)])
+  labels = course_labels(cameras[0], layout)
+  expect labels[..3].map(it => (it.text, it.color))
+    == [("fits 2.6–3.6 m", "#8fd3ff"), ("fits 2.6–3.6 m", "#ff9a76"), ("fits 5.1–9 m", "#fdf3e3")]
+  expect labels[3..6].map(it => it.text) == ["at 46.5 m", "at 49.5 m", "at 80 m"]
+  for i in 0..3 {
+    expect (labels[i].patch.middle() - labels[i + 3].patch.middle()).abs() < 0.01
+  }
+
+  shown = captions_of(cameras[0], layout.course(), fits_of(layout.course()))
+  expect shown.map(it => it.tied_to?.x) == [46.5, 49.5, none]
+}
+
 // Reads the picture as a player would. Widths belong to the tower that they're tied to, or else to
 // the only one that stands over them.
 fn expect_plain_owners(layout: Layout) {
