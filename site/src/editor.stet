@@ -5,6 +5,7 @@ import ./desk { Dial }
 import ./game
 import ./rules/draft { Draft, Piece, Spot }
 import ./rules/layout { RockKind, meters, strongest_wind }
+import ./rules/name { name_advice }
 
 pub view Editor(draft: Draft) {
   <CoursePanel draft={draft}/>
@@ -26,7 +27,7 @@ view CoursePanel(draft: Draft) {
       on.input={bench.set_name(value)}
     />
     <p id="name-rule" role="status">
-      if draft.name() is none { "Use 1 to 30 characters." }
+      if draft.name() is none { {name_advice} }
     </p>
     <Dial
       name="Wind"

@@ -9,13 +9,14 @@ import ./rules/draft { Draft }
 import ./rules/fit { fits_of }
 import ./rules/layout { Layout }
 import ./rules/levels { Level, layout_of }
+import ./rules/name { Name }
 import ./rules/progress { Progress }
 import ./rules/replay { Replay }
 import ./rules/venue { Venue, venue_at }
 import ./rules/verdict { Stars, winning_stars }
 import ./rules/volley { Direction, PuffSize, Strength, Volley }
 import ./rules/vortex { tick_seconds }
-import ./rules/workshop { Name, Workshop, max_courses, opening }
+import ./rules/workshop { Workshop, max_courses, opening }
 import ./sounds
 
 const slow_motion_rate = 0.3

@@ -1,12 +1,11 @@
 // What a link holds: a course, and a volley that wins it.
 import codec
 import json { Json }
-import unicode
 import ./layout { Layout }
+import ./name { Name, is_blank, name_limit }
 import ./replay { Replay }
 import ./verdict { winning_stars }
 import ./volley { Volley }
-import ./workshop { Name }
 
 // Links that have been sent have to go on working, so this counts as saved.
 pub data Contents { name: Name, layout: Layout, volley: Volley }
@@ -15,10 +14,6 @@ Contents is Json { is_saved = true }
 // No Dare is ever made of a course that can't be won, or whose name is blank.
 pub type Dare { pub readonly contents: Contents }
   claim wins(@contents) and not is_blank(@contents.name)
-
-// The editor drops the spaces at a name's ends, which would leave this one empty. Name itself has
-// to allow it, or an older save's course would be lost.
-pub fn is_blank(name: Name) -> Bool { unicode.trim(name).is_empty() }
 
 pub spec fn wins(contents: Contents) -> Bool {
   if Replay(contents.layout.course(), contents.volley) returns flown { flown.stars() >= 2 }
@@ -53,7 +48,7 @@ pub fn Dare.from_code(code: Str) -> Dare {
   claim if succeeds { contents_in(code) == some(result.contents) }
 
   contents = contents_in(code) else fail fault_in(code)
-  if is_blank(contents.name) { fail Refusal.over_limit("a name has 1 to 30 characters") }
+  if is_blank(contents.name) { fail Refusal.over_limit(name_limit) }
   Dare.of(contents) else fail Refusal.no_win
 }
 

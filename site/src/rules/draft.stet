@@ -1,12 +1,12 @@
 // A course that's being edited.
-import unicode
 import ./attempt { Attempt }
 import ./layout {
   Layout, RockKind, RockPiece, TowerPiece, TowerWidth, halves, max_rocks, max_towers,
 }
+import ./name { Name, typed_name }
 import ./shapes { Point, Stone }
 import ./volley { Volley }
-import ./workshop { Name, Original }
+import ./workshop { Original }
 
 // A piece is known by its place in the layout.
 pub type Piece = tower(index: Size) | rock(index: Size)
@@ -52,12 +52,11 @@ fn has_piece(pieces: Layout, piece: Piece) -> Bool {
 }
 
 pub fn Draft.new(id: Str, name: Str, start: Layout) -> Draft {
-  // A link's name can have spaces at its ends, and dropping those isn't a renaming.
-  original = Original { name: unicode.trim(name), layout: start }
+  original = Original { name: typed_name(name), layout: start }
   Draft { id, original, typed_name: name, layout: start, chosen: :tower(0) }
 }
 
-pub fn Draft.name(self) -> Name? { Name.of(Text(unicode.trim(@typed_name))) }
+pub fn Draft.name(self) -> Name? { typed_name(@typed_name) }
 
 pub fn Draft.attempt(self, volley: Volley) -> Attempt { Attempt.on_course(@id, @layout, volley) }
 

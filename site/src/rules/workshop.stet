@@ -1,15 +1,13 @@
 // The player's own courses, and how they're saved.
 import json { Json }
 import ./attempt { Attempt, Landing }
-import ./dare { Contents, Dare, is_blank }
+import ./dare { Contents, Dare }
 import ./layout { Layout }
 import ./levels { opening_for, with_middling_finish }
+import ./name { Name, is_blank }
 import ./progress { Record }
 import ./replay { Replay }
 import ./volley { Volley }
-
-pub const longest_name = 30
-pub type Name = Text where 1 <= it.char_count() <= longest_name, "a name has 1 to 30 characters"
 
 // A course, with how it has gone for the player. Only one that came by link has a hint.
 pub type Design {
@@ -217,8 +215,9 @@ spec fn Design.has_counted(self, landings: [Landing], was: Design) -> Bool {
   }
 }
 
-// What a course was as its editor opened. Another tab may have changed it since.
-pub data Original { name: Text, layout: Layout }
+// What a course was as its editor opened. Another tab may have changed it since. The name is as if
+// it had been typed, so that dropping the spaces around a link's name isn't a renaming.
+pub data Original { name: Name?, layout: Layout }
 
 // What Done does. `landings` are the editor's volleys, in the order that they landed.
 pub fn Workshop.finish(
