@@ -78,37 +78,6 @@ pub fn Workshop.find(self, id: Str) -> read Design? { @designs.first_where(it =>
 
 pub fn Workshop.is_full(self) -> Bool { @designs.size >= max_courses }
 
-// Changes the course that has this id, or adds it if there's none.
-pub fn Workshop.keep(edit self, id: Str, name: Name, layout: Layout) {
-  claim fails == ((old self).find(id) is none and old @designs.size >= 20)
-  claim if fails { identical(self, old self) }
-  claim if succeeds and (old self).find(id) is none {
-    @designs == old @designs + [Design { id, name, layout, kept: Record.unplayed(opening) }]
-  }
-
-  // The same layout loses nothing. Another loses all but its dials.
-  claim if (old self).find(id) is some(was) {
-    @differs_only_in(id, old self)
-      and @find(id)
-        == if was.layout.is_same_as(layout) {
-          Design { ..was, name }
-        } else {
-          Design { id, name, layout, hint: none, kept: Record.unplayed(was.kept.volley) }
-        }
-  }
-
-  if @designs.find_where(it => it.id == id) is some(at) {
-    if not @designs[at].layout.is_same_as(layout) {
-      @designs[at] = Design { id, name, layout, kept: Record.unplayed(@designs[at].kept.volley) }
-    }
-
-    @designs[at].name = name
-  } else {
-    if @is_full() { fail Full {} }
-    @designs.push(Design { id, name, layout, kept: Record.unplayed(opening) })
-  }
-}
-
 // Returns the id of the course to open, which is `new_id` unless the layout is here already.
 pub fn Workshop.receive(edit self, dare: Dare, new_id: Str) -> Text {
   spec sent = dare.contents
@@ -174,40 +143,26 @@ pub fn Workshop.add_try(edit self, id: Str, attempt: Attempt) {
     }
   }
 
-  @add_tries(id, [attempt.landing()])
+  at = @designs.find_where(it => it.id == id) else return
+  @designs[at].add_tries([attempt.landing()])
 }
 
 // This is the only way for a course to gain a star. Just the volleys that were flown at its layout
 // count.
-fn Workshop.add_tries(edit self, id: Str, landings: [Landing]) {
-  claim @differs_only_in(id, old self)
-  claim if (old self).find(id) is some(was) {
-    @find(id) is some(now) and now.has_counted(landings, was)
-  } else {
-    identical(self, old self)
-  }
-
-  at = @designs.find_where(it => it.id == id) else return
-  @designs[at].count(landings)
-}
-
-fn Design.count(edit self, landings: [Landing]) {
+fn Design.add_tries(edit self, landings: [Landing]) {
   claim @id == old @id and @has_counted(landings, old self)
 
-  counted = flown_at(@layout, landings)
+  counted = landings.filter(it => @layout.is_same_as(it.layout))
   if not counted.is_empty() { @kept = @record().after_all(counted) }
-}
-
-fn flown_at(layout: Layout, landings: [Landing]) -> List<Landing> {
-  claim result == landings.filter(it => layout.is_same_as(it.layout))
-
-  landings.filter(it => layout.is_same_as(it.layout))
+  prove counted.is_empty()
+    or if (old self).record() returns before { @kept == before.after_all(counted) }
+  prove counted.is_empty() or if @record() returns shown { shown == @kept }
 }
 
 // It's `was`, with just the volleys that were flown at its layout added to its record. It shows
 // that record, so no star is lost to the check on its best volley.
 spec fn Design.has_counted(self, landings: [Landing], was: Design) -> Bool {
-  counted = flown_at(was.layout, landings)
+  counted = landings.filter(it => was.layout.is_same_as(it.layout))
   if counted.is_empty() { return self == was }
   if was.record() returns before {
     self == Design { ..was, kept: before.after_all(counted) }
@@ -255,11 +210,22 @@ pub fn Workshop.finish(
       and added.has_counted(landings, Design { id, name, layout, kept: Record.unplayed(opening) })
   }
 
-  saved = @find(id)
-  kept_name: Name = if name == original.name { saved?.name else name } else { name }
-  kept_layout = if layout.is_same_as(original.layout) { saved?.layout else layout } else { layout }
-  @keep(id, kept_name, kept_layout)
-  @add_tries(id, landings)
+  // The course is new, or another tab has deleted it.
+  if @find(id) is none {
+    if @is_full() { fail Full {} }
+    @designs.push(Design { id, name, layout, kept: Record.unplayed(opening) })
+  }
+
+  at = @designs.find_where(it => it.id == id) else panic("the course is there by now")
+  edit design = @designs[at]
+
+  // What this editor hasn't changed stays as it's saved, since another tab may have changed it.
+  if name != original.name { design.name = name }
+  if not layout.is_same_as(original.layout) and not design.layout.is_same_as(layout) {
+    design = Design { id, name: design.name, layout, kept: Record.unplayed(design.kept.volley) }
+  }
+
+  design.add_tries(landings)
 }
 
 // Only a layout that's new to both the editor and the save takes the place of the saved one.

@@ -20,11 +20,18 @@ fn record_in(workshop: Workshop, id: Str) -> Record {
   (workshop.find(id) else panic("it's there")).record()
 }
 
+// Presses Done in an editor that opened on what's saved now, and has fired nothing.
+fn make_or_edit(edit workshop: Workshop, id: Str, name: Name, layout: Layout) {
+  saved = workshop.find(id)
+  original = Original { name: saved?.name, layout: saved?.layout else plain }
+  workshop.finish(id, original, name, layout, [])
+}
+
 // Each of its three courses has been won with three stars.
 fn three_courses(name: Name) -> Workshop {
   var workshop = Workshop()
   for id in ["a", "b", "c"] {
-    _ = workshop.keep(id, name, plain) catch _ { panic("there's room") }
+    _ = make_or_edit(edit workshop, id, name, plain) catch _ { panic("there's room") }
     workshop.add_try(id, Attempt.on_course(id, plain, snug))
   }
 
@@ -40,8 +47,8 @@ test "a course keeps its best stars and volley, and counts its own tries" {
 
 test "a new name loses nothing, and a new layout loses all but the dials" {
   var workshop = three_courses("Three")
-  workshop.keep("a", "Renamed", plain)
-  workshop.keep("b", "Windy", windy)
+  make_or_edit(edit workshop, "a", "Renamed", plain)
+  make_or_edit(edit workshop, "b", "Windy", windy)
   expect workshop.designs.map(it => it.name) == ["Renamed", "Windy", "Three"]
   expect workshop.designs.map(it => it.record().stars) == [3, 0, 3]
   expect record_in(workshop, "b") == Record { stars: 0, tries: 0, volley: snug }
@@ -49,7 +56,7 @@ test "a new name loses nothing, and a new layout loses all but the dials" {
 
 test "a volley doesn't count if its course was changed or deleted while it flew" {
   var workshop = three_courses("Three")
-  workshop.keep("a", "Windy", windy)
+  make_or_edit(edit workshop, "a", "Windy", windy)
   workshop.remove("b")
   before = workshop
   for id in ["a", "b"] { workshop.add_try(id, Attempt.on_course(id, plain, snug)) }
@@ -106,7 +113,7 @@ test "firing and then pressing Done is the same as pressing Done and then firing
   set_time_limit(120s)
   (id, layout) = (Text(if is_new { "new" } else { "a" }), if ends_windy { windy } else { plain })
   var played = three_courses("Three"), edited = copy played, landings = List<Landing>()
-  played.keep(id, "Done", layout)
+  make_or_edit(edit played, id, "Done", layout)
   for (is_windy, choice) in shots {
     volley = [snug, loose, short, puff(81, 84), puff(94, 100)][Int(choice) % 5]
     attempt = Attempt.on_course(id, if is_windy { windy } else { plain }, volley)
@@ -120,17 +127,17 @@ test "firing and then pressing Done is the same as pressing Done and then firing
 
 test "a 21st course is refused, but any of 20 can still be edited" {
   var workshop = Workshop()
-  for number in 1..=20 { workshop.keep("{number}", "Mine", plain) }
-  expect workshop.keep("21", "Mine", plain) fails Full {}
-  workshop.keep("20", "Mine", windy)
+  for number in 1..=20 { make_or_edit(edit workshop, "{number}", "Mine", plain) }
+  expect make_or_edit(edit workshop, "21", "Mine", plain) fails Full {}
+  make_or_edit(edit workshop, "20", "Mine", windy)
   workshop.remove("3")
-  workshop.keep("21", "Mine", plain)
+  make_or_edit(edit workshop, "21", "Mine", plain)
   expect workshop.designs.size == 20 and workshop.designs[19].id == "21"
 }
 
 test "a save reads back as it was" (name: Name, layout: Layout) {
   var workshop = three_courses("\n}\"\u{2028}\r")
-  workshop.keep("d", name, layout)
+  make_or_edit(edit workshop, "d", name, layout)
   expect reread(Workshop.to_saved(workshop)) == workshop
 }
 
@@ -197,8 +204,8 @@ fn dare_on(layout: Layout, volley: Volley) -> Dare {
 
 test "only a course with two stars or more can be shared, and with its best volley" {
   var workshop = Workshop()
-  workshop.keep("a", "Mine", plain)
-  workshop.keep("b", "Mine", layout_of(:two_sisters))
+  make_or_edit(edit workshop, "a", "Mine", plain)
+  make_or_edit(edit workshop, "b", "Mine", layout_of(:two_sisters))
   workshop.add_try("b", Attempt.on_course("b", layout_of(:two_sisters), puff(80, 75)))
   expect workshop.designs.map(it => (it.record().stars, it.dare() is none))
     == [(0, true), (1, true)]
@@ -211,16 +218,16 @@ test "a link adds an unplayed course, whose hint lasts until its layout changes"
   var workshop = Workshop()
   expect workshop.receive(dare_on(plain, snug), "new") == "new"
   expect record_in(workshop, "new") == Record { stars: 0, tries: 0, volley: opening }
-  workshop.keep("new", "Renamed", plain)
+  make_or_edit(edit workshop, "new", "Renamed", plain)
   expect workshop.designs[0].hint == puff(80, 50)
-  workshop.keep("new", "Renamed", windy)
+  make_or_edit(edit workshop, "new", "Renamed", windy)
   expect workshop.designs[0].hint is none
 }
 
 test "a link to a layout that's here opens the oldest such course, even in a full workshop" {
   var workshop = three_courses("Three")
-  workshop.keep("a", "Windy", windy)
-  for number in 4..=20 { workshop.keep("{number}", "Mine", plain) }
+  make_or_edit(edit workshop, "a", "Windy", windy)
+  for number in 4..=20 { make_or_edit(edit workshop, "{number}", "Mine", plain) }
   before = workshop
   expect workshop.receive(dare_on(plain, loose), "new") == "b"
   expect workshop.receive(dare_on(Layout { ..plain, wind: -1 }, snug), "new") fails Full {}
