@@ -12,7 +12,7 @@ import ./volley { Volley }
 pub data Record { stars: Stars, tries: u32, volley: Volley, best: Volley? = none }
 Record is Json
 
-pub fn Record.unplayed(volley: Volley) -> Record {
+pub fn Record.unplayed(take volley: Volley) -> Record {
   claim result.stars == 0 and result.tries == 0 and result.best is none and result.volley == volley
 
   Record { stars: 0, tries: 0, volley }
