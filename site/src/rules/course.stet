@@ -39,11 +39,11 @@ pub fn Tower.is_ringed_by(self, hoop: Hoop) -> Bool {
   claim if is_ordinary and result { is_at_foot and room >= 0.499 }
   claim if is_ordinary and is_at_foot and room >= 0.501 { result }
 
-  hoop.tilt == 0.0 and @has_caught(hoop)
+  hoop.tilt == 0.0 and @would_be_ringed_by(hoop)
 }
 
 // Whether the ring has only to tip flat, where it is, to ring the spire.
-pub fn Tower.has_caught(self, hoop: Hoop) -> Bool {
+pub fn Tower.would_be_ringed_by(self, hoop: Hoop) -> Bool {
   // Its tilt doesn't matter.
   spec is_ordinary = every length in [@x, @height, @radius, hoop.x, hoop.radius] {
     length.abs() <= 1000.0
@@ -55,17 +55,6 @@ pub fn Tower.has_caught(self, hoop: Hoop) -> Bool {
   @height <= hoop.y <= @height + resting_gap
     and hoop.x - hoop.radius + smoke_radius < @x - @radius
     and hoop.x + hoop.radius - smoke_radius > @x + @radius
-}
-
-// Whether the tower's axis is inside the ring. Its stone may or may not clear the smoke.
-pub fn Tower.is_inside(self, hoop: Hoop) -> Bool {
-  (hoop.x - @x).abs() < hoop.radius * hoop.tilt.cos()
-}
-
-// Whether a ring sinks no farther. One that's still tipping waits on the foot even if it has no
-// room yet, since a wind may give it some.
-pub fn Tower.holds_up(self, hoop: Hoop) -> Bool {
-  @has_caught(hoop) or (hoop.y == @height and hoop.tilt != 0.0 and @is_inside(hoop))
 }
 
 // Whether this is the tower that scores a ring that's around both spires.
@@ -119,28 +108,6 @@ pub fn Course.contact_with(self, hoop: Hoop) -> Point? {
   }
 
   hoop.contact_with(try @rocks.first_where(rock => hoop.touches(rock)))
-}
-
-// A wind can carry a ring clear of a spire's rim after one tick, and it's below the foot by the
-// next. So a sinking ring's tick ends at the foot of any tower that's inside it, to be judged
-// there.
-pub fn Course.stop_at_foot(self, start: Hoop, end: Hoop) -> Hoop {
-  claim every tower in @towers {
-    if tower.is_inside(start) and end.y < tower.height < start.y { result.y >= tower.height }
-  }
-
-  claim identical(result, end) or any tower in @towers {
-    end.y < tower.height < start.y and identical(result, start.stopped_at(tower.height, end))
-  }
-
-  var stop = end
-  for tower in @towers {
-    if stop.y < tower.height < start.y and tower.is_inside(start) {
-      stop = start.stopped_at(tower.height, end)
-    }
-  }
-
-  stop
 }
 
 // Where a ring that's moving to `end` gets to. The first stone that it meets stops it.

@@ -53,7 +53,8 @@ fn drops_snugly(tenths: Int, index: Int, course: Course) -> Bool {
   is_snug(resting, tower)
     and course.tower_ringed_by(resting) == index
     and not course.towers.any(
-      other => other.height > tower.height and other.has_caught(Hoop { ..resting, y: other.height })
+      other => other.height > tower.height
+        and other.would_be_ringed_by(Hoop { ..resting, y: other.height })
     )
     and is_clear_drop(dropped, resting, index, course)
 }

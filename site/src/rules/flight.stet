@@ -117,7 +117,8 @@ pub fn Flight.step(edit self) {
   // A ring that has sunk to a spire's foot, with the spire inside it, doesn't slip past, or sink as
   // it breaks.
   claim every i, was in old @rings {
-    if was.stage is :sinking(_) and any tower in @course.towers { tower.has_caught(was.hoop) } {
+    if was.stage is :sinking(_)
+        and any tower in @course.towers { tower.would_be_ringed_by(was.hoop) } {
       is_kept(was.hoop.y, @rings[i].hoop.y, @rings[i].stage)
     }
   }

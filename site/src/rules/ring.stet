@@ -2,6 +2,7 @@
 // flat and sinks. It ends on a spire, on the ground, or against stone.
 import math { pi }
 import ./course { Course }
+import ./foot { is_around_axis, stop_at_foot }
 import ./shapes { Hoop, Point }
 import ./volley { Puff }
 import ./vortex { Vortex, tick_seconds }
@@ -74,11 +75,7 @@ fn sunk(hoop: Hoop, ticks: TicksTipped, angle: F64, wind: F64) -> Hoop {
 
 fn Ring.moved(self, next: Vortex, angle: F64, course: Course) -> Ring {
   if @stage is :sinking(ticks) {
-    var hoop = sunk(@hoop, ticks, angle, course.wind)
-
-    // A ring that stalled low finishes tipping at the spire's foot, and doesn't slide past it.
-    if course.towers.any(tower => tower.holds_up(@hoop)) { hoop.y = @hoop.y }
-    hoop = course.stop_at_foot(@hoop, hoop)
+    hoop = stop_at_foot(course, @hoop, sunk(@hoop, ticks, angle, course.wind))
     return Ring { ..self, hoop, stage: :sinking(min(ticks + 1, tipping_ticks)) }
   }
 
@@ -119,11 +116,11 @@ pub fn Ring.stepped(self, next: Vortex, angle: F64, course: Course) -> Ring {
     result.stage == :sinking(min(ticks + 1, tipping_ticks))
   }
 
-  // Then it stays flat, and comes down unless a spire has caught it, or it gets to a spire's foot.
+  // Then it stays flat, and comes down unless it has room at a spire's foot, or gets to one.
   spec is_level = @stage == :sinking(tipping_ticks) and result.stage != :broken
-  spec is_caught = any tower in course.towers { tower.has_caught(@hoop) }
+  spec has_room = any tower in course.towers { tower.would_be_ringed_by(@hoop) }
   claim if is_level and angle.abs() <= 1.0 { result.hoop.tilt == 0.0 }
-  claim if is_level and not is_caught and @hoop.y.abs() <= 1000.0 {
+  claim if is_level and not has_room and @hoop.y.abs() <= 1000.0 {
     @hoop.y - result.hoop.y <= 0.2
       and (@hoop.y - result.hoop.y >= 0.1
         or any tower in course.towers { result.hoop.y == tower.height <= @hoop.y })
@@ -132,7 +129,7 @@ pub fn Ring.stepped(self, next: Vortex, angle: F64, course: Course) -> Ring {
   // A ring with a tower inside it doesn't sink past the spire's foot unjudged.
   claim if @stage is :sinking(_) and result.stage != :broken {
     every tower in course.towers {
-      if tower.is_inside(@hoop) { not (result.hoop.y < tower.height < @hoop.y) }
+      if is_around_axis(@hoop, tower) { not (result.hoop.y < tower.height < @hoop.y) }
     }
   }
 

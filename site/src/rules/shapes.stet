@@ -66,11 +66,6 @@ fn Hoop.partway_to(self, end: Hoop, share: F64) -> Hoop {
   }
 }
 
-// Where a ring that's sinking to `end` has drifted to, if it stops at the height `y`.
-pub fn Hoop.stopped_at(self, y: F64, end: Hoop) -> Hoop {
-  Hoop { ..end, x: @x + (end.x - @x) * (@y - y) / (@y - end.y), y }
-}
-
 // Whether a ring's size and height have changed only in the ways that lead from `start` to `end`.
 pub spec fn Hoop.is_headed(self, start: Hoop, end: Hoop) -> Bool {
   is_toward(@radius, start.radius, end.radius) and is_toward(@y, start.y, end.y)
