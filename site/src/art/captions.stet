@@ -4,7 +4,7 @@ import ../rules/course { Course, Tower }
 import ../rules/fit { Fit, Run }
 import ./brush { Pen, line }
 import ./camera { Camera, bottom_edge, left_edge, right_edge }
-import ./labels { Label, Patch, dark_edge }
+import ./labels { Label, Lettering, Patch, dark_edge }
 
 const plain_color = "#fdf3e3"
 
@@ -45,6 +45,18 @@ pub fn captions_of(camera: Camera, course: Course, fits: [Fit]) -> List<Caption>
   }
 
   captions
+}
+
+// The captions are placed already, and none leaves its tie here. `in_a_row` has set them side by
+// side, and a line of widths is clear of the distances below it. But two that abut can overlap by a
+// rounding error, which a Lettering doesn't allow, so one may move right by that much.
+pub fn lettering_of(captions: [Caption]) -> Lettering {
+  var lettering = Lettering()
+  for label in captions.map(it => it.widths) + captions.filter_map(it => it.distance) {
+    lettering.add(label, :right)
+  }
+
+  lettering
 }
 
 // A cramped picture has nothing but the widths.

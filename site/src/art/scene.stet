@@ -7,7 +7,7 @@ import ../rules/shapes { Stone }
 import ../rules/verdict { ringed_towers, winning_stars }
 import ./brush { Pen }
 import ./camera { Camera }
-import ./captions { captions_of }
+import ./captions { Caption, captions_of, lettering_of }
 import ./dragon { Pose, draw_dragon }
 import ./forecast { cross_patches, draw_forecast, width_labels }
 import ./guides
@@ -51,9 +51,8 @@ pub fn draw_scene(pen: Pen, camera: Camera, scene: Scene) {
   for stone in scene.chosen { guides.draw_outline(pen, camera, stone) }
 
   // Of two towers in one place, the thinner is first, and its band goes on top.
-  for caption in captions_of(camera, scene.course, scene.fits).reversed() {
-    caption.draw_tie(pen, camera)
-  }
+  under_towers = captions_of(camera, scene.course, scene.fits)
+  for caption in reverse under_towers { caption.draw_tie(pen, camera) }
 
   if scene.shot is some(shot) {
     smoke.draw_rings(pen, shot, scene.tick, :near)
@@ -64,16 +63,12 @@ pub fn draw_scene(pen: Pen, camera: Camera, scene: Scene) {
     draw_forecast(pen, camera, scene.forecast, scene.foreseen_ticks)
   }
 
-  lettering_of(camera, scene).draw(pen, camera)
+  words_of(camera, scene, under_towers).draw(pen, camera)
 }
 
-fn lettering_of(camera: Camera, scene: Scene) -> Lettering {
-  var lettering = Lettering()
-  under_towers = captions_of(camera, scene.course, scene.fits)
-  for label in under_towers.map(it => it.widths) + under_towers.filter_map(it => it.distance) {
-    lettering.add(label, :right)
-  }
-
+// The towers' captions come first, and every other label gives way to them.
+fn words_of(camera: Camera, scene: Scene, under_towers: [Caption]) -> Lettering {
+  var lettering = lettering_of(under_towers)
   if scene.is_aiming {
     crosses = cross_patches(scene.forecast, scene.foreseen_ticks)
     for label in width_labels(camera, scene.forecast, scene.foreseen_ticks) {

@@ -28,7 +28,7 @@ fn labels_for(camera: Camera, forecast: Replay) -> List<Label> {
     seconds: 0.0,
   }
 
-  lettering_of(camera, scene).labels
+  words_of(camera, scene, captions_of(camera, scene.course, fits)).labels
 }
 
 fn flown(level: Level, direction: Int, puffs: [(Int, Int)]) -> Replay {
@@ -251,6 +251,21 @@ test "however the towers crowd each other, it's plain which widths are whose" (l
   (start, spread) = each((40, 14), (90, 60), (181, 20))
   towers = layout.towers.map(it => TowerPiece { ..it, distance: start + it.distance % spread })
   expect_plain_owners(Layout { towers })
+}
+
+test "lettering moves no tower's caption by more than a rounding error" (layout: Layout) {
+  spread = each(4, 40, 161)
+  towers = layout.towers.map(it => TowerPiece { ..it, distance: 40 + it.distance % spread })
+  course = Layout { towers }.course()
+  fits = fits_of(course)
+  for camera in cameras {
+    shown = captions_of(camera, course, fits)
+    placed = shown.map(it => it.widths) + shown.filter_map(it => it.distance)
+    for i, printed in lettering_of(shown).labels {
+      expect (printed.patch.left - placed[i].patch.left).abs() < 1e-9
+      expect printed.patch.bottom == placed[i].patch.bottom
+    }
+  }
 }
 
 test "the ten levels' labels are all under their towers, and need no ties" {
