@@ -3,6 +3,7 @@ import icons { Icon }
 import ./bench
 import ./editor { DoneOrCancel, Editor }
 import ./game
+import ./rules/lengths
 import ./rules/progress { tries_for_full_foresight }
 import ./rules/volley { Puff }
 import ./slider { Slider }
@@ -108,7 +109,7 @@ view PuffPanel(index: Int, puff: Puff) {
     <Dial
       name="Size"
       label="puff {number} size"
-      shown="{(puff.radius() * 2.0).to_fixed(1)} m"
+      shown={lengths.to_a_tenth(puff.radius() * 2.0)}
       setting={puff.size}
       low={volley.smallest_size}
       high={volley.largest_size}

@@ -5,6 +5,7 @@ import ./desk { Dial }
 import ./game
 import ./rules/draft { Draft, Piece, Spot }
 import ./rules/layout { RockKind, meters, strongest_wind }
+import ./rules/lengths
 import ./rules/name { name_advice }
 
 pub view Editor(draft: Draft) {
@@ -103,8 +104,6 @@ fn title_of(piece: Piece, draft: Draft) -> Text {
   }
 }
 
-fn length_text(halves: Int) -> Text { "{meters(halves).without_exponent()} m" }
-
 view PiecePanel(draft: Draft) {
   title = title_of(draft.chosen, draft)
   label = title.lower_ascii()
@@ -132,7 +131,7 @@ view PiecePanel(draft: Draft) {
       <Dial
         name="Distance"
         label="{label} distance"
-        shown={length_text(spot.distance)}
+        shown={lengths.exactly(meters(spot.distance))}
         setting={spot.distance}
         low={bounds.low.distance}
         high={bounds.high.distance}
@@ -141,7 +140,7 @@ view PiecePanel(draft: Draft) {
       <Dial
         name={height_name}
         label="{label} {height_name.lower_ascii()}"
-        shown={length_text(spot.height)}
+        shown={lengths.exactly(meters(spot.height))}
         setting={spot.height}
         low={bounds.low.height}
         high={bounds.high.height}
@@ -151,7 +150,7 @@ view PiecePanel(draft: Draft) {
         <Dial
           name="Width"
           label="{label} width"
-          shown={length_text(draft.layout.towers[index].width)}
+          shown={lengths.exactly(meters(draft.layout.towers[index].width))}
           setting={draft.layout.towers[index].width}
           low={layout.thinnest_tower}
           high={layout.widest_tower}

@@ -2,6 +2,7 @@
 import ./bench
 import ./game
 import ./rules/course { Course }
+import ./rules/lengths
 import ./rules/replay { Replay }
 import ./rules/ring { Ring }
 import ./rules/verdict { Outcome, Stars, max_stars, outcome_of, ringed_towers, width_of }
@@ -36,23 +37,27 @@ view Summary(shot: Replay) {
 }
 
 view RingReport(number: Int, ring: Ring, course: Course) {
+  (width, distance) = (lengths.to_a_tenth(width_of(ring.hoop)), lengths.to_a_tenth(ring.hoop.x))
+
   <p class="outcome ring-{number}">
     <b>{describe(outcome_of(ring, course))}</b>
     " "
-    <small>"Ring {number}: {meters(width_of(ring.hoop))} wide, at {meters(ring.hoop.x)}"</small>
+    <small>"Ring {number}: {width} wide, at {distance}"</small>
   </p>
 }
 
-fn meters(distance: F64) -> Text { "{distance.to_fixed(1)} m" }
-
 fn short_or_long(offset: F64) -> Text {
-  if offset < 0.0 { "{meters(-offset)} short" } else { "{meters(offset)} long" }
+  if offset < 0.0 {
+    "{lengths.to_a_tenth(-offset)} short"
+  } else {
+    "{lengths.to_a_tenth(offset)} long"
+  }
 }
 
 fn describe(outcome: Outcome) -> Text {
   match outcome {
     :snug => "On the spire, and snug!"
-    :loose(excess) => "On the spire, but {meters(excess)} loose"
+    :loose(excess) => "On the spire, but {lengths.to_a_tenth(excess)} loose"
     :too_narrow => "Too narrow for the spire"
     :clipped(offset) => "Clipped the spire, {short_or_long(offset)}"
     :too_low => "Came in too low for the tower"

@@ -10,6 +10,7 @@ import ./game
 import ./rules/course { Course }
 import ./rules/draft { Spot }
 import ./rules/fit { Fit }
+import ./rules/lengths
 import ./rules/progress { foreseen_ticks }
 import ./rules/ring { mouth }
 import ./rules/shapes { Stone }
@@ -64,7 +65,7 @@ pub view Sky() {
 fn describe(course: Course, fits: [Fit]) -> Text {
   towers = List.filled_by(fits.size, i => {
     verb = if fits[i].runs.is_empty() { "has " } else { "" }
-    "a spire at {course.towers[i].x.without_exponent()} m that {verb}{fit_text(fits[i])}"
+    "a spire at {lengths.exactly(course.towers[i].x)} that {verb}{fit_text(fits[i])}"
   })
 
   "A dragon faces {towers.join(", and ")}"

@@ -2,6 +2,7 @@
 import browser
 import ../rules/course { Course, Tower }
 import ../rules/fit { Fit, Run }
+import ../rules/lengths
 import ./brush { Pen, line }
 import ./camera { Camera, bottom_edge, left_edge, right_edge }
 import ./labels { Label, Lettering, Patch, dark_edge }
@@ -21,11 +22,10 @@ pub fn fit_text(fit: Fit, lead: Str = "fits ") -> Text {
 }
 
 fn run_text(run: Run) -> Text {
-  if run.narrowest == run.widest { return in_meters(run.widest) }
-  "{in_meters(run.narrowest)}–{in_meters(run.widest)}"
+  widest = lengths.without_unit(F64(run.widest) / 10.0)
+  if run.narrowest == run.widest { return widest }
+  "{lengths.without_unit(F64(run.narrowest) / 10.0)}–{widest}"
 }
-
-fn in_meters(tenths: Int) -> Text { (F64(tenths) / 10.0).without_exponent() }
 
 // There's one for each tower, in the same order.
 pub fn captions_of(camera: Camera, course: Course, fits: [Fit]) -> List<Caption> {
@@ -68,7 +68,7 @@ fn caption_under(tower: Tower, fit: Fit, camera: Camera) -> Caption {
 
   line_height = 15.0 / camera.scale
   y = max(-1.6, bottom_edge + 1.5 * line_height)
-  at = "at {tower.x.without_exponent()} m"
+  at = "at {lengths.exactly(tower.x)}"
   Caption {
     widths: Label(camera, fit_text(fit), plain_color, tower.x, y),
     distance: Label(camera, at, "#b5b0d6", tower.x, y - line_height),

@@ -2,6 +2,7 @@
 import browser
 import math { tau }
 import ../rules/course { Course }
+import ../rules/lengths
 import ../rules/replay { Replay }
 import ../rules/ring { Ring }
 import ../rules/shapes { Point }
@@ -88,7 +89,7 @@ pub fn width_labels(camera: Camera, forecast: Replay, foreseen_ticks: Int) -> Li
   for index, ring in forecast.rings_at(foreseen_ticks) {
     hoop = ring.hoop
     if not ring.has_ended() or hoop.x - hoop.radius > camera.right() { continue }
-    (text, color) = ("{width_of(hoop).to_fixed(1)} m", "rgb({ring_colors[index]})")
+    (text, color) = (lengths.to_a_tenth(width_of(hoop)), "rgb({ring_colors[index]})")
     var label = Label(camera, text, color, hoop.x, hoop.y + 1.2)
     label.patch.left = hoop.x + hoop.radius
     if label.patch.right() > camera.right() {
