@@ -13,23 +13,24 @@ import ./game
 import ./help { Help, Shortcut, commands }
 import ./report { Report, StarRow, Victory }
 import ./rules/levels { Level, advice_for, follows_hint }
+import ./saves
 import ./sharing { ShareButton, ShareDialog }
 import ./sky { Sky }
 import ./sounds { BrowserSpeaker, Speaker }
 
 with Speaker = BrowserSpeaker {}
 
-// Nothing is saved but a try, a course, the open level and the sound setting.
+// Nothing is saved but a try, a course, the open level or course, and the sound setting.
 claim never uses Storage.set except [
-  game.save_try,
-  game.save_course,
-  game.save_dare,
-  game.delete_course,
-  game.save_level,
+  saves.save_try,
+  saves.save_course,
+  saves.save_dare,
+  saves.delete_course,
+  saves.save_place,
   sounds.toggle,
 ]
 
-claim before game.delete_course(_) { dialog.confirm returned true }
+claim before saves.delete_course(_) { dialog.confirm returned true }
 
 // The only stone in the picture is the course's, so there's none that a ring can pass through.
 claim never uses stonework.draw_stone except [scene.draw_course]
@@ -90,7 +91,7 @@ view LevelPicker() {
       >
         "{level.number()}"
         <span id="stars-{level.number()}">
-          <StarRow stars={game.progress.record_of(level).stars}/>
+          <StarRow stars={saves.progress.record_of(level).stars}/>
         </span>
       </button>
     }

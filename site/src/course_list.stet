@@ -4,6 +4,7 @@ import widgets/dialog
 import ./game
 import ./report { StarRow }
 import ./rules/workshop { Design }
+import ./saves
 
 action ask_to_delete(id: Text, name: Text) {
   skip if running
@@ -15,7 +16,7 @@ action ask_to_delete(id: Text, name: Text) {
     accept: "Delete",
     is_destructive: true,
   ) {
-    game.delete_course(id)
+    saves.delete_course(id)
   }
 }
 
@@ -37,11 +38,11 @@ pub view CourseList(on.close) {
     </div>
     // The tabindex keeps the focus here when a course is deleted.
     <div tabindex="-1">
-      if game.workshop.designs.is_empty() {
+      if saves.workshop.designs.is_empty() {
         <p>"You have no courses yet. Make one, win it, and dare a friend."</p>
       } else {
         <ul>
-          for design in game.workshop.designs key design.id {
+          for design in saves.workshop.designs key design.id {
             <CourseRow design={design} on.leave={on.close()}/>
           }
         </ul>

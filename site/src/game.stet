@@ -1,51 +1,28 @@
 // The state of play, and everything that changes it.
 import page
-import storage
 import widgets/toasts
 import ./bench
-import ./rules/attempt { Attempt, Landing, Place }
+import ./rules/attempt { Attempt, Place }
 import ./rules/dare { Dare }
 import ./rules/draft { Draft }
 import ./rules/fit { fits_of }
 import ./rules/layout { Layout }
 import ./rules/levels { Level, layout_of }
-import ./rules/name { Name }
-import ./rules/progress { Progress }
 import ./rules/replay { Replay }
 import ./rules/venue { Venue, venue_at }
 import ./rules/verdict { Stars, winning_stars }
 import ./rules/volley { Direction, PuffSize, Strength, Volley }
 import ./rules/vortex { tick_seconds }
-import ./rules/workshop { Workshop, max_courses, opening }
+import ./rules/workshop { max_courses, opening }
+import ./saves
 import ./sounds
 
 const slow_motion_rate = 0.3
 
-live saved_progress =
-  storage.slot("smoke-rings.progress", Progress(), from_text: Progress.from_saved)
+// The saved place is read only as the page opens, so that two tabs can be on different levels.
+var chosen = saves.last_place()
 
-pub live progress = @saved_progress.value
-
-live saved_workshop = storage.slot(
-  "smoke-rings.workshop",
-  Workshop(),
-  from_text: Workshop.from_saved,
-  to_text: Workshop.to_saved,
-)
-
-pub live workshop = @saved_workshop.value
-
-// This is read only as the page opens, so that two tabs can be on different levels. It's a level's
-// name or a course's id.
-live last_level = storage.slot("smoke-rings.level", "")
-
-var chosen: Place = if Level.from_name(@last_level.value) is some(level) {
-  :level(level)
-} else {
-  :course(@last_level.value)
-}
-
-pub live venue = venue_at(@chosen, @progress, @workshop)
+pub live venue = venue_at(@chosen, saves.progress, saves.workshop)
 pub live place = @venue.place
 pub live level: Level? = if @place is :level(level) { level } else { none }
 
@@ -105,7 +82,7 @@ pub live victory: Stars? = match @shot {
 
 pub fn open(next: Place) {
   if next != @chosen { move_to(next) }
-  save_level()
+  saves.save_place(@place)
 }
 
 fn move_to(next: Place) {
@@ -116,7 +93,7 @@ fn move_to(next: Place) {
 }
 
 fn dials_at(at: Place) -> Volley {
-  @drafts.get(at) else venue_at(at, @progress, @workshop).record.volley
+  @drafts.get(at) else venue_at(at, saves.progress, saves.workshop).record.volley
 }
 
 task leave_a_deleted_course {
@@ -125,19 +102,12 @@ task leave_a_deleted_course {
   move_to(@place)
 }
 
-fn save_level() {
-  @last_level.set(match @place {
-    :level(level) => level.name
-    :course(id) => id
-  })
-}
-
 // These two return false if there's no room for another course.
 pub fn new_course() -> Bool { begin_course("My course", layout_of(:first_hiccup)) }
 pub fn copy_course() -> Bool { begin_course(@venue.name, @venue.layout) }
 
 fn begin_course(name: Str, start: Layout) -> Bool {
-  if @workshop.is_full() {
+  if saves.workshop.is_full() {
     say_full()
     return false
   }
@@ -152,7 +122,7 @@ fn say_full() {
 }
 
 pub fn edit_course(id: Text) {
-  design = @workshop.find(id) else return
+  design = saves.workshop.find(id) else return
   begin_editing(Draft(id, design.name, design.layout))
   @volley = dials_at(:course(id))
 }
@@ -173,28 +143,18 @@ pub fn cancel_editing() {
 pub fn finish_editing() {
   draft = copy bench.draft else return
   name = draft.name() else return
-  save_course(draft, name, bench.landings) catch _ { return say_full() }
+  saves.save_course(draft, name, bench.landings) catch _ { return say_full() }
   dials = @volley
   cancel_editing()
   open(:course(draft.id))
   @volley = dials
 }
 
-fn save_course(draft: Draft, name: Name, landings: List<Landing>) {
-  @saved_workshop.change(it => it.finish(draft.id, draft.original, name, draft.layout, landings))
-}
-
 pub fn receive(dare: Dare) {
-  id = save_dare(dare, page.uuid())
+  id = saves.save_dare(dare)
   cancel_editing()
   open(:course(id))
 }
-
-fn save_dare(dare: Dare, new_id: Text) -> Text {
-  @saved_workshop.change(it => it.receive(dare, new_id))
-}
-
-pub fn delete_course(id: Text) { @saved_workshop.change(it => it.remove(id)) }
 
 pub fn set_direction(direction: Direction) { @volley.direction = direction }
 pub fn set_size(puff: Int, size: PuffSize) { @volley.puffs[puff].size = size }
@@ -244,15 +204,6 @@ fn play_to(position: F64) {
   was_flying = @is_flying
   @playhead = position
   if was_flying and not @is_flying and @attempt is some(landed) {
-    if bench.is_editing { bench.add_landing(landed.landing()) } else { save_try(landed) }
-  }
-}
-
-fn save_try(landed: Attempt) {
-  proved require not bench.is_editing
-
-  match landed.place {
-    :level(level) => @saved_progress.change(it => it.add_try(level, landed))
-    :course(id) => @saved_workshop.change(it => it.add_try(id, landed))
+    if bench.is_editing { bench.add_landing(landed.landing()) } else { saves.save_try(landed) }
   }
 }

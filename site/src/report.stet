@@ -6,6 +6,7 @@ import ./rules/lengths
 import ./rules/replay { Replay }
 import ./rules/ring { Ring }
 import ./rules/verdict { Outcome, Stars, max_stars, outcome_of, ringed_towers, width_of }
+import ./saves
 import ./sharing { ShareButton }
 
 pub view Report() {
@@ -86,7 +87,7 @@ pub view Victory(stars: Stars) {
       }
       if game.level is some(level) {
         if level.next() is none { <p>"That was the last level."</p> }
-        if game.progress.is_cured() { <p>"The hiccups are cured!"</p> }
+        if saves.progress.is_cured() { <p>"The hiccups are cured!"</p> }
       }
     </div>
     if game.level is some(level) and level.next() is some(next) {

@@ -1,4 +1,3 @@
-// What the browser keeps between visits.
 import test_tabs { css }
 import ./helpers {
   all_saved, dials, has_tries, heading, in_workshop, open_game, progress_key, puff_and_skip,

@@ -7,6 +7,7 @@ import widgets/toasts
 import ./game
 import ./rules/dare { Dare, Refusal }
 import ./rules/workshop { Full, max_courses }
+import ./saves
 
 // A link's course follows this, in the part of its address that no server is sent.
 const marker = "course="
@@ -15,7 +16,7 @@ const marker = "course="
 var link: Text? = none
 var copy_status = ""
 
-live dare: Dare? = if game.place is :course(id) { game.workshop.find(id)?.dare() } else { none }
+live dare: Dare? = if game.place is :course(id) { saves.workshop.find(id)?.dare() } else { none }
 
 action share() {
   restart if running
