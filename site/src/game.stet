@@ -27,7 +27,10 @@ pub live place = @venue.place
 pub live level: Level? = if @place is :level(level) { level } else { none }
 
 // A course that's being edited is shown in place of the open one, which stays as it was left.
-live layout: Layout = bench.draft?.layout else @venue.layout
+pub live on_show: Venue = bench.draft?.venue() else @venue
+
+// The course and its fits are slow to work out, so they follow the layout alone.
+live layout = @on_show.layout
 pub live course = @layout.course()
 pub live fits = fits_of(@course)
 
@@ -35,8 +38,8 @@ pub live fits = fits_of(@course)
 pub var volley = @venue.record.volley
 pub live forecast = Replay(@course, @volley)
 pub live tries = @venue.record.tries
-pub live best: Volley? = if bench.is_editing { none } else { @venue.best }
-pub live hint: Volley? = if bench.is_editing { none } else { @venue.hint }
+pub live best: Volley? = @on_show.best
+pub live hint: Volley? = @on_show.hint
 
 // How the controls were left on each level or course that has been open since the page loaded.
 var drafts = Map<Place, Volley>()
@@ -46,8 +49,7 @@ var drafts = Map<Place, Volley>()
 var attempt: Attempt? = none
 
 // Another tab can change or delete the open course at any moment.
-pub live shot: Replay? = if @attempt is some(latest)
-    and (bench.draft?.is_scene_of(latest) else @venue.is_scene_of(latest)) {
+pub live shot: Replay? = if @attempt is some(latest) and @on_show.is_scene_of(latest) {
   latest.replay
 } else {
   none
@@ -174,7 +176,7 @@ pub fn toggle_slow_motion() { @is_slow = not @is_slow }
 
 pub fn launch() {
   if @is_flying { return }
-  @attempt = bench.draft?.attempt(@volley) else @venue.attempt(@volley)
+  @attempt = @on_show.attempt(@volley)
   @playhead = 0.0
   sounds.wake()
 }

@@ -4,9 +4,11 @@ import ./layout {
   Layout, RockKind, RockPiece, TowerPiece, TowerWidth, halves, max_rocks, max_towers,
 }
 import ./name { Name, typed_name }
+import ./progress { Record }
 import ./shapes { Point, Stone }
+import ./venue { Venue }
 import ./volley { Volley }
-import ./workshop { Original }
+import ./workshop { Original, opening }
 
 // A piece is known by its place in the layout.
 pub type Piece = tower(index: Size) | rock(index: Size)
@@ -58,10 +60,16 @@ pub fn Draft.new(id: Str, name: Str, start: Layout) -> Draft {
 
 pub fn Draft.name(self) -> Name? { typed_name(@typed_name) }
 
-pub fn Draft.attempt(self, volley: Volley) -> Attempt { Attempt.on_course(@id, @layout, volley) }
-
-pub fn Draft.is_scene_of(self, attempt: Attempt) -> Bool {
-  attempt.place == :course(@id) and attempt.layout.is_same_as(@layout)
+// The editor shows its draft as a course that has never been played, so with no Best or Hint.
+pub fn Draft.venue(self) -> Venue {
+  Venue {
+    place: :course(@id),
+    name: @typed_name,
+    layout: @layout,
+    record: Record.unplayed(opening),
+    best: none,
+    hint: none,
+  }
 }
 
 pub fn Draft.pieces(self) -> List<Piece> {
@@ -156,7 +164,7 @@ pub fn Draft.remove_chosen(edit self) {
 pub proof fn the_editor_flies_true(draft: Draft, kept: Layout, volley: Volley) {
   require kept.is_same_as(draft.layout)
 
-  claim if draft.attempt(volley) returns edited {
+  claim if draft.venue().attempt(volley) returns edited {
     if Attempt.on_course(draft.id, kept, volley) returns played {
       identical(edited.replay, played.replay)
     }
