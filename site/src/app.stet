@@ -9,8 +9,11 @@ import ./art/stonework
 import ./bench
 import ./course_list { CourseList }
 import ./desk { Desk }
+import ./dials
 import ./game
 import ./help { Help, Shortcut, commands }
+import ./navigation
+import ./playback
 import ./report { Report, StarRow, Victory }
 import ./rules/levels { Level, advice_for, follows_hint }
 import ./saves
@@ -30,6 +33,9 @@ claim never uses Storage.set except [
   sounds.toggle,
 ]
 
+// Only Done saves what's in the editor.
+claim never uses saves.save_course except [navigation.keep_draft]
+
 claim before saves.delete_course(_) { dialog.confirm returned true }
 
 // The only stone in the picture is the course's, so there's none that a ring can pass through.
@@ -41,9 +47,9 @@ var keyboard = shortcuts.Listener()
 
 fn obey(shortcut: Shortcut) {
   match shortcut {
-    :hiccup => game.launch()
-    :skip_flight => game.skip_to_end()
-    :slow_motion => game.toggle_slow_motion()
+    :hiccup => playback.launch()
+    :skip_flight => playback.skip_to_end()
+    :slow_motion => playback.toggle_slow_motion()
     :help => @shows_help = true
   }
 }
@@ -64,7 +70,7 @@ view Page() {
     <div class="theater">
       <div class="stage">
         <Sky/>
-        if game.victory is some(stars) { <Victory stars={stars}/> }
+        if playback.victory is some(stars) { <Victory stars={stars}/> }
       </div>
       <Report/>
     </div>
@@ -87,7 +93,7 @@ view LevelPicker() {
         aria-current={game.level == level}
         aria-describedby="stars-{level.number()}"
         data-tip={level.title}
-        on.click={game.open(:level(level))}
+        on.click={navigation.open(:level(level))}
       >
         "{level.number()}"
         <span id="stars-{level.number()}">
@@ -121,9 +127,9 @@ view Heading() {
     }
     if bench.is_editing {
       <p>"Drag a piece, or use its dials. Drag the empty sky to aim."</p>
-    } else if follows_hint(game.hint, game.volley) and game.victory is none {
+    } else if follows_hint(game.on_show.hint, dials.volley) and playback.victory is none {
       <p class="hint">
-        "Now find the strength for puff {game.volley.puffs.size}. The other dials are right."
+        "Now find the strength for puff {dials.volley.puffs.size}. The other dials are right."
       </p>
     } else if game.level is some(level) {
       <p>{advice_for(level)}</p>

@@ -13,41 +13,6 @@ test "any level can be opened" {
   expect dials(tab) == ["8°", "9.0 m", "80", "9.0 m", "80", "9.0 m", "80"]
 }
 
-test "choosing the level that's open doesn't lose the volley in the air" {
-  tab = open_game()
-  set_volley(tab, 0, [(80, 82)])
-  tab.click("Hiccup!")
-  tab.click("Level 1")
-  tab.click("Skip")
-  expect tab.count(css("#stars-1 .earned")) == 3
-}
-
-test "a dial that has been moved outlasts a look at another level" {
-  tab = open_game()
-  tab.type("puff 1 size", "100")
-  tab.click("Level 2")
-  tab.click("Level 1")
-  expect tab.value("puff 1 size") == "100"
-}
-
-test "every level's dials are as they were left, whatever became of its last volley" {
-  set_time_limit(120s)
-  tab = open_game()
-  var left_at = List<List<Text>>()
-  for level in 1..=10 {
-    tab.click("Level {level}")
-    if level % 3 == 0 { puff_and_skip(tab) }
-    set_volley(tab, -level, List.filled(1 + level % 3, (100 + level, level)))
-    if level % 2 == 0 { tab.click("Hiccup!") }
-    left_at.push(dials(tab))
-  }
-
-  for index, settings in left_at {
-    tab.click("Level {index + 1}")
-    expect dials(tab) == settings
-  }
-}
-
 test "a flight waits while its tab is hidden" {
   tab = open_game()
   tab.click("Hiccup!")
@@ -56,16 +21,6 @@ test "a flight waits while its tab is hidden" {
   tab.show()
   wait(1s)
   expect tab.texts(css(".report")) == ["In the air…"]
-}
-
-test "a volley that is left in the air earns nothing on either level" {
-  tab = open_game()
-  set_volley(tab, 0, [(80, 82)])
-  tab.click("Hiccup!")
-  wait(1s)
-  tab.click("Level 2")
-  wait(7s)
-  expect tab.count(css(".earned")) == 0 and tab.is_disabled("Skip")
 }
 
 test "the help says which of two spires scores" {

@@ -1,4 +1,4 @@
-// The course that's being edited. Nothing here is saved until game.stet is told that it's done.
+// The course that's being edited. Nothing here is saved until Done.
 import ./rules/attempt { Landing }
 import ./rules/draft { Draft, Piece, Spot }
 import ./rules/layout { RockKind, TowerWidth, Wind }

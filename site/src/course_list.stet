@@ -2,6 +2,7 @@
 import icons { Icon }
 import widgets/dialog
 import ./game
+import ./navigation
 import ./report { StarRow }
 import ./rules/workshop { Design }
 import ./saves
@@ -29,10 +30,10 @@ pub view CourseList(on.close) {
       </button>
     </header>
     <div class="row">
-      <button class="primary" on.click={if game.new_course() { on.close() }}>
+      <button class="primary" on.click={if navigation.new_course() { on.close() }}>
         <Icon name={icons.plus}/>"New course"
       </button>
-      <button on.click={if game.copy_course() { on.close() }}>
+      <button on.click={if navigation.copy_course() { on.close() }}>
         <Icon name={icons.copy_plus}/><span>"Copy “"<bdi>{game.venue.name}</bdi>"”"</span>
       </button>
     </div>
@@ -60,7 +61,7 @@ view CourseRow(design: Design, on.leave) {
         class="small"
         aria-label="Play {design.name}"
         on.click={
-          game.open(:course(design.id))
+          navigation.open(:course(design.id))
           on.leave()
         }
       >
@@ -70,7 +71,7 @@ view CourseRow(design: Design, on.leave) {
         class="ghost small"
         aria-label="Edit {design.name}"
         on.click={
-          game.edit_course(design.id)
+          navigation.edit_course(design.id)
           on.leave()
         }
       >

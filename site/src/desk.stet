@@ -1,8 +1,10 @@
 // The controls below the picture.
 import icons { Icon }
 import ./bench
+import ./dials
 import ./editor { DoneOrCancel, Editor }
 import ./game
+import ./playback
 import ./rules/lengths
 import ./rules/progress { tries_for_full_foresight }
 import ./rules/volley { Puff }
@@ -18,8 +20,8 @@ pub view Desk() {
         <button
           class="ghost small"
           data-tip="Sets the dials to your best volley"
-          disabled={game.best is none}
-          on.click={game.take_best()}
+          disabled={game.on_show.best is none}
+          on.click={dials.take_best()}
         >
           <Icon name={icons.trophy}/>
           "Best"
@@ -27,8 +29,8 @@ pub view Desk() {
         <button
           class="ghost small"
           data-tip="Sets every dial but one"
-          disabled={game.hint is none}
-          on.click={game.take_hint()}
+          disabled={game.on_show.hint is none}
+          on.click={dials.take_hint()}
         >
           <Icon name={icons.lightbulb}/>
           "Hint"
@@ -37,19 +39,19 @@ pub view Desk() {
       <Dial
         name="Direction"
         label="direction"
-        shown="{game.volley.direction}°"
-        setting={game.volley.direction}
+        shown="{dials.volley.direction}°"
+        setting={dials.volley.direction}
         low={volley.lowest_direction}
         high={volley.highest_direction}
-        on.set={game.set_direction(value)}
+        on.set={dials.set_direction(value)}
       />
       <Foresight/>
     </section>
     for index in 0..volley.max_puffs {
-      if game.volley.puffs.get(index) is some(puff) {
+      if dials.volley.puffs.get(index) is some(puff) {
         <PuffPanel index={index} puff={puff}/>
-      } else if index == game.volley.puffs.size {
-        <button class="plain vacancy" on.click={game.add_puff()}>
+      } else if index == dials.volley.puffs.size {
+        <button class="plain vacancy" on.click={dials.add_puff()}>
           <Icon name={icons.plus}/>"Add a puff"
         </button>
       } else {
@@ -77,13 +79,13 @@ view Foresight() {
 view Trigger() {
   <div class="trigger">
     // A button that was really disabled would lose the keyboard's focus at every volley.
-    <button class="plain hiccup" aria-disabled={game.is_flying} on.click={game.launch()}>
+    <button class="plain hiccup" aria-disabled={playback.is_flying} on.click={playback.launch()}>
       "Hiccup!"
     </button>
-    <button aria-pressed={game.is_slow} on.click={game.toggle_slow_motion()}>
+    <button aria-pressed={playback.is_slow} on.click={playback.toggle_slow_motion()}>
       <Icon name={icons.snail}/>"Slow"
     </button>
-    <button disabled={not game.is_flying} on.click={game.skip_to_end()}>
+    <button disabled={not playback.is_flying} on.click={playback.skip_to_end()}>
       <Icon name={icons.skip_forward}/>"Skip"
     </button>
     if bench.draft is some(draft) { <DoneOrCancel draft={draft}/> }
@@ -96,11 +98,11 @@ view PuffPanel(index: Int, puff: Puff) {
   <section class="panel ring-{number}" aria-label="Puff {number}">
     <header>
       <h3><span class="swatch"></span>"Puff {number}"</h3>
-      if game.volley.puffs.size > 1 {
+      if dials.volley.puffs.size > 1 {
         <button
           class="ghost icon"
           aria-label="Remove puff {number}"
-          on.click={game.remove_puff(index)}
+          on.click={dials.remove_puff(index)}
         >
           <Icon name={icons.x}/>
         </button>
@@ -113,7 +115,7 @@ view PuffPanel(index: Int, puff: Puff) {
       setting={puff.size}
       low={volley.smallest_size}
       high={volley.largest_size}
-      on.set={game.set_size(index, value)}
+      on.set={dials.set_size(index, value)}
     />
     <Dial
       name="Strength"
@@ -122,7 +124,7 @@ view PuffPanel(index: Int, puff: Puff) {
       setting={puff.strength}
       low={volley.weakest}
       high={volley.strongest}
-      on.set={game.set_strength(index, value)}
+      on.set={dials.set_strength(index, value)}
     />
   </section>
 }

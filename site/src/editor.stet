@@ -2,7 +2,7 @@
 import icons { Icon }
 import ./bench
 import ./desk { Dial }
-import ./game
+import ./navigation
 import ./rules/draft { Draft, Piece, Spot }
 import ./rules/layout { RockKind, meters, strongest_wind }
 import ./rules/lengths
@@ -163,8 +163,8 @@ view PiecePanel(draft: Draft) {
 
 // These join the trigger's buttons.
 pub view DoneOrCancel(draft: Draft) {
-  <button class="primary" disabled={draft.name() is none} on.click={game.finish_editing()}>
+  <button class="primary" disabled={draft.name() is none} on.click={navigation.keep_draft()}>
     "Done"
   </button>
-  <button on.click={game.cancel_editing()}>"Cancel"</button>
+  <button on.click={navigation.discard_draft()}>"Cancel"</button>
 }

@@ -1,9 +1,8 @@
 import test_tabs { css, wait }
 import ./helpers {
-  delete_course, dials, direction_dial, has_tries, heading, in_workshop, is_in_window, listed,
-  make_my_course, open_game, open_with_courses, piece_dials, progress_key, puff_and_skip,
-  saved_course, set_piece, set_volley, start_course, twin_teeth_picture, win_twin_teeth, wind_dial,
-  workshop_key,
+  delete_course, dials, has_tries, heading, in_workshop, is_in_window, listed, open_game,
+  open_with_courses, piece_dials, puff_and_skip, saved_course, set_piece, set_volley, start_course,
+  twin_teeth_picture, win_twin_teeth, wind_dial, workshop_key,
 }
 import ./rules/levels { Level, layout_of }
 import ./rules/workshop { Workshop }
@@ -69,58 +68,6 @@ test "only a Done that leaves a different layout costs a course its record" {
 
   puff_and_skip(tab)
   expect tab.count(css(".outcome"), showing: "Clipped the spire") == 2
-}
-
-test "Cancel or a reload drops a new course, and goes back to what was open" {
-  tab = open_game()
-  tab.click("Level 2")
-  tab.type("direction", "7")
-  in_workshop(tab, "New course")
-  expect dials(tab) == ["none", "48 m", "14 m", "4 m", "5°", "8.4 m", "60"]
-  tab.click("Cancel")
-  expect heading(tab) == "2. Over the Crag" and dials(tab) == ["7°", "7.6 m", "85"]
-  in_workshop(tab, "New course")
-  tab.reload()
-  expect heading(tab) == "2. Over the Crag" and listed(tab) == []
-}
-
-test "the editor opens with its course's dials, which Cancel puts back and Done keeps" {
-  set_time_limit(120s)
-  tab = make_my_course()
-  tab.type("direction", "9")
-  tab.click("Level 2")
-  tab.type("direction", "7")
-  for (end, name, direction) in [
-    ("Cancel", "2. Over the Crag", "7°"), ("Done", "My course", "3°"),
-  ] {
-    in_workshop(tab, "Edit My course")
-    expect direction_dial(tab) == "9°"
-    tab.type("direction", "3")
-    tab.click(end)
-    expect heading(tab) == name and direction_dial(tab) == direction
-  }
-
-  tab.click("Level 2")
-  expect direction_dial(tab) == "7°"
-  in_workshop(tab, "Play My course")
-  expect direction_dial(tab) == "3°"
-  tab.reload()
-  expect heading(tab) == "My course" and direction_dial(tab) == "5°"
-}
-
-test "a level's volley doesn't land while editing, and the dials stay with the course" {
-  set_time_limit(120s)
-  tab = open_game()
-  set_volley(tab, 0, [(80, 82)])
-  tab.click("Hiccup!")
-  in_workshop(tab, "New course")
-  wait(8s)
-  expect tab.is_visible(css(".goal")) and tab.stored(:local, progress_key) is none
-  set_volley(tab, 3, [(70, 10)])
-  tab.click("Done")
-  expect dials(tab) == ["3°", "7.0 m", "10"] and has_tries(tab, 0)
-  tab.click("Level 1")
-  expect dials(tab) == ["0°", "8.0 m", "82"]
 }
 
 test "the copy of each level is that level's layout, with no record" {

@@ -1,6 +1,8 @@
 // Tells the player how the latest volley went.
 import ./bench
 import ./game
+import ./navigation
+import ./playback
 import ./rules/course { Course }
 import ./rules/lengths
 import ./rules/replay { Replay }
@@ -11,9 +13,13 @@ import ./sharing { ShareButton }
 
 pub view Report() {
   <div class="report" role="status">
-    if game.shot is some(shot) {
-      if not game.is_flying { <Summary shot={shot}/> } else { <p class="summary">"In the air…"</p> }
-      for index, ring in shot.rings_at(game.tick) key index {
+    if playback.shot is some(shot) {
+      if not playback.is_flying {
+        <Summary shot={shot}/>
+      } else {
+        <p class="summary">"In the air…"</p>
+      }
+      for index, ring in shot.rings_at(playback.tick) key index {
         if ring.has_ended() {
           <RingReport number={index + 1} ring={ring} course={shot.course}/>
         }
@@ -91,7 +97,7 @@ pub view Victory(stars: Stars) {
       }
     </div>
     if game.level is some(level) and level.next() is some(next) {
-      <button class="primary" on.click={game.open(:level(next))}>"Next level"</button>
+      <button class="primary" on.click={navigation.open(:level(next))}>"Next level"</button>
     }
     if game.level is none { <ShareButton class="primary"/> }
   </section>

@@ -5,6 +5,7 @@ import router
 import widgets/dialog
 import widgets/toasts
 import ./game
+import ./navigation
 import ./rules/dare { Dare, Refusal }
 import ./rules/workshop { Full, max_courses }
 import ./saves
@@ -54,7 +55,7 @@ task open_links {
   restart on router.fragment()
 
   code = Text(router.fragment().strip_prefix(marker) else return)
-  game.receive(Dare.from_code(code)) catch e {
+  navigation.receive(Dare.from_code(code)) catch e {
     match e {
       Refusal(refusal) => refuse(reason_for(refusal))
       Full(_) => refuse(

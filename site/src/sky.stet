@@ -6,7 +6,9 @@ import ./art/camera { Camera }
 import ./art/captions { fit_text }
 import ./art/scene { Scene, draw_scene }
 import ./bench
+import ./dials
 import ./game
+import ./playback
 import ./rules/course { Course }
 import ./rules/draft { Spot }
 import ./rules/fit { Fit }
@@ -73,7 +75,7 @@ fn describe(course: Course, fits: [Fit]) -> Text {
 
 fn aim_at(event: PointerEvent) {
   target = @camera.point_at(event.x, event.y)
-  game.set_direction(direction_toward(target.x - mouth.x, target.y - mouth.y))
+  dials.set_direction(direction_toward(target.x - mouth.x, target.y - mouth.y))
 }
 
 // Returns false if the press is on empty sky, as any is unless a course is being edited.
@@ -115,7 +117,7 @@ fn animate(canvas: HTMLCanvasElement) {
     // A hidden tab gets no frames, so a long gap counts as a short one.
     elapsed = min(now - last_frame, 250.0) / 1000.0
     last_frame = now
-    game.advance(elapsed)
+    playback.advance(elapsed)
     follow_rings(elapsed)
     paint(canvas, pen, now / 1000.0)
   }
@@ -125,8 +127,8 @@ fn follow_rings(elapsed: F64) {
   // A piece that's held would slide out from under the finger.
   if @grip is not none { return }
   easing = 1.0 - (-3.0 * elapsed).exp()
-  if game.is_flying and game.shot is some(shot) {
-    airborne = shot.rings_at(game.tick).filter(ring => not ring.has_ended())
+  if playback.is_flying and playback.shot is some(shot) {
+    airborne = shot.rings_at(playback.tick).filter(ring => not ring.has_ended())
     leader_x = airborne.map(ring => ring.hoop.x).max() else @focus_x
     @focus_x += (leader_x - @focus_x) * easing
     @closeness += (1.0 - @closeness) * easing
@@ -149,11 +151,11 @@ fn paint(canvas: HTMLCanvasElement, pen: Pen, seconds: F64) {
     course: game.course,
     fits: game.fits,
     chosen,
-    forecast: game.forecast,
+    forecast: dials.forecast,
     foreseen_ticks: if bench.is_editing { Int.max_value() } else { foreseen_ticks(game.tries) },
-    is_aiming: not game.is_flying and game.victory is none,
-    shot: game.shot,
-    tick: game.tick,
+    is_aiming: not playback.is_flying and playback.victory is none,
+    shot: playback.shot,
+    tick: playback.tick,
     seconds,
   }
 
