@@ -28,6 +28,8 @@ fn fit_of(index: Int, course: Course) -> Fit {
   var runs = List<Run>()
   for tenths in 0..=widest_tried {
     invariant every run in runs { 0 <= run.narrowest <= run.widest < tenths }
+
+    // The runs so far hold just the widths so far that would do.
     invariant every tried in 0..tenths {
       drops_snugly(tried, index, course) == any run in runs { run.narrowest <= tried <= run.widest }
     }

@@ -135,7 +135,12 @@ pub fn Ring.stepped(self, next: Vortex, angle: F64, course: Course) -> Ring {
 
   if @has_ended() { return self }
   var ring = @moved(next, angle, course)
-  prove if @stage is :sinking(_) and not has_room and @hoop.y.abs() <= 1000.0 { @hoop.y - ring.hoop.y <= 0.2 }
+
+  // Stopping at a foot only ever shortens a fall.
+  prove if @stage is :sinking(_) and not has_room and @hoop.y.abs() <= 1000.0 {
+    @hoop.y - ring.hoop.y <= 0.2
+  }
+
   ring.hoop = course.stop_between(@hoop, ring.hoop)
   stage = ending_at(ring.hoop, course) else return ring
   Ring { vortex: Vortex { ..ring.vortex, spin: 0 }, hoop: ring.hoop, stage }

@@ -45,6 +45,8 @@ fn Design.add_tries(edit self, landings: [Landing]) {
 
   counted = landings.filter(it => @layout.is_same_as(it.layout))
   if not counted.is_empty() { @kept = @record().after_all(counted) }
+
+  // The new record is the old one with those tries, and it passes the check on its best volley.
   prove counted.is_empty()
     or if (old self).record() returns before { @kept == before.after_all(counted) }
   prove counted.is_empty() or if @record() returns shown { shown == @kept }
