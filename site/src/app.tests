@@ -3,6 +3,19 @@ import ./helpers { dials, open_game, puff_and_skip, set_volley }
 
 with test_tabs
 
+test "README.md's example wins level 1" {
+  tab = open_game()
+  expect tab.name_of(css("canvas")) == "A dragon faces a spire at 48 m that fits 5.1–9 m"
+  puff_and_skip(tab)
+  expect tab.texts(css(".outcome b")) == ["Came down 9.9 m short"]
+  tab.type("puff 1 size", "86")
+  tab.type("puff 1 strength", "92")
+  expect dials(tab) == ["5°", "8.6 m", "92"]
+  puff_and_skip(tab)
+  expect tab.texts(css(".outcome b")) == ["On the spire, and snug!"]
+  expect tab.count(css(".victory .earned")) == 3
+}
+
 test "any level can be opened" {
   tab = open_tab("/")
   expect tab.texts(css("h2")) == ["1. First Hiccup"]
